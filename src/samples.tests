@@ -1,0 +1,58 @@
+// The order that most tests start from.
+import time
+import ./funding { Funding, GiftCard, Hold }
+import ./orders { Address, Line, Offer, Order, Parcel, Status }
+
+// Noon on that day of January 2027.
+pub fn day(number: Int) -> Moment {
+  (time.parse("2027-01-01T12:00:00Z") else panic("that's a time")) + 24h * (number - 1)
+}
+
+pub fn address_in(region: Str, postal_code: Str, country: Str = "US") -> Address {
+  Address { name: "Ann Lee", street: "1 Elm St", city: "Salem", region, postal_code, country }
+}
+
+// Goods of 50.00 that weigh 700 g, shipping of 5.00, and 10% tax on both, which make 60.50.
+pub fn sample_parcel(status: Status) -> Parcel {
+  shirt = Line {
+    name: "Shirt",
+    size: "M",
+    quantity: 2,
+    unit_price: 20,
+    unit_grams: 200,
+    tax: 4,
+    tax_category: "clothing",
+    max_quantity: 5,
+    other_sizes: Map.of_pairs([
+      ("L", Offer { unit_price: 20, unit_grams: 200 }),
+      ("XL", Offer { unit_price: 24, unit_grams: 400 }),
+    ]),
+  }
+
+  mug = Line { name: "Mug", quantity: 1, unit_price: 10, unit_grams: 300, tax: 1 }
+  Parcel {
+    status,
+    address: address_in("CA", "94110"),
+    service: "ground",
+    lines: Map.of_pairs([("shirt", shirt), ("mug", mug)]),
+    shipping: 5,
+    shipping_tax: 0.50,
+  }
+}
+
+// One sample parcel for each status, under that status's name. They cost 181.50 in all.
+pub fn sample_order() -> Order {
+  var parcels = Map<Text, Parcel>()
+  for status in Status.all { parcels[status.name] = sample_parcel(status) }
+  Order {
+    id: "1001",
+    ships_by: day(9),
+    parcels,
+    funding: Funding {
+      card: "visa",
+      gift_cards: Map.of_pairs([("gift", GiftCard { charged: 21, balance: 0 })]),
+      charges: Map.of_pairs([("paid", 60.50)]),
+      holds: Map.of_pairs([("held", Hold { amount: 100, expires: day(12) })]),
+    },
+  }
+}
