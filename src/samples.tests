@@ -1,7 +1,8 @@
-// The order that most tests start from.
+// The order and the tables that most tests start from.
 import time
 import ./funding { Funding, GiftCard, Hold }
 import ./orders { Address, Line, Offer, Order, Parcel, Status }
+import ./rates { Rates, ShippingRow, TaxRow, Zone }
 
 // Noon on that day of January 2027.
 pub fn day(number: Int) -> Moment {
@@ -54,5 +55,32 @@ pub fn sample_order() -> Order {
       charges: Map.of_pairs([("paid", 60.50)]),
       holds: Map.of_pairs([("held", Hold { amount: 100, expires: day(12) })]),
     },
+  }
+}
+
+// The rows are out of order on purpose. Mexico has shipping but no tax rate.
+pub fn sample_rates() -> Rates {
+  us = Zone { country: "US" }
+  new_york = Zone { ..us, region: "NY" }
+  Rates {
+    shipping: [
+      ShippingRow { zone: us, service: "ground", max_grams: 5000, price: 9, free_from: 100 },
+      ShippingRow { zone: us, service: "air", max_grams: 800, price: 30 },
+      ShippingRow { zone: us, service: "ground", max_grams: 1000, price: 5 },
+      ShippingRow {
+        zone: Zone { ..us, region: "AK" },
+        service: "ground",
+        max_grams: 1000,
+        price: 15,
+      },
+      ShippingRow { zone: Zone { country: "MX" }, service: "ground", max_grams: 5000, price: 25 },
+    ],
+    tax: [
+      TaxRow { zone: Zone { ..us, region: "CA" }, rate: 0.10 },
+      TaxRow { zone: us, rate: 0 },
+      TaxRow { zone: new_york, rate: 0.04 },
+      TaxRow { zone: Zone { ..us, postal_prefix: "100" }, rate: 0.08875 },
+      TaxRow { zone: new_york, category: "clothing", rate: 0 },
+    ],
   }
 }

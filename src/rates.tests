@@ -1,0 +1,60 @@
+import ./samples { address_in, sample_rates }
+
+fn ground(region: Str, grams: u32, goods: Money = 50) -> Money? {
+  sample_rates().shipping_for(Place(address_in(region, "99999")), "ground", grams, goods)
+}
+
+fn tax(amount: Money, address: Address, category: Str = "general") -> Money? {
+  sample_rates().tax_on(amount, Place(address), category)
+}
+
+test "shipping is priced by the lightest bracket that fits" {
+  expect ground("CA", 700) == 5
+  expect ground("CA", 1000) == 5
+  expect ground("CA", 1001) == 9
+  expect ground("CA", 5001) is none
+}
+
+test "shipping is free from the threshold up" {
+  expect ground("CA", 2000, goods: 99.99) == 9
+  expect ground("CA", 2000, goods: 100) == 0
+}
+
+test "a zone with its own shipping rows never falls back on a wider one" {
+  expect ground("AK", 1000) == 15
+  expect ground("AK", 1001) is none
+}
+
+test "the narrowest zone sets the tax, and then the category" {
+  expect tax(100, address_in("OR", "97301")) == 0
+  expect tax(100, address_in("NY", "12207")) == 4
+  expect tax(100, address_in("NY", "12207"), "clothing") == 0
+  expect tax(100, address_in("NY", "10001"), each("general", "clothing")) == 8.88
+}
+
+test "half a cent of tax rounds up" {
+  expect tax(0.25, address_in("CA", "94110")) == 0.03
+  expect tax(0.24, address_in("CA", "94110")) == 0.02
+}
+
+test "a place with no tax row isn't taken to be tax free" {
+  expect tax(100, address_in("", "01000", "MX")) is none
+}
+
+test "case, spaces and hyphens don't change the place" {
+  expect tax(100, address_in(each(" ca ", "Ca\u{a0}"), "94110", "us")) == 10
+  expect tax(100, address_in("NY", "1 0-001")) == 8.88
+}
+
+test "the first of two rows that tie is used" {
+  zone = Zone { country: "US" }
+  row = ShippingRow { zone, service: "ground", max_grams: 10, price: 2 }
+  rates = Rates {
+    shipping: [row, ShippingRow { ..row, price: 1 }],
+    tax: [TaxRow { zone, rate: 1 }, TaxRow { zone, rate: 0.5 }],
+  }
+
+  place = Place(address_in("CA", "94110"))
+  expect rates.shipping_for(place, "ground", 10, 50) == 2
+  expect rates.tax_on(money.max_amount, place, "general") == money.max_amount
+}
