@@ -1,5 +1,6 @@
 // The order and the tables that most tests start from.
 import time
+import ./edits { Edit, NewAddress, NewQuantity, NewSize }
 import ./funding { Funding, GiftCard, Hold }
 import ./orders { Address, Line, Offer, Order, Parcel, Status }
 import ./rates { Rates, ShippingRow, TaxRow, Zone }
@@ -83,4 +84,16 @@ pub fn sample_rates() -> Rates {
       TaxRow { zone: new_york, category: "clothing", rate: 0 },
     ],
   }
+}
+
+pub fn resize(to: Str, parcel: Str = "unpacked") -> Edit {
+  :size(NewSize { parcel, line: "shirt", to })
+}
+
+pub fn recount(line: Str, to: u32, parcel: Str = "unpacked") -> Edit {
+  :quantity(NewQuantity { parcel, line, to })
+}
+
+pub fn redirect(to: Address, parcel: Str = "unpacked") -> Edit {
+  :address(NewAddress { parcel, to })
 }

@@ -1,0 +1,119 @@
+// What a shopper can ask for, and whether a parcel still allows it.
+import json { Json }
+import ./orders { Address, Line, Offer, Parcel, Status }
+
+pub data NewSize { parcel: Text, line: Text, to: Text }
+pub data NewQuantity { parcel: Text, line: Text, to: u32 }
+pub data NewAddress { parcel: Text, to: Address }
+pub type Edit = size(NewSize) | quantity(NewQuantity) | address(NewAddress)
+
+pub Edit is Json { tag = :member("change") }
+
+pub type Kind = size | quantity | address
+
+pub Kind is Json
+
+pub table Refusal    | message: Str {
+  no_such_parcel     | "the order has no such parcel"
+  no_such_line       | "the parcel has no such line"
+  shipped            | "the parcel has shipped"
+  packed             | "the parcel is already packed"
+  size_not_offered   | "that size isn't offered"
+  over_max_quantity  | "that's more than can be ordered"
+  incomplete_address | "an address needs a name, a street, a city and a country"
+}
+
+pub Refusal is Json
+
+// A packed parcel can still be given a new label.
+table allows(status: Status, kind: Kind) -> Bool {
+  :unpacked | _                  => true
+  :packed   | :address           => true
+  :packed   | :size or :quantity => false
+  :shipped  | _                  => false
+}
+
+// The kinds of edit that it isn't too late for.
+pub fn possible(parcel: Parcel) -> List<Kind> {
+  Kind.all.filter(kind => allows(parcel.status, kind))
+}
+
+fn Edit.kind(self) -> Kind {
+  match self {
+    :size(_) => :size
+    :quantity(_) => :quantity
+    :address(_) => :address
+  }
+}
+
+pub fn Edit.parcel_id(self) -> Str {
+  match self {
+    :size(new) => new.parcel
+    :quantity(new) => new.parcel
+    :address(new) => new.parcel
+  }
+}
+
+pub spec fn Edit.names_line(self, line_id: Text) -> Bool {
+  match self {
+    :size(new) => new.line == line_id
+    :quantity(new) => new.line == line_id
+    :address(_) => false
+  }
+}
+
+// Returns the parcel with the edit made. Its shipping and taxes are still the old ones.
+pub fn applied(take parcel: Parcel, change: Edit) -> Parcel fails Refusal {
+  claim if old parcel.status == :shipped { fails }
+  claim if succeeds {
+    result.status == old parcel.status and every id: Text {
+      (change.names_line(id) and result.status == :unpacked)
+        or identical(result.lines.get(id), (old parcel).lines.get(id))
+    }
+  }
+
+  if not allows(parcel.status, change.kind()) {
+    fail if parcel.status == :shipped { :shipped } else { :packed }
+  }
+
+  match change {
+    :size(new) => {
+      edit line = parcel.lines.get(new.line) else fail :no_such_line
+      set_size(edit line, new.to)
+    }
+    :quantity(new) => {
+      edit line = parcel.lines.get(new.line) else fail :no_such_line
+      set_quantity(edit line, new.to)
+    }
+    :address(new) => {
+      if not is_complete(new.to) { fail :incomplete_address }
+      parcel.address = new.to
+    }
+  }
+
+  parcel
+}
+
+fn set_size(edit line: Line, size: Str) fails Refusal {
+  if size == line.size { return }
+  offer = line.other_sizes.swap_remove(size) else fail :size_not_offered
+
+  // The size that's given up stays on offer, so going back to it restores its confirmed price.
+  line.other_sizes[line.size] = Offer { unit_price: line.unit_price, unit_grams: line.unit_grams }
+  line.size = size
+  line.unit_price = offer.unit_price
+  line.unit_grams = offer.unit_grams
+}
+
+fn set_quantity(edit line: Line, quantity: u32) fails Refusal {
+  if quantity > line.quantity and line.max_quantity is some(most) and quantity > most {
+    fail :over_max_quantity
+  }
+
+  line.quantity = quantity
+}
+
+// Some countries have no regions or postal codes.
+fn is_complete(address: Address) -> Bool {
+  [address.name, address.street, address.city, address.country].all(part => not part.is_blank())
+}
