@@ -21,6 +21,9 @@ pub table Refusal    | message: Str {
   size_not_offered   | "that size isn't offered"
   over_max_quantity  | "that's more than can be ordered"
   incomplete_address | "an address needs a name, a street, a city and a country"
+  no_shipping_rate   | "the parcel can't be shipped to that address at that weight"
+  no_tax_rate        | "there's no tax rate for that address"
+  too_large          | "the order would be too large"
 }
 
 pub Refusal is Json

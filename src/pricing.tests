@@ -1,0 +1,56 @@
+import ./edits { Edit }
+import ./orders { Address }
+import ./samples { address_in, recount, redirect, resize, sample_parcel, sample_rates }
+
+fn after(changes: [Edit], tables: Rates = sample_rates()) -> Parcel {
+  confirmed = sample_parcel(:unpacked)
+  var parcel = sample_parcel(:unpacked)
+  for change in changes {
+    parcel = repriced(edits.applied(parcel, change), confirmed, tables)
+  }
+
+  parcel
+}
+
+// The shirts' tax, the mug's tax, the shipping and its tax.
+fn charges(parcel: Parcel) -> List<Money> {
+  [parcel.lines["shirt"].tax, parcel.lines["mug"].tax, parcel.shipping, parcel.shipping_tax]
+}
+
+// The tables after every tax has gone up to 20%, and every shipping price by 1.00.
+fn raised_rates() -> Rates {
+  var tables = sample_rates()
+  for edit row in tables.tax { row.rate = 0.20 }
+  for edit row in tables.shipping { row.price += 1 }
+  tables
+}
+
+test "a heavier parcel moves up a bracket, until it ships free" {
+  expect charges(after([resize("XL")])) == [4.80, 1, 9, 0.90]
+  expect charges(after([recount("shirt", 5)])) == [10, 1, 0, 0]
+}
+
+test "a new destination changes the shipping and every tax" {
+  expect charges(after([redirect(address_in("NY", "12207"))])) == [0, 0.40, 5, 0.20]
+  expect charges(after([redirect(address_in("AK", "99501"))])) == [0, 0, 15, 0]
+}
+
+test "an untouched line keeps its tax when the table has changed" {
+  expect charges(after([recount("shirt", 1)], raised_rates())) == [4, 1, 6, 1.20]
+}
+
+test "edits that change no price, weight or place cost nothing" {
+  next_door = Address { ..address_in("ca", "94110"), street: "3 Elm St" }
+  changes = [resize("XL"), recount("mug", 0), redirect(next_door), resize("L"), recount("mug", 1)]
+  expect charges(after(changes, raised_rates())) == [4, 1, 5, 0.50]
+}
+
+test "an emptied parcel costs nothing" {
+  expect after([recount("shirt", 0), recount("mug", 0)]).total() == 0
+}
+
+test "a parcel that the tables can't price is refused" {
+  expect after([redirect(address_in("", "75001", "FR"))]) fails Refusal.no_shipping_rate
+  expect after([recount("mug", each(16, u32.max_value()))]) fails Refusal.no_shipping_rate
+  expect after([redirect(address_in("", "01000", "MX"))]) fails Refusal.no_tax_rate
+}
