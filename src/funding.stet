@@ -1,19 +1,23 @@
-// The gift cards, card charges and card holds that pay for an order.
+// The gift cards, card charges and card holds that pay for an order. The ids are the retailer's.
 import json { Json }
 import ./money { Amount, Money }
 
-pub data Hold { amount: Money, expires: Moment }
-
 // `charged` has been collected for this order, and `balance` is what the order may still take.
-pub data GiftCard { charged: Money, balance: Money }
+pub data GiftCard { id: Text, charged: Money, balance: Money }
   where charged + balance <= money.max_amount, "the gift card is worth too much"
 
-// Each Map's keys are the retailer's own ids.
+// What's been collected from a card, less refunds.
+pub data Charge { id: Text, amount: Money }
+
+// What's held on a card, and hasn't been collected.
+pub data Hold { id: Text, amount: Money, expires: Moment }
+
+// Each list is spent from the front, and given back from the end.
 pub data Funding {
   card: Text? = none,  // The card that new holds and charges go on.
-  gift_cards: Map<Text, GiftCard> = Map(),
-  charges: Map<Text, Money> = Map(),  // What's been collected from cards, less refunds.
-  holds: Map<Text, Hold> = Map(),     // What's held and hasn't been collected.
+  gift_cards: List<GiftCard> = [],
+  charges: List<Charge> = [],
+  holds: List<Hold> = [],
 }
 
 pub Funding is Json
@@ -22,7 +26,15 @@ pub fn Hold.is_valid(self, at: Moment) -> Bool { at < @expires }
 
 // What's been collected, plus the holds that haven't expired by that time.
 pub spec fn Funding.cover(self, at: Moment) -> Amount {
-  @gift_cards.values().sum(gift_card => gift_card.charged)
-    + @charges.values().sum()
-    + @holds.values().sum(hold => if at < hold.expires { hold.amount } else { 0 })
+  on_gift_cards(@gift_cards) + on_cards(@charges) + held(@holds, at)
+}
+
+pub spec fn on_gift_cards(gift_cards: [GiftCard]) -> Amount {
+  gift_cards.sum(gift_card => gift_card.charged)
+}
+
+pub spec fn on_cards(charges: [Charge]) -> Amount { charges.sum(charge => charge.amount) }
+
+pub spec fn held(holds: [Hold], at: Moment) -> Amount {
+  holds.sum(hold => if at < hold.expires { hold.amount } else { 0 })
 }

@@ -1,7 +1,7 @@
 // The order and the tables that most tests start from.
 import time
 import ./edits { Edit, NewAddress, NewQuantity, NewSize }
-import ./funding { Funding, GiftCard, Hold }
+import ./funding { Charge, Funding, GiftCard, Hold }
 import ./orders { Address, Line, Offer, Order, Parcel, Status }
 import ./rates { Rates, ShippingRow, TaxRow, Zone }
 
@@ -52,9 +52,9 @@ pub fn sample_order() -> Order {
     parcels,
     funding: Funding {
       card: "visa",
-      gift_cards: Map.of_pairs([("gift", GiftCard { charged: 21, balance: 0 })]),
-      charges: Map.of_pairs([("paid", 60.50)]),
-      holds: Map.of_pairs([("held", Hold { amount: 100, expires: day(12) })]),
+      gift_cards: [GiftCard { id: "gift", charged: 21, balance: 0 }],
+      charges: [Charge { id: "paid", amount: 60.50 }],
+      holds: [Hold { id: "held", amount: 100, expires: day(12) }],
     },
   }
 }

@@ -1,0 +1,187 @@
+// Plans the payment steps that make an order's funding match a new total.
+import json { Json }
+import ./funding { Charge, Funding, GiftCard, Hold, held, on_cards, on_gift_cards }
+import ./money { Amount, Money }
+
+pub type ReversalAction = release_hold | refund_charge | refund_gift_card
+
+pub table RequestAction | undo: ReversalAction {
+  hold_card             | :release_hold
+  charge_card           | :refund_charge
+  charge_gift_card      | :refund_gift_card
+}
+
+// A step that takes money, and may be declined. `id` is the gift card's, or the one that the new
+// hold or charge on the order's card will have.
+pub data Request { action: RequestAction, id: Text, amount: Money }
+
+// A step that gives back all or part of the hold, the charge or the gift card payment with that id.
+pub data Reversal { action: ReversalAction, id: Text, amount: Money }
+
+pub Request is Json
+pub Reversal is Json
+
+pub data Terms {
+  now: Moment,
+  cover_until: Moment,  // A hold is only kept if it's still valid then.
+  new_hold_expires: Moment,
+  new_id: Text,  // For a new hold or charge.
+} where now <= cover_until
+
+// The reversals are for after every request is approved, and `funding` is what's left after both.
+pub data Plan { requests: List<Request> = [], reversals: List<Reversal> = [], funding: Funding }
+
+// Returns none if it would take a card, and the order has none.
+//
+// Collected money is kept before holds are, so a cheaper order releases holds before it refunds
+// anything.
+pub fn plan(before: Funding, total: Money, terms: Terms) -> Plan? {
+  claim if result is some(made) { covers(made.funding, total, terms) }
+  claim if result is some(made) { adds_up(before, made.requests, made.reversals, total, terms) }
+  claim if before.card is not none or before.cover(terms.cover_until) >= total {
+    result is not none
+  }
+
+  var unpaid: Money = total, requests = List<Request>(), reversals = List<Reversal>()
+  var gift_cards = keep_gift_cards(before.gift_cards, edit unpaid, edit reversals)
+  var charges = keep_charges(before.charges, edit unpaid, edit reversals)
+  var holds = keep_holds(before.holds, terms, edit unpaid, edit reversals)
+  draw_gift_cards(edit gift_cards, edit unpaid, edit requests)
+
+  if unpaid > 0 {
+    if before.card is none { return none }
+    id = terms.new_id
+    hold = Hold { id, amount: unpaid, expires: terms.new_hold_expires }
+    if hold.is_valid(terms.cover_until) {
+      holds.push(hold)
+      requests.push(Request { action: :hold_card, id, amount: unpaid })
+    } else {
+      charges.push(Charge { id, amount: unpaid })
+      requests.push(Request { action: :charge_card, id, amount: unpaid })
+    }
+  }
+
+  Plan { requests, reversals, funding: Funding { card: before.card, gift_cards, charges, holds } }
+}
+
+// The funding is worth exactly the total, both now and when the last parcel ships.
+pub spec fn covers(after: Funding, total: Amount, terms: Terms) -> Bool {
+  after.cover(terms.now) == total and after.cover(terms.cover_until) == total
+}
+
+// The steps lead from the old funding to the total, and ask for no more than is missing.
+pub spec fn adds_up(
+  before: Funding,
+  requests: [Request],
+  reversals: [Reversal],
+  total: Amount,
+  terms: Terms,
+) -> Bool {
+  missing = total - before.cover(terms.cover_until)
+  before.cover(terms.now) + taken(requests) - given_back(reversals) == total
+    and taken(requests) == max(missing, 0)
+}
+
+pub spec fn taken(requests: [Request]) -> Amount { requests.sum(step => step.amount) }
+pub spec fn given_back(reversals: [Reversal]) -> Amount { reversals.sum(step => step.amount) }
+
+// Pays as much of `unpaid` as it can from `available`, and returns how much that was.
+fn pay_from(available: Money, edit unpaid: Money) -> Money {
+  paid = min(available, unpaid)
+  unpaid -= paid
+  paid
+}
+
+fn give_back(edit reversals: List<Reversal>, action: ReversalAction, id: Str, amount: Money) {
+  if amount > 0 { reversals.push(Reversal { action, id, amount }) }
+}
+
+fn keep_gift_cards(
+  gift_cards: [GiftCard],
+  edit unpaid: Money,
+  edit reversals: List<Reversal>,
+) -> List<GiftCard> {
+  claim on_gift_cards(result) == min(on_gift_cards(gift_cards), old unpaid)
+  claim unpaid == old unpaid - on_gift_cards(result)
+  claim given_back(reversals)
+    == given_back(old reversals) + on_gift_cards(gift_cards) - on_gift_cards(result)
+
+  var kept = List<GiftCard>()
+  for gift_card in gift_cards {
+    charged = pay_from(gift_card.charged, edit unpaid)
+    refund = gift_card.charged - charged
+    kept.push(GiftCard { id: gift_card.id, charged, balance: gift_card.balance + refund })
+    give_back(edit reversals, :refund_gift_card, gift_card.id, refund)
+  }
+
+  kept
+}
+
+fn keep_charges(
+  charges: [Charge],
+  edit unpaid: Money,
+  edit reversals: List<Reversal>,
+) -> List<Charge> {
+  claim on_cards(result) == min(on_cards(charges), old unpaid)
+  claim unpaid == old unpaid - on_cards(result)
+  claim given_back(reversals) == given_back(old reversals) + on_cards(charges) - on_cards(result)
+
+  var kept = List<Charge>()
+  for charge in charges {
+    amount = pay_from(charge.amount, edit unpaid)
+    if amount > 0 { kept.push(Charge { ..charge, amount }) }
+    give_back(edit reversals, :refund_charge, charge.id, charge.amount - amount)
+  }
+
+  kept
+}
+
+fn keep_holds(
+  holds: [Hold],
+  terms: Terms,
+  edit unpaid: Money,
+  edit reversals: List<Reversal>,
+) -> List<Hold> {
+  claim held(result, terms.now) == min(held(holds, terms.cover_until), old unpaid)
+  claim held(result, terms.cover_until) == held(result, terms.now)
+  claim unpaid == old unpaid - held(result, terms.now)
+  claim given_back(reversals)
+    == given_back(old reversals) + held(holds, terms.now) - held(result, terms.now)
+
+  var kept = List<Hold>()
+  for hold in holds {
+    if hold.is_valid(terms.cover_until) {
+      amount = pay_from(hold.amount, edit unpaid)
+      if amount > 0 { kept.push(Hold { ..hold, amount }) }
+      give_back(edit reversals, :release_hold, hold.id, hold.amount - amount)
+    } else if hold.is_valid(terms.now) {
+      // It would run out too soon. One that's already expired needs no release.
+      give_back(edit reversals, :release_hold, hold.id, hold.amount)
+    }
+  }
+
+  kept
+}
+
+fn draw_gift_cards(
+  edit gift_cards: List<GiftCard>,
+  edit unpaid: Money,
+  edit requests: List<Request>,
+) {
+  claim unpaid <= old unpaid
+  claim on_gift_cards(gift_cards) == on_gift_cards(old gift_cards) + old unpaid - unpaid
+  claim taken(requests) == taken(old requests) + old unpaid - unpaid
+
+  for edit gift_card in gift_cards {
+    amount = pay_from(gift_card.balance, edit unpaid)
+    gift_card = GiftCard {
+      id: gift_card.id,
+      charged: gift_card.charged + amount,
+      balance: gift_card.balance - amount,
+    }
+
+    if amount > 0 {
+      requests.push(Request { action: :charge_gift_card, id: gift_card.id, amount })
+    }
+  }
+}
