@@ -24,6 +24,7 @@ pub table Refusal    | message: Str {
   no_shipping_rate   | "the parcel can't be shipped to that address at that weight"
   no_tax_rate        | "there's no tax rate for that address"
   too_large          | "the order would be too large"
+  needs_card         | "the gift cards don't cover it, and the order has no card"
 }
 
 pub Refusal is Json

@@ -1,0 +1,44 @@
+import ./samples { address_in, day, recount, redirect, resize, sample_order, sample_rates }
+
+fn drafted(changes: [Edit], order: Order = sample_order()) -> Draft {
+  terms = Terms { now: day(7), cover_until: day(9), new_hold_expires: day(14), new_id: "new" }
+  draft(order, changes, sample_rates(), terms)
+}
+
+fn Draft.refusals(self) -> List<Refusal?> { @verdicts.map(verdict => verdict.refusal) }
+
+test "each edit is accepted or refused by itself" {
+  mixed = drafted([
+    resize("XL", "shipped"),
+    resize("XL"),
+    recount("mug", 99),
+    redirect(address_in("", "01000", "MX")),
+    resize("L", "lost"),
+  ])
+  expect mixed.refusals() == [:shipped, none, :no_shipping_rate, :no_tax_rate, :no_such_parcel]
+  expect mixed.order == drafted([resize("XL")]).order
+  expect mixed.order.total() == 194.70
+}
+
+test "edits that cancel out leave the order as it was" {
+  there_and_back = [
+    resize("XL"),
+    redirect(address_in("NY", "12207"), "packed"),
+    resize("M"),
+    redirect(address_in("CA", "94110"), "packed"),
+  ]
+  expect drafted(there_and_back).order == sample_order()
+}
+
+test "with no card, an edit can only spend what earlier edits saved" {
+  var order = sample_order()
+  order.funding.card = none
+  changes = [recount("mug", 2), recount("shirt", 1), recount("mug", 2)]
+  expect drafted(changes, order).refusals() == [:needs_card, none, none]
+}
+
+test "an edit that would overflow the total is refused" {
+  var order = sample_order()
+  order.parcels["unpacked"].lines["mug"].unit_price = 5_000_000_000_000
+  expect drafted([recount("mug", each(2, u32.max_value()))], order).refusals() == [:too_large]
+}
