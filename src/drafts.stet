@@ -22,6 +22,7 @@ pub fn draft(confirmed: Order, changes: [Edit], tables: Rates, terms: Terms) -> 
   claim result.verdicts.map(verdict => verdict.change) == changes
   claim only_accepted_edits(confirmed, result.order, result.verdicts)
   claim respects_packing(confirmed, result.order)
+  claim identical(result.order, Order { ..confirmed, parcels: result.order.parcels })
 
   var order = copy confirmed, verdicts = List<Verdict>()
   for change in changes {

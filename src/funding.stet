@@ -24,6 +24,20 @@ pub Funding is Json
 
 pub fn Hold.is_valid(self, at: Moment) -> Bool { at < @expires }
 
+// How much of the total the funding leaves unpaid at that time.
+pub fn Funding.shortfall(self, total: Money, at: Moment) -> Money {
+  claim result == max(total - @cover(at), 0)
+
+  var unpaid: Money = total
+  for gift_card in @gift_cards { unpaid -= min(gift_card.charged, unpaid) }
+  for charge in @charges { unpaid -= min(charge.amount, unpaid) }
+  for hold in @holds {
+    if hold.is_valid(at) { unpaid -= min(hold.amount, unpaid) }
+  }
+
+  unpaid
+}
+
 // What's been collected, plus the holds that haven't expired by that time.
 pub spec fn Funding.cover(self, at: Moment) -> Amount {
   on_gift_cards(@gift_cards) + on_cards(@charges) + held(@holds, at)

@@ -4,6 +4,7 @@ import ./edits { Edit, NewAddress, NewQuantity, NewSize }
 import ./funding { Charge, Funding, GiftCard, Hold }
 import ./orders { Address, Line, Offer, Order, Parcel, Status }
 import ./rates { Rates, ShippingRow, TaxRow, Zone }
+import ./revisions { EditRequest }
 
 // Noon on that day of January 2027.
 pub fn day(number: Int) -> Moment {
@@ -96,4 +97,8 @@ pub fn recount(line: Str, to: u32, parcel: Str = "unpacked") -> Edit {
 
 pub fn redirect(to: Address, parcel: Str = "unpacked") -> Edit {
   :address(NewAddress { parcel, to })
+}
+
+pub fn request_for(changes: [Edit], today: Int = 7) -> EditRequest {
+  EditRequest { id: "new", now: day(today), hold_hours: 7 * 24, edits: changes }
 }

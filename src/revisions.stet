@@ -1,0 +1,129 @@
+// The library's entry point. It reads no clock and moves no money: it says what to do.
+import json { Json }
+import ./drafts { Verdict, only_accepted_edits, respects_packing }
+import ./edits { Edit }
+import ./funding { Funding }
+import ./money { Money }
+import ./orders { Order }
+import ./payments { Request, Reversal, Terms, adds_up, covers }
+import ./rates { Rates }
+
+pub data EditRequest {
+  id: Text,  // New for each attempt. A new hold or charge is given this id.
+  now: Moment,
+  hold_hours: u32,  // How long a new hold is sure to last.
+  edits: List<Edit>,
+}
+
+pub data Confirmation { order: Order, total: Money }
+
+// What stands if a request is declined.
+pub data Fallback {
+  original: Confirmation,
+  uncovered: Money,  // How much of it is left unpaid once its expiring holds have run out.
+}
+
+pub type Revision {
+  pub readonly verdicts: List<Verdict>,
+  pub readonly requests: List<Request>,
+  pub readonly reversals: List<Reversal>,  // Only for after every request is approved.
+  pub readonly revised: Confirmation,
+  pub readonly fallback: Fallback,
+}
+
+pub EditRequest is Json
+pub Revision is Json
+
+pub type BadFunding = repeated_id(Text) | no_card
+
+pub BadFunding is Shown {
+  fn text(self) -> LogLine {
+    match self {
+      :repeated_id(id) => "the payment id {id} is used twice"
+      :no_card => "the order isn't covered, and has no card"
+    }
+  }
+}
+
+// Decides each edit, and plans the payment for those that are accepted. With no edits, it just
+// renews the order's expiring holds. It fails only if the order can't be used as it was supplied.
+pub fn revise(order: Order, request: EditRequest, tables: Rates) -> Revision {
+  claim if succeeds {
+    result.verdicts.map(verdict => verdict.change) == request.edits
+  }
+
+  claim if succeeds { respects_packing(order, result.revised.order) }
+  claim if succeeds {
+    only_accepted_edits(order, result.revised.order, result.verdicts)
+  }
+
+  claim if succeeds {
+    is_covered(result.revised, request.now) and result.revised.order.ships_by == order.ships_by
+  }
+
+  claim if succeeds {
+    adds_up(
+      order.funding,
+      result.requests,
+      result.reversals,
+      result.revised.total,
+      terms_for(order, request),
+    )
+  }
+
+  claim if succeeds { identical(result.fallback.original.order, order) }
+
+  if repeated_id(order.funding, request.id) is some(id) { fail BadFunding.repeated_id(id) }
+  original_total = order.total()
+  terms = terms_for(order, request)
+
+  draft = drafts.draft(order, request.edits, tables, terms)
+  total = draft.order.total()
+  plan = payments.plan(order.funding, total, terms) else fail BadFunding.no_card
+
+  Revision {
+    verdicts: draft.verdicts,
+    requests: plan.requests,
+    reversals: plan.reversals,
+    revised: Confirmation { order: Order { ..draft.order, funding: plan.funding }, total },
+    fallback: Fallback {
+      original: Confirmation { order, total: original_total },
+      uncovered: order.funding.shortfall(original_total, terms.cover_until),
+    },
+  }
+}
+
+// The total is what the order costs, and what its funding is worth both now and when it ships.
+spec fn is_covered(confirmation: Confirmation, now: Moment) -> Bool {
+  order = confirmation.order
+  confirmation.total == order.cost()
+    and order.funding.cover(now) == order.cost()
+    and (order.ships_by < now or order.funding.cover(order.ships_by) == order.cost())
+}
+
+fn terms_for(order: Order, request: EditRequest) -> Terms {
+  Terms {
+    now: request.now,
+    cover_until: max(request.now, order.ships_by),
+    new_hold_expires: request.now + 1h * request.hold_hours,
+    new_id: request.id,
+  }
+}
+
+// A step names a payment by its kind and its id, so that has to pick out just one. A hold that's
+// partly collected may share its id with the charge.
+fn repeated_id(paid: Funding, new_id: Str) -> Text? {
+  first_repeat(paid.gift_cards.map(gift_card => gift_card.id))
+    else first_repeat(paid.charges.map(charge => charge.id) + [new_id])
+    else first_repeat(paid.holds.map(hold => hold.id) + [new_id])
+}
+
+fn first_repeat(ids: [Text]) -> Text? {
+  var seen = Set<Text>()
+  for id in ids {
+    if seen.has(id) { return id }
+    seen.add(id)
+  }
+
+  none
+}
