@@ -21,6 +21,10 @@ pub data Reversal { action: ReversalAction, id: Text, amount: Money }
 pub Request is Json
 pub Reversal is Json
 
+pub fn Request.undone(self) -> Reversal {
+  Reversal { action: @action.undo, id: @id, amount: @amount }
+}
+
 pub data Terms {
   now: Moment,
   cover_until: Moment,  // A hold is only kept if it's still valid then.
@@ -38,15 +42,19 @@ pub data Plan { requests: List<Request> = [], reversals: List<Reversal> = [], fu
 pub fn plan(before: Funding, total: Money, terms: Terms) -> Plan? {
   claim if result is some(made) { covers(made.funding, total, terms) }
   claim if result is some(made) { adds_up(before, made.requests, made.reversals, total, terms) }
+  claim if result is some(made) {
+    every step in made.requests { step.action == :charge_gift_card or step.id == terms.new_id }
+  }
+
   claim if before.card is not none or before.cover(terms.cover_until) >= total {
     result is not none
   }
 
-  var unpaid: Money = total, requests = List<Request>(), reversals = List<Reversal>()
+  var unpaid: Money = total, reversals = List<Reversal>()
   var gift_cards = keep_gift_cards(before.gift_cards, edit unpaid, edit reversals)
   var charges = keep_charges(before.charges, edit unpaid, edit reversals)
   var holds = keep_holds(before.holds, terms, edit unpaid, edit reversals)
-  draw_gift_cards(edit gift_cards, edit unpaid, edit requests)
+  var requests = draw_gift_cards(edit gift_cards, edit unpaid)
 
   if unpaid > 0 {
     if before.card is none { return none }
@@ -163,15 +171,13 @@ fn keep_holds(
   kept
 }
 
-fn draw_gift_cards(
-  edit gift_cards: List<GiftCard>,
-  edit unpaid: Money,
-  edit requests: List<Request>,
-) {
+fn draw_gift_cards(edit gift_cards: List<GiftCard>, edit unpaid: Money) -> List<Request> {
   claim unpaid <= old unpaid
+  claim every step in result { step.action == :charge_gift_card }
   claim on_gift_cards(gift_cards) == on_gift_cards(old gift_cards) + old unpaid - unpaid
-  claim taken(requests) == taken(old requests) + old unpaid - unpaid
+  claim taken(result) == old unpaid - unpaid
 
+  var requests = List<Request>()
   for edit gift_card in gift_cards {
     amount = pay_from(gift_card.balance, edit unpaid)
     gift_card = GiftCard {
@@ -184,4 +190,6 @@ fn draw_gift_cards(
       requests.push(Request { action: :charge_gift_card, id: gift_card.id, amount })
     }
   }
+
+  requests
 }

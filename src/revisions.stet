@@ -30,8 +30,15 @@ pub type Revision {
   pub readonly revised: Confirmation,
   pub readonly fallback: Fallback,
 }
+  // A new hold can't be mistaken for one that the order already has.
+  // allow(slow-guard): a revision asks for at most one hold.
+  claim every step in @requests {
+    step.action != :hold_card
+      or every hold in @fallback.original.order.funding.holds { hold.id != step.id }
+  }
 
 pub EditRequest is Json
+pub Confirmation is Json
 pub Revision is Json
 
 pub type BadFunding = repeated_id(Text) | no_card
@@ -113,9 +120,17 @@ fn terms_for(order: Order, request: EditRequest) -> Terms {
 // A step names a payment by its kind and its id, so that has to pick out just one. A hold that's
 // partly collected may share its id with the charge.
 fn repeated_id(paid: Funding, new_id: Str) -> Text? {
+  claim if result is none {
+    every hold in paid.holds { hold.id != new_id }
+  }
+
+  if paid.holds.any(hold => hold.id == new_id) or paid.charges.any(charge => charge.id == new_id) {
+    return new_id
+  }
+
   first_repeat(paid.gift_cards.map(gift_card => gift_card.id))
-    else first_repeat(paid.charges.map(charge => charge.id) + [new_id])
-    else first_repeat(paid.holds.map(hold => hold.id) + [new_id])
+    else first_repeat(paid.charges.map(charge => charge.id))
+    else first_repeat(paid.holds.map(hold => hold.id))
 }
 
 fn first_repeat(ids: [Text]) -> Text? {
