@@ -1,0 +1,59 @@
+// Writes a confirmation as plain text.
+import printf
+import unicode
+import ./money { Money }
+import ./orders { Address, Line, Parcel }
+import ./revisions { Confirmation }
+
+// The confirmation as it's sent to the shopper.
+pub fn confirmation(confirmed: Confirmation) -> Text {
+  order = confirmed.order
+  var text = "Order {one_line(order.id)}\n"
+  for id, parcel in order.parcels {
+    text += "\nParcel {one_line(id)} ({parcel.status.name}) to {address_line(parcel.address)}\n"
+    text += amounts(parcel_rows(parcel))
+  }
+
+  var rows = List<(Text, Money)>()
+  for gift_card in order.funding.gift_cards {
+    if gift_card.charged > 0 {
+      rows.push(("Paid by gift card ({gift_card.id})", gift_card.charged))
+    }
+  }
+
+  for charge in order.funding.charges { rows.push(("Paid by card ({charge.id})", charge.amount)) }
+  for hold in order.funding.holds { rows.push(("Held on card ({hold.id})", hold.amount)) }
+  text + "\nTotal {confirmed.total}\n" + amounts(rows)
+}
+
+fn parcel_rows(parcel: Parcel) -> List<(Text, Money)> {
+  var rows = List<(Text, Money)>(), tax: Money = parcel.shipping_tax
+  for _, line in parcel.lines {
+    rows.push((describe_line(line), line.subtotal()))
+    tax = money.add(tax, line.tax)
+  }
+
+  rows + [("Shipping ({parcel.service})", parcel.shipping), ("Tax", tax)]
+}
+
+fn describe_line(line: Line) -> Text {
+  item = if line.size.is_empty() { line.name } else { "{line.name} ({line.size})" }
+  if line.quantity == 0 {
+    "{item}, removed"
+  } else {
+    "{item}, {line.quantity} at {line.unit_price}"
+  }
+}
+
+fn address_line(to: Address) -> Text {
+  parts = [to.name, to.street, to.city, to.region, to.postal_code, to.country]
+  one_line(parts.filter(part => not part.is_blank()).join(", "))
+}
+
+fn amounts(rows: [(Text, Money)]) -> Text {
+  cells = rows.map(((label, amount)) => copy ["  {one_line(label)}", "{amount}"][..])
+  unicode.format_table(cells, [:left, :right])
+}
+
+// What a shopper typed mustn't add a line of its own, or control a terminal.
+fn one_line(text: Str) -> Text { printf.replace_control_chars(text) }

@@ -1,0 +1,37 @@
+import ./edits { Edit }
+import ./samples { address_in, recount, redirect, request_for, resize, sample_order, sample_rates }
+
+fn confirmed_after(changes: [Edit]) -> Text {
+  var order = sample_order()
+  order.parcels.swap_remove("packed")
+  confirmation(revisions.revise(order, request_for(changes), sample_rates()).revised)
+}
+
+test "a confirmation lists each parcel, the total and how it's paid" {
+  expect confirmed_after([resize("XL"), recount("mug", 0)]) == """
+    Order 1001
+
+    Parcel unpacked (unpacked) to Ann Lee, 1 Elm St, Salem, CA, 94110, US
+      Shirt (XL), 2 at 24.00  48.00
+      Mug, removed             0.00
+      Shipping (ground)        5.00
+      Tax                      5.30
+
+    Parcel shipped (shipped) to Ann Lee, 1 Elm St, Salem, CA, 94110, US
+      Shirt (M), 2 at 20.00  40.00
+      Mug, 1 at 10.00        10.00
+      Shipping (ground)       5.00
+      Tax                     5.50
+
+    Total 118.80
+      Paid by gift card (gift)  21.00
+      Paid by card (paid)       60.50
+      Held on card (held)       37.30
+
+    """
+}
+
+test "an address can't forge a line of the confirmation" {
+  forged = Address { ..address_in("CA", "94110"), street: "1 Elm St\nTotal 0.00" }
+  expect confirmed_after([redirect(forged)]).lines().count(line => line.starts_with("Total")) == 1
+}
