@@ -1,0 +1,44 @@
+#!/usr/bin/env python3
+"""Runs a far larger order than a shopper's through the built program, and checks it to the cent."""
+import json
+import os
+import subprocess
+from decimal import Decimal
+
+PARCELS, LINES, EDITED_LINES, TAX_ROWS = 50, 40, 10, 40_000
+
+address = {"name": "Ann", "street": "1 Elm St", "city": "Salem", "postal_code": "01970", "country": "US"}
+line = {"name": "Mug", "quantity": 1, "unit_price": 10, "unit_grams": 100, "tax": 1}
+parcel = {
+    "status": "unpacked", "address": address, "service": "ground", "shipping": 10, "shipping_tax": 1,
+    "lines": {f"L{n}": line for n in range(LINES)},
+}
+total = PARCELS * (LINES + 1) * 11
+document = {
+    "order": {
+        "id": "large",
+        "ships_by": "2027-01-09T00:00:00Z",
+        "parcels": {f"P{n}": parcel for n in range(PARCELS)},
+        "funding": {"card": "visa", "holds": [{"id": "old", "amount": total, "expires": "2027-01-08T00:00:00Z"}]},
+    },
+    "rates": {
+        "shipping": [{"zone": {"country": "US"}, "service": "ground", "max_grams": 9000, "price": 10}],
+        # A row for each postal code, as in a real table for the US.
+        "tax": [{"zone": {"country": "US", "postal_prefix": f"{n:05}"}, "rate": 0.1} for n in range(TAX_ROWS)],
+    },
+    "request": {
+        "id": "new", "now": "2027-01-07T00:00:00Z", "hold_hours": 168,
+        "edits": [
+            {"change": "quantity", "parcel": f"P{p}", "line": f"L{n}", "to": 2}
+            for p in range(PARCELS) for n in range(EDITED_LINES)
+        ],
+    },
+}
+
+output = subprocess.check_output([os.environ["PROGRAM"], "plan", "-"], input=json.dumps(document).encode())
+plan = json.loads(output, parse_float=Decimal)
+new_total = total + PARCELS * EDITED_LINES * 11
+assert all(verdict["refusal"] is None for verdict in plan["verdicts"])
+assert plan["revised"]["total"] == new_total
+assert plan["requests"] == [{"action": "hold_card", "id": "new", "amount": new_total}]
+assert plan["reversals"] == [{"action": "release_hold", "id": "old", "amount": total}]
