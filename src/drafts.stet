@@ -36,7 +36,7 @@ pub fn draft(confirmed: Order, changes: [Edit], tables: Rates, terms: Terms) -> 
 
 // A parcel that no accepted edit names is as it was, and so is such a line, apart from its tax.
 pub spec fn only_accepted_edits(before: Order, after: Order, verdicts: [Verdict]) -> Bool {
-  every id, was in before.parcels {
+  after.parcels.size == before.parcels.size and every id, was in before.parcels {
     after.parcels.get(id) is some(parcel)
       and (identical(parcel, was) or any verdict in verdicts { verdict.edited(id) })
       and every line: Text {
