@@ -4,7 +4,7 @@
 SPEC.md is silent on these. Each has the answer that the library gives today.
 
 - **What does another size, or one more unit, cost?** The spec lists no catalog. So each line of the order carries the other sizes on offer, with their prices. More units cost the line's confirmed price, and the retailer can protect stock or a sale price with `max_quantity`.
-- **How long must a hold last to be "valid"?** Past the order's `ships_by` time, or past now if that's later. A hold that expires sooner is replaced, even if the edit costs nothing.
+- **How long must a hold last to be "valid"?** Past the order's `ships_by` time, or past now if that's later. A hold that expires sooner is replaced, even if the edits cost nothing or are all refused. If that replacement is declined, the original order stands, even where the edits made it cheaper.
 - **What if even a new hold wouldn't last that long,** as for a preorder? The card is charged now, since nothing else keeps the order covered.
 - **What if the original order's holds have run out, and the new payment is declined?** No plan can cover it then. The fallback keeps the original order, and says how much of it is uncovered.
 - **Can a hold be released in part?** The library assumes so. That keeps the cover exact without asking the card again for an order that got cheaper.
@@ -15,4 +15,17 @@ SPEC.md is silent on these. Each has the answer that the library gives today.
 3. What's held and collected is exactly what my accepted order costs, to the cent.
 4. No hold is released until every payment that the new order needs is approved.
 5. If a payment is declined, I keep my original order, and get back whatever the edit took.
-6. An edit that's refused changes nothing.
+6. An edit that's refused changes neither my parcels nor my total.
+
+## Other rules
+- Edits are decided in the order given, each against the order as the earlier accepted ones left it.
+- A quantity of 0 removes an item, which stays listed and can be put back. An empty parcel costs nothing.
+- Shipping is repriced only if a parcel's destination, weight or value of goods differs from what was confirmed. So removing an item can lose free shipping.
+- A tax is worked out again only if its amount or destination differs. It's rounded for each line, with half a cent going up. Shipping is taxed under the category `shipping`.
+- A destination is a country, region and postal code, without regard to case, spaces or hyphens. A new name, street or city alone costs nothing.
+- The narrowest zone in a table wins: the longest postal prefix, then a named region, then the country. Within it, shipping takes the lightest bracket that fits, and tax prefers a row that names the category. The first row wins a tie.
+- An edit is refused if the tables have no row for it. A place with no tax needs a row with a rate of 0.
+- A dearer order spends gift card balances first, and holds only what's still missing on the card. With no card, an edit that gift cards can't cover is refused.
+- A cheaper order releases holds first, then refunds card charges, and refunds gift cards last.
+- A hold is no longer valid at the moment that it expires. One that's already expired is dropped, with no release.
+- An order has one currency, with two decimal places.
