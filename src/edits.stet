@@ -39,6 +39,11 @@ table allows(status: Status, kind: Kind) -> Bool {
 
 // The kinds of edit that it isn't too late for.
 pub fn possible(parcel: Parcel) -> List<Kind> {
+  claim every kind: Kind {
+    result.has(kind)
+      == (parcel.status == :unpacked or (parcel.status == :packed and kind == :address))
+  }
+
   Kind.all.filter(kind => allows(parcel.status, kind))
 }
 
@@ -66,8 +71,59 @@ pub spec fn Edit.names_line(self, line_id: Text) -> Bool {
   }
 }
 
+// Why the parcel doesn't allow the edit, or none if it does.
+pub spec fn objection(parcel: Parcel, change: Edit) -> Refusal? {
+  if parcel.status == :shipped { return :shipped }
+  if parcel.status == :packed and change is not :address(_) { return :packed }
+
+  match change {
+    :size(new) => {
+      line = parcel.lines.get(new.line) else return :no_such_line
+      if line.offer(new.to) is none { :size_not_offered } else { none }
+    }
+    :quantity(new) => {
+      line = parcel.lines.get(new.line) else return :no_such_line
+      most = line.max_quantity else return none
+      if new.to > max(most, line.quantity) { :over_max_quantity } else { none }
+    }
+    :address(NewAddress { to, .. }) => {
+      has_blank =
+        to.name.is_blank() or to.street.is_blank() or to.city.is_blank() or to.country.is_blank()
+      if has_blank { :incomplete_address } else { none }
+    }
+  }
+}
+
+// `after` has what the edit asks for, and differs from `before` in nothing else.
+pub spec fn is_made(change: Edit, before: Parcel, after: Parcel) -> Bool {
+  address = if change is :address(new) { new.to } else { before.address }
+  identical(after, Parcel { ..before, address, lines: after.lines })
+    and after.lines.size == before.lines.size
+    and every id: Text { after.lines.has(id) == before.lines.has(id) }
+    and every id, was in before.lines {
+      after.lines.get(id) is some(line) and match change {
+        :size(new) if new.line == id => is_resized(was, line, new.to)
+        :quantity(new) if new.line == id => identical(line, Line { ..was, quantity: new.to })
+        else => identical(line, was)
+      }
+    }
+}
+
+// Only the choice of size differs. Each size, chosen or not, costs and weighs what it did.
+spec fn is_resized(was: Line, line: Line, size: Text) -> Bool {
+  every other: Text { line.offer(other) == was.offer(other) } and identical(line, Line {
+    ..was,
+    size,
+    unit_price: line.unit_price,
+    unit_grams: line.unit_grams,
+    other_sizes: line.other_sizes,
+  })
+}
+
 // Returns the parcel with the edit made. Its shipping and taxes are still the old ones.
 pub fn applied(take parcel: Parcel, change: Edit) -> Parcel fails Refusal {
+  claim if objection(old parcel, change) is some(reason) { fails reason } else { succeeds }
+  claim if succeeds { is_made(change, old parcel, result) }
   claim if old parcel.status == :shipped { fails }
   claim if succeeds {
     result.status == old parcel.status and every id: Text {

@@ -48,6 +48,12 @@ pub data Order {
 pub Address is Json
 pub Order is Json
 
+// What one unit costs and weighs in that size, or none if the size isn't offered.
+pub spec fn Line.offer(self, size: Text) -> Offer? {
+  if size != @size { return @other_sizes.get(size) }
+  Offer { unit_price: @unit_price, unit_grams: @unit_grams }
+}
+
 pub spec fn Line.cost(self) -> Amount { @unit_price * @quantity + @tax }
 
 pub spec fn Parcel.cost(self) -> Amount {
