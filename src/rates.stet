@@ -1,7 +1,9 @@
 // The retailer's shipping and tax tables, and which row applies to an address.
+part proofs/rates
+
 import json { Json }
 import unicode
-import ./money { Money }
+import ./money { Amount, Money }
 import ./orders { Address }
 
 // A country, or a part of one. A blank region or prefix matches any.
@@ -32,6 +34,8 @@ pub const shipping_category = "shipping"
 pub type Place { country: Text, region: Text, postal_code: Text }
 
 pub fn Place.new(address: Address) -> Place {
+  claim result.destination() == destination_of(address)
+
   Place {
     country: normalized(address.country),
     region: normalized(address.region),
@@ -40,6 +44,8 @@ pub fn Place.new(address: Address) -> Place {
 }
 
 fn normalized(code: Str) -> Text {
+  claim result == spelling(code)
+
   var kept = ""
   for char in unicode.lower(code).chars {
     if not char.is_space() and char != '-' { kept.push_char(char) }
@@ -49,6 +55,8 @@ fn normalized(code: Str) -> Text {
 }
 
 fn Zone.includes(self, place: Place) -> Bool {
+  claim result == place.destination().is_in(self)
+
   if normalized(@country) != place.country { return false }
   region = normalized(@region)
   (region.is_empty() or region == place.region)
@@ -57,11 +65,15 @@ fn Zone.includes(self, place: Place) -> Bool {
 
 // Of two zones that include the same place, the narrower has the greater value.
 fn Zone.narrowness(self) -> (Int, Bool) {
+  claim result == @rank()
+
   (normalized(@postal_prefix).size, not normalized(@region).is_empty())
 }
 
 // Returns none if the service doesn't carry that weight to that place.
 pub fn Rates.shipping_for(self, place: Place, service: Str, grams: u32, goods: Money) -> Money? {
+  claim result == @listed_shipping(place.destination(), service, grams, goods)
+
   var rows = @shipping.filter(row => row.service == service and row.zone.includes(place))
 
   // The zone is chosen before the weight, or a parcel that's too heavy for an island's rows would
@@ -70,16 +82,125 @@ pub fn Rates.shipping_for(self, place: Place, service: Str, grams: u32, goods: M
   rows.retain(row => row.zone.narrowness() == narrowest and grams <= row.max_grams)
 
   bracket = try rows.min_by(row => row.max_grams)
+  proof lightest_is_first_bracket(
+    @shipping,
+    place.destination(),
+    service,
+    grams,
+    narrowest,
+    rows,
+    bracket,
+  )
   if bracket.free_from is some(threshold) and goods >= threshold { 0 } else { bracket.price }
 }
 
 // Returns none if the table has no rate for that category in that place.
 pub fn Rates.tax_on(self, amount: Money, place: Place, category: Str) -> Money? {
+  claim result == @listed_tax(amount, place.destination(), category)
+  claim if result is some(tax) { tax <= amount }
+
   if amount == 0 { return 0 }
 
   rows = @tax.filter(
     row => (row.category is none or row.category == category) and row.zone.includes(place)
   )
   closest = try rows.max_by(row => (row.zone.narrowness(), row.category is not none))
+  proof {
+    spec to = place.destination()
+    prove rows == @tax.filter(row => row.applies(to, category))
+    prove rows.first_where(row => row.is_closest(@tax, to, category)) == closest
+    prove @tax.first_where(row => row.is_closest(@tax, to, category)) == closest
+  }
+
   amount.mul(closest.rate, :half_up) else panic("a rate is at most 1")
 }
+
+// The rest of this file is for claims. It says which row is the right one, without searching for
+// it.
+
+// What a Place is to a proof, whose texts have no size limit.
+pub spec data Destination { country: List<u8>, region: List<u8>, postal_code: List<u8> }
+
+pub spec fn destination_of(address: Address) -> Destination {
+  Destination {
+    country: spelling(address.country),
+    region: spelling(address.region),
+    postal_code: spelling(address.postal_code),
+  }
+}
+
+pub spec fn Place.destination(self) -> Destination {
+  Destination { country: @country, region: @region, postal_code: @postal_code }
+}
+
+// The code in lower case, without its spaces and hyphens.
+spec fn spelling(code: Str) -> List<u8> {
+  opaque
+  utf8_chars(unicode.lowered(code)).flat_map(point => unless_separator(point))
+}
+
+spec fn unless_separator(point: Int) -> [u8] {
+  char = Char.of(u32.wrap(point)) else return []
+  if char.is_space() or char == '-' { [] } else { "{char}".bytes }
+}
+
+spec fn Destination.is_in(self, zone: Zone) -> Bool {
+  spelling(zone.country) == @country
+    and (spelling(zone.region).size == 0 or spelling(zone.region) == @region)
+    and spelling(zone.postal_prefix).is_prefix_of(@postal_code)
+}
+
+// A longer postal prefix ranks higher, and then a zone that names its region.
+spec fn Zone.rank(self) -> (Int, Bool) {
+  (spelling(@postal_prefix).size, spelling(@region).size > 0)
+}
+
+pub spec fn Rates.listed_shipping(
+  self,
+  to: Destination,
+  service: Str,
+  grams: Int,
+  goods: Amount,
+) -> Money? {
+  opaque
+  row = try @shipping.first_where(row => row.is_bracket(@shipping, to, service, grams))
+  if row.free_from is some(least) and least <= goods { 0 } else { row.price }
+}
+
+// The row can carry the parcel. No rival has a narrower zone, or as narrow a one and a closer fit.
+spec fn ShippingRow.is_bracket(
+  self,
+  rivals: [ShippingRow],
+  to: Destination,
+  service: Str,
+  grams: Int,
+) -> Bool {
+  @serves(to, service) and grams <= @max_grams and every rival in rivals {
+    not rival.serves(to, service)
+      or rival.zone.rank() < @zone.rank()
+      or (rival.zone.rank() == @zone.rank() and not (grams <= rival.max_grams < @max_grams))
+  }
+}
+
+spec fn ShippingRow.serves(self, to: Destination, service: Str) -> Bool {
+  @service == service and to.is_in(@zone)
+}
+
+// To the nearest cent, with half a cent going up.
+pub spec fn Rates.listed_tax(self, amount: Amount, to: Destination, category: Str) -> Amount? {
+  opaque
+  if amount == 0 { return 0 }
+  row = try @tax.first_where(row => row.is_closest(@tax, to, category))
+  Amount.units((amount.units * row.rate.units + 500_000) / 1_000_000)
+}
+
+spec fn TaxRow.is_closest(self, rivals: [TaxRow], to: Destination, category: Str) -> Bool {
+  @applies(to, category)
+    and every rival in rivals { not rival.applies(to, category) or rival.rank() <= @rank() }
+}
+
+spec fn TaxRow.applies(self, to: Destination, category: Str) -> Bool {
+  to.is_in(@zone) and (@category is none or @category == category)
+}
+
+spec fn TaxRow.rank(self) -> ((Int, Bool), Bool) { (@zone.rank(), @category is not none) }

@@ -1,0 +1,42 @@
+part of rates
+
+// What `shipping_for` finds by narrowing the rows down is the table's first bracket.
+proof fn lightest_is_first_bracket(
+  all: [ShippingRow],
+  to: Destination,
+  service: Str,
+  grams: Int,
+  narrowest: (Int, Bool),
+  fitting: [ShippingRow],
+  lightest: ShippingRow,
+) {
+  spec served = all.filter(row => row.serves(to, service))
+
+  require every row in served { row.zone.rank() <= narrowest }
+  require fitting == served.filter(row => row.zone.rank() == narrowest and grams <= row.max_grams)
+  require fitting.min_by(row => row.max_grams) == lightest
+
+  claim all.first_where(row => row.is_bracket(all, to, service, grams)) == lightest
+
+  prove lightest.is_bracket(all, to, service, grams)
+  prove every row in all {
+    if row.is_bracket(all, to, service, grams) { row.zone.rank() == narrowest }
+  }
+
+  prove fitting.first_where(row => row.is_bracket(all, to, service, grams)) == lightest
+  first_of_filtered(
+    all,
+    row => row.serves(to, service),
+    row => row.is_bracket(all, to, service, grams),
+  )
+  first_of_filtered(
+    served,
+    row => row.zone.rank() == narrowest and grams <= row.max_grams,
+    row => row.is_bracket(all, to, service, grams),
+  )
+}
+
+proof fn first_of_filtered<T: Exact>(rows: [T], keep: fn(T) -> Bool, wanted: fn(T) -> Bool) {
+  require every row in rows { keep(row) or not wanted(row) }
+  claim identical(rows.filter(keep).first_where(wanted), rows.first_where(wanted))
+}
