@@ -60,12 +60,26 @@ pub spec fn Parcel.cost(self) -> Amount {
   @lines.values().sum(line => line.cost()) + @shipping + @shipping_tax
 }
 
+// What the parcel's items cost before tax.
+pub spec fn Parcel.goods(self) -> Amount {
+  @lines.values().sum(line => line.unit_price * line.quantity)
+}
+
+pub spec fn Parcel.grams(self) -> Int {
+  @lines.values().sum(line => Int(line.unit_grams) * line.quantity)
+}
+
+pub spec fn Parcel.is_empty(self) -> Bool {
+  every _, line in @lines { line.quantity == 0 }
+}
+
 pub spec fn Order.cost(self) -> Amount { @parcels.values().sum(parcel => parcel.cost()) }
 
 // The price of the line's goods, before tax.
 pub fn Line.subtotal(self) -> Money { money.times(@unit_price, @quantity) }
 
 pub fn Parcel.total(self) -> Money {
+  claim fails == (@cost() > money.max_amount)
   claim if succeeds { result == @cost() }
 
   var total = money.add(@shipping, @shipping_tax)
@@ -77,6 +91,7 @@ pub fn Parcel.total(self) -> Money {
 }
 
 pub fn Order.total(self) -> Money {
+  claim fails == (@cost() > money.max_amount)
   claim if succeeds { result == @cost() }
 
   var total: Money = 0

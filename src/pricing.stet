@@ -1,14 +1,20 @@
 // Works out an edited parcel's shipping and taxes.
 import ./edits { Refusal }
-import ./money { Money }
+import ./money { Amount, Money }
 import ./orders { Line, Parcel }
-import ./rates { Place, Rates }
+import ./rates { Place, Rates, destination_of }
 
 // What a parcel's shipping depends on, apart from where it's going.
 data Load { grams: i128, goods: Money }
 
 // Returns none if there's nothing in the parcel.
 fn load_of(parcel: Parcel) -> Load? {
+  claim fails == (parcel.goods() > money.max_amount)
+  claim if succeeds { (result is none) == parcel.is_empty() }
+  claim if succeeds and result is some(load) {
+    load.grams == parcel.grams() and load.goods == parcel.goods()
+  }
+
   if parcel.lines.all((_, line) => line.quantity == 0) { return none }
 
   var load = Load { grams: 0, goods: 0 }
@@ -34,12 +40,16 @@ pub spec fn same_item(a: Parcel, b: Parcel, line_id: Text) -> Bool {
 // Each charge stays as it was confirmed unless something that it depends on has changed. So a new
 // table doesn't reach what the shopper left alone, and edits that cancel out cost nothing.
 pub fn repriced(edited: Parcel, confirmed: Parcel, tables: Rates) -> Parcel {
-  claim if succeeds {
-    result.status == edited.status and result.address == edited.address
-  }
-
-  claim if succeeds {
-    every id: Text { same_item(edited, result, id) }
+  claim if succeeds { differs_only_in_charges(edited, result) }
+  claim if succeeds { is_priced(result, confirmed, tables) }
+  claim if confirmed.goods() <= money.max_amount {
+    if edited.goods() > money.max_amount {
+      fails money.TooLarge
+    } else if missing_rate(edited, confirmed, tables) is some(reason) {
+      fails Refusal(reason)
+    } else {
+      succeeds
+    }
   }
 
   var parcel = copy edited
@@ -59,7 +69,16 @@ pub fn repriced(edited: Parcel, confirmed: Parcel, tables: Rates) -> Parcel {
     confirmed.shipping_tax
   }
 
+  spec shipping = parcel.shipping
+  prove shipping_due(edited, confirmed, tables) == shipping
+  prove shipping_tax_due(edited, shipping, confirmed, tables) == parcel.shipping_tax
   for id, line in edited.lines {
+    invariant differs_only_in_charges(edited, parcel)
+    invariant parcel.goods() == edited.goods() and parcel.grams() == edited.grams()
+    invariant every done, taxed in parcel.lines {
+      _rest.has(done) or line_tax_due(edited, done, confirmed, tables) == taxed.tax
+    }
+
     was = confirmed.lines.get(id) else panic("no edit adds a line")
     subtotal = line.subtotal()
     parcel.lines[id].tax = if has_moved or subtotal != was.subtotal() {
@@ -69,5 +88,65 @@ pub fn repriced(edited: Parcel, confirmed: Parcel, tables: Rates) -> Parcel {
     }
   }
 
+  prove parcel.is_empty() == edited.is_empty()
   parcel
+}
+
+pub spec fn differs_only_in_charges(a: Parcel, b: Parcel) -> Bool {
+  identical(b, Parcel { ..a, lines: b.lines, shipping: b.shipping, shipping_tax: b.shipping_tax })
+    and every id: Text { same_item(a, b, id) }
+}
+
+// The parcel's shipping and each of its taxes are what's due.
+pub spec fn is_priced(parcel: Parcel, confirmed: Parcel, tables: Rates) -> Bool {
+  shipping_due(parcel, confirmed, tables) == parcel.shipping
+    and shipping_tax_due(parcel, parcel.shipping, confirmed, tables) == parcel.shipping_tax
+    and every id, line in parcel.lines { line_tax_due(parcel, id, confirmed, tables) == line.tax }
+}
+
+// Which table lacks a row that the parcel needs, if either does.
+pub spec fn missing_rate(parcel: Parcel, confirmed: Parcel, tables: Rates) -> Refusal? {
+  shipping = shipping_due(parcel, confirmed, tables) else return :no_shipping_rate
+  is_taxed = shipping_tax_due(parcel, shipping, confirmed, tables) is not none
+    and every id, _ in parcel.lines { line_tax_due(parcel, id, confirmed, tables) is not none }
+  if is_taxed { none } else { :no_tax_rate }
+}
+
+spec fn stays_put(parcel: Parcel, confirmed: Parcel) -> Bool {
+  destination_of(parcel.address) == destination_of(confirmed.address)
+}
+
+spec fn shipping_due(parcel: Parcel, confirmed: Parcel, tables: Rates) -> Money? {
+  has_same_load = parcel.is_empty() == confirmed.is_empty()
+    and parcel.grams() == confirmed.grams()
+    and parcel.goods() == confirmed.goods()
+  if stays_put(parcel, confirmed) and has_same_load { return confirmed.shipping }
+  if parcel.is_empty() { return 0 }
+  tables.listed_shipping(
+    destination_of(parcel.address),
+    parcel.service,
+    parcel.grams(),
+    parcel.goods(),
+  )
+}
+
+spec fn shipping_tax_due(
+  parcel: Parcel,
+  shipping: Money,
+  confirmed: Parcel,
+  tables: Rates,
+) -> Amount? {
+  if stays_put(parcel, confirmed) and shipping == confirmed.shipping {
+    return confirmed.shipping_tax
+  }
+
+  tables.listed_tax(shipping, destination_of(parcel.address), "shipping")
+}
+
+spec fn line_tax_due(parcel: Parcel, id: Text, confirmed: Parcel, tables: Rates) -> Amount? {
+  line = try parcel.lines.get(id)
+  was = try confirmed.lines.get(id)
+  goods = line.unit_price * line.quantity
+  if stays_put(parcel, confirmed) and goods == was.unit_price * was.quantity { return was.tax }
+  tables.listed_tax(goods, destination_of(parcel.address), line.tax_category)
 }
