@@ -19,12 +19,12 @@ SPEC.md is silent on these. Each has the answer that the library gives today.
 
 ## Other rules
 - Edits are decided in the order given, each against the order as the earlier accepted ones left it.
-- A quantity of 0 removes an item, which stays listed and can be put back. An empty parcel costs nothing.
+- A quantity of 0 removes an item, which stays listed and can be put back. A removed item costs nothing, and nor does shipping a parcel that's been emptied. That includes any tax on a gift or on free shipping.
 - Shipping is repriced only if a parcel's destination, weight or value of goods differs from what was confirmed. So removing an item can lose free shipping.
-- A tax is worked out again only if its amount or destination differs. It's rounded for each line, with half a cent going up. Shipping is taxed under the category `shipping`.
+- A tax is worked out again only if its amount or destination differs, or what it was on is removed. It's rounded for each line, with half a cent going up. Shipping is taxed under the category `shipping`.
 - A destination is a country, region and postal code, without regard to case, spaces or hyphens. A new name, street or city alone costs nothing.
 - The narrowest zone in a table wins: the longest postal prefix, then a named region, then the country. Within it, shipping takes the lightest bracket that fits, and tax prefers a row that names the category. The first row wins a tie.
-- An edit is refused if the tables have no row for it. A place with no tax needs a row with a rate of 0.
+- An edit is refused if the tables have no row for it. A place with no tax needs a row with a rate of 0. An amount of 0 needs no tax row, and an empty parcel needs no shipping row.
 - A dearer order spends gift card balances first, and holds only what's still missing on the card. With no card, an edit that gift cards can't cover is refused.
 - A cheaper order releases holds first, then refunds card charges, and refunds gift cards last.
 - A hold is no longer valid at the moment that it expires. One that's already expired is dropped, with no release.

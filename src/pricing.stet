@@ -42,6 +42,7 @@ pub spec fn same_item(a: Parcel, b: Parcel, line_id: Text) -> Bool {
 pub fn repriced(edited: Parcel, confirmed: Parcel, tables: Rates) -> Parcel {
   claim if succeeds { differs_only_in_charges(edited, result) }
   claim if succeeds { is_priced(result, confirmed, tables) }
+  claim if succeeds { charges_nothing_for_removed(result, confirmed) }
   claim if confirmed.goods() <= money.max_amount {
     if edited.goods() > money.max_amount {
       fails money.TooLarge
@@ -63,7 +64,9 @@ pub fn repriced(edited: Parcel, confirmed: Parcel, tables: Rates) -> Parcel {
     confirmed.shipping
   }
 
-  parcel.shipping_tax = if has_moved or parcel.shipping != confirmed.shipping {
+  // Something free may have been taxed, so taking it away can change its tax and not its price.
+  is_emptied = load is none and load_of(confirmed) is not none
+  parcel.shipping_tax = if has_moved or is_emptied or parcel.shipping != confirmed.shipping {
     tables.tax_on(parcel.shipping, place, rates.shipping_category) else fail Refusal.no_tax_rate
   } else {
     confirmed.shipping_tax
@@ -81,7 +84,8 @@ pub fn repriced(edited: Parcel, confirmed: Parcel, tables: Rates) -> Parcel {
 
     was = confirmed.lines.get(id) else panic("no edit adds a line")
     subtotal = line.subtotal()
-    parcel.lines[id].tax = if has_moved or subtotal != was.subtotal() {
+    is_removed = line.quantity == 0 and was.quantity > 0
+    parcel.lines[id].tax = if has_moved or is_removed or subtotal != was.subtotal() {
       tables.tax_on(subtotal, place, line.tax_category) else fail Refusal.no_tax_rate
     } else {
       was.tax
@@ -95,6 +99,16 @@ pub fn repriced(edited: Parcel, confirmed: Parcel, tables: Rates) -> Parcel {
 pub spec fn differs_only_in_charges(a: Parcel, b: Parcel) -> Bool {
   identical(b, Parcel { ..a, lines: b.lines, shipping: b.shipping, shipping_tax: b.shipping_tax })
     and every id: Text { same_item(a, b, id) }
+}
+
+// Nobody pays for an item that they removed, or to ship a parcel that they emptied.
+pub spec fn charges_nothing_for_removed(parcel: Parcel, confirmed: Parcel) -> Bool {
+  (not parcel.is_empty() or confirmed.is_empty() or parcel.shipping + parcel.shipping_tax == 0)
+    and every id, line in parcel.lines {
+      if line.quantity == 0 and confirmed.lines.get(id) is some(was) and was.quantity > 0 {
+        line.cost() == 0
+      }
+    }
 }
 
 // The parcel's shipping and each of its taxes are what's due.
@@ -136,6 +150,7 @@ spec fn shipping_tax_due(
   confirmed: Parcel,
   tables: Rates,
 ) -> Amount? {
+  if parcel.is_empty() and not confirmed.is_empty() { return 0 }
   if stays_put(parcel, confirmed) and shipping == confirmed.shipping {
     return confirmed.shipping_tax
   }
@@ -146,6 +161,8 @@ spec fn shipping_tax_due(
 spec fn line_tax_due(parcel: Parcel, id: Text, confirmed: Parcel, tables: Rates) -> Amount? {
   line = try parcel.lines.get(id)
   was = try confirmed.lines.get(id)
+  if line.quantity == 0 and was.quantity > 0 { return 0 }
+
   goods = line.unit_price * line.quantity
   if stays_put(parcel, confirmed) and goods == was.unit_price * was.quantity { return was.tax }
   tables.listed_tax(goods, destination_of(parcel.address), line.tax_category)

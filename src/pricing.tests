@@ -54,3 +54,16 @@ test "a parcel that the tables can't price is refused" {
   expect after([recount("mug", each(16, u32.max_value()))]) fails Refusal.no_shipping_rate
   expect after([redirect(address_in("", "01000", "MX"))]) fails Refusal.no_tax_rate
 }
+
+// Some places tax a gift, or free shipping, on what it would have cost.
+test "the tax on something free is only dropped once it's removed" {
+  var confirmed = sample_parcel(:unpacked)
+  confirmed.lines["mug"].unit_price = 0
+  confirmed.shipping = 0
+
+  no_mug = edits.applied(confirmed, recount("mug", 0))
+  emptied = edits.applied(no_mug, recount("shirt", 0))
+  expect charges(repriced(confirmed, confirmed, sample_rates())) == [4, 1, 0, 0.50]
+  expect charges(repriced(no_mug, confirmed, sample_rates())) == [4, 0, 5, 0.50]
+  expect repriced(emptied, confirmed, sample_rates()).total() == 0
+}
