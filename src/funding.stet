@@ -43,6 +43,22 @@ pub spec fn Funding.cover(self, at: Moment) -> Amount {
   on_gift_cards(@gift_cards) + on_cards(@charges) + held(@holds, at)
 }
 
+// It has a card to ask, or else it's enough once the gift cards' balances are spent.
+pub spec fn Funding.can_pay(self, total: Amount, at: Moment) -> Bool {
+  @card is not none or @cover(at) + balances(@gift_cards) >= total
+}
+
+// It's all or part of one of those holds, and expires when that does.
+pub spec fn Hold.is_left_of(self, holds: [Hold]) -> Bool {
+  any whole in holds {
+    whole.id == @id and whole.expires == @expires and whole.amount >= @amount
+  }
+}
+
+pub spec fn balances(gift_cards: [GiftCard]) -> Amount {
+  gift_cards.sum(gift_card => gift_card.balance)
+}
+
 pub spec fn on_gift_cards(gift_cards: [GiftCard]) -> Amount {
   gift_cards.sum(gift_card => gift_card.charged)
 }

@@ -1,6 +1,6 @@
 // Plans the payment steps that make an order's funding match a new total.
 import json { Json }
-import ./funding { Charge, Funding, GiftCard, Hold, held, on_cards, on_gift_cards }
+import ./funding { Charge, Funding, GiftCard, Hold, balances, held, on_cards, on_gift_cards }
 import ./money { Amount, Money }
 
 pub type ReversalAction = release_hold | refund_charge | refund_gift_card
@@ -46,8 +46,13 @@ pub fn plan(before: Funding, total: Money, terms: Terms) -> Plan? {
     every step in made.requests { step.action == :charge_gift_card or step.id == terms.new_id }
   }
 
-  claim if before.card is not none or before.cover(terms.cover_until) >= total {
-    result is not none
+  claim (result is not none) == before.can_pay(total, terms.cover_until)
+  claim if result is some(made) { made.funding.card == before.card }
+  claim if result is some(made) {
+    every hold in made.funding.holds {
+      hold.is_left_of(before.holds)
+        or (hold.id == terms.new_id and hold.expires == terms.new_hold_expires)
+    }
   }
 
   var unpaid: Money = total, reversals = List<Reversal>()
@@ -111,6 +116,7 @@ fn keep_gift_cards(
 ) -> List<GiftCard> {
   claim on_gift_cards(result) == min(on_gift_cards(gift_cards), old unpaid)
   claim unpaid == old unpaid - on_gift_cards(result)
+  claim unpaid == 0 or balances(result) == balances(gift_cards)
   claim given_back(reversals)
     == given_back(old reversals) + on_gift_cards(gift_cards) - on_gift_cards(result)
 
@@ -151,6 +157,7 @@ fn keep_holds(
   edit reversals: List<Reversal>,
 ) -> List<Hold> {
   claim held(result, terms.now) == min(held(holds, terms.cover_until), old unpaid)
+  claim every hold in result { hold.is_left_of(holds) }
   claim held(result, terms.cover_until) == held(result, terms.now)
   claim unpaid == old unpaid - held(result, terms.now)
   claim given_back(reversals)
@@ -172,7 +179,7 @@ fn keep_holds(
 }
 
 fn draw_gift_cards(edit gift_cards: List<GiftCard>, edit unpaid: Money) -> List<Request> {
-  claim unpaid <= old unpaid
+  claim unpaid == max(old unpaid - balances(old gift_cards), 0)
   claim every step in result { step.action == :charge_gift_card }
   claim on_gift_cards(gift_cards) == on_gift_cards(old gift_cards) + old unpaid - unpaid
   claim taken(result) == old unpaid - unpaid

@@ -78,7 +78,11 @@ pub fn revise(order: Order, request: EditRequest, tables: Rates) -> Revision {
     )
   }
 
-  claim if succeeds { identical(result.fallback.original.order, order) }
+  claim if succeeds {
+    has_true_expiries(result.revised.order.funding, order.funding, request)
+  }
+
+  claim if succeeds { falls_back_on(result.fallback, order, request.now) }
 
   if repeated_id(order.funding, request.id) is some(id) { fail BadFunding.repeated_id(id) }
   original_total = order.total()
@@ -108,7 +112,28 @@ spec fn is_covered(confirmation: Confirmation, now: Moment) -> Bool {
     and (order.ships_by < now or order.funding.cover(order.ships_by) == order.cost())
 }
 
+// No hold is recorded as lasting longer than the bank keeps it, which the cover relies on.
+spec fn has_true_expiries(after: Funding, before: Funding, request: EditRequest) -> Bool {
+  every hold in after.holds {
+    hold.is_left_of(before.holds)
+      or (hold.id == request.id
+        and (hold.expires - request.now).micros() <= request.hold_hours * 3_600_000_000)
+  }
+}
+
+// It's the order as it was supplied, with its whole cost, and what its funding won't pay of that.
+spec fn falls_back_on(fallback: Fallback, order: Order, now: Moment) -> Bool {
+  identical(fallback.original.order, order)
+    and fallback.original.total == order.cost()
+    and fallback.uncovered == max(order.cost() - order.funding.cover(max(now, order.ships_by)), 0)
+}
+
 fn terms_for(order: Order, request: EditRequest) -> Terms {
+  claim result.now == request.now and result.new_id == request.id
+  claim result.cover_until
+    == if order.ships_by < request.now { request.now } else { order.ships_by }
+  claim result.new_hold_expires == request.now + 1h * request.hold_hours
+
   Terms {
     now: request.now,
     cover_until: max(request.now, order.ships_by),
