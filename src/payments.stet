@@ -22,6 +22,10 @@ pub Request is Json
 pub Reversal is Json
 
 pub fn Request.undone(self) -> Reversal {
+  claim result.id == @id and result.amount == @amount
+  claim (result.action == :release_hold) == (@action == :hold_card)
+  claim (result.action == :refund_charge) == (@action == :charge_card)
+
   Reversal { action: @action.undo, id: @id, amount: @amount }
 }
 
@@ -44,6 +48,10 @@ pub fn plan(before: Funding, total: Money, terms: Terms) -> Plan? {
   claim if result is some(made) { adds_up(before, made.requests, made.reversals, total, terms) }
   claim if result is some(made) {
     every step in made.requests { step.action == :charge_gift_card or step.id == terms.new_id }
+  }
+
+  claim if result is some(made) {
+    books_agree(before, made.requests, made.reversals, made.funding, terms.now)
   }
 
   claim (result is not none) == before.can_pay(total, terms.cover_until)
@@ -95,6 +103,56 @@ pub spec fn adds_up(
     and taken(requests) == max(missing, 0)
 }
 
+// Payment by payment, making the steps turns the old funding into the new. So a step can't name the
+// wrong hold, charge or gift card, or be of the wrong kind.
+pub spec fn books_agree(
+  before: Funding,
+  requests: [Request],
+  reversals: [Reversal],
+  after: Funding,
+  now: Moment,
+) -> Bool {
+  every id: Text {
+    held_under(after.holds, id, now)
+        == held_under(before.holds, id, now)
+          + taken_by(requests, :hold_card, id)
+          - given_back_by(reversals, :release_hold, id)
+      and charged_under(after.charges, id)
+        == charged_under(before.charges, id)
+          + taken_by(requests, :charge_card, id)
+          - given_back_by(reversals, :refund_charge, id)
+      and spent_from(after.gift_cards, id)
+        == spent_from(before.gift_cards, id)
+          + taken_by(requests, :charge_gift_card, id)
+          - given_back_by(reversals, :refund_gift_card, id)
+      and worth_of(after.gift_cards, id) == worth_of(before.gift_cards, id)
+  }
+}
+
+spec fn taken_by(requests: [Request], action: RequestAction, id: Text) -> Amount {
+  requests.sum(step => if step.action == action and step.id == id { step.amount } else { 0 })
+}
+
+spec fn given_back_by(reversals: [Reversal], action: ReversalAction, id: Text) -> Amount {
+  reversals.sum(step => if step.action == action and step.id == id { step.amount } else { 0 })
+}
+
+spec fn held_under(holds: [Hold], id: Text, at: Moment) -> Amount {
+  holds.sum(hold => if hold.id == id and at < hold.expires { hold.amount } else { 0 })
+}
+
+spec fn charged_under(charges: [Charge], id: Text) -> Amount {
+  charges.sum(charge => if charge.id == id { charge.amount } else { 0 })
+}
+
+spec fn spent_from(gift_cards: [GiftCard], id: Text) -> Amount {
+  gift_cards.sum(card => if card.id == id { card.charged } else { 0 })
+}
+
+spec fn worth_of(gift_cards: [GiftCard], id: Text) -> Amount {
+  gift_cards.sum(card => if card.id == id { card.charged + card.balance } else { 0 })
+}
+
 pub spec fn taken(requests: [Request]) -> Amount { requests.sum(step => step.amount) }
 pub spec fn given_back(reversals: [Reversal]) -> Amount { reversals.sum(step => step.amount) }
 
@@ -119,6 +177,18 @@ fn keep_gift_cards(
   claim unpaid == 0 or balances(result) == balances(gift_cards)
   claim given_back(reversals)
     == given_back(old reversals) + on_gift_cards(gift_cards) - on_gift_cards(result)
+  claim every action: ReversalAction {
+    every id: Text {
+      given_back_by(reversals, action, id) - given_back_by(old reversals, action, id)
+        == if action == :refund_gift_card {
+          spent_from(gift_cards, id) - spent_from(result, id)
+        } else {
+          0
+        }
+    }
+  }
+
+  claim every id: Text { worth_of(result, id) == worth_of(gift_cards, id) }
 
   var kept = List<GiftCard>()
   for gift_card in gift_cards {
@@ -139,6 +209,16 @@ fn keep_charges(
   claim on_cards(result) == min(on_cards(charges), old unpaid)
   claim unpaid == old unpaid - on_cards(result)
   claim given_back(reversals) == given_back(old reversals) + on_cards(charges) - on_cards(result)
+  claim every action: ReversalAction {
+    every id: Text {
+      given_back_by(reversals, action, id) - given_back_by(old reversals, action, id)
+        == if action == :refund_charge {
+          charged_under(charges, id) - charged_under(result, id)
+        } else {
+          0
+        }
+    }
+  }
 
   var kept = List<Charge>()
   for charge in charges {
@@ -162,6 +242,16 @@ fn keep_holds(
   claim unpaid == old unpaid - held(result, terms.now)
   claim given_back(reversals)
     == given_back(old reversals) + held(holds, terms.now) - held(result, terms.now)
+  claim every action: ReversalAction {
+    every id: Text {
+      given_back_by(reversals, action, id) - given_back_by(old reversals, action, id)
+        == if action == :release_hold {
+          held_under(holds, id, terms.now) - held_under(result, id, terms.now)
+        } else {
+          0
+        }
+    }
+  }
 
   var kept = List<Hold>()
   for hold in holds {
@@ -183,6 +273,11 @@ fn draw_gift_cards(edit gift_cards: List<GiftCard>, edit unpaid: Money) -> List<
   claim every step in result { step.action == :charge_gift_card }
   claim on_gift_cards(gift_cards) == on_gift_cards(old gift_cards) + old unpaid - unpaid
   claim taken(result) == old unpaid - unpaid
+  claim every id: Text {
+    spent_from(gift_cards, id)
+        == spent_from(old gift_cards, id) + taken_by(result, :charge_gift_card, id)
+      and worth_of(gift_cards, id) == worth_of(old gift_cards, id)
+  }
 
   var requests = List<Request>()
   for edit gift_card in gift_cards {

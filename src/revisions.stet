@@ -5,7 +5,7 @@ import ./edits { Edit }
 import ./funding { Funding }
 import ./money { Money }
 import ./orders { Order }
-import ./payments { Request, Reversal, Terms, adds_up, covers }
+import ./payments { Request, Reversal, Terms, adds_up, books_agree, covers }
 import ./rates { Rates }
 
 pub data EditRequest {
@@ -75,6 +75,12 @@ pub fn revise(order: Order, request: EditRequest, tables: Rates) -> Revision {
       result.reversals,
       result.revised.total,
       terms_for(order, request),
+    )
+  }
+
+  claim if succeeds {
+    books_agree(
+      order.funding, result.requests, result.reversals, result.revised.order.funding, request.now,
     )
   }
 
