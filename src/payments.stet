@@ -54,6 +54,7 @@ pub fn plan(before: Funding, total: Money, terms: Terms) -> Plan? {
     books_agree(before, made.requests, made.reversals, made.funding, terms.now)
   }
 
+  claim if result is some(made) { keeps_priorities(before, made.funding, total, terms) }
   claim (result is not none) == before.can_pay(total, terms.cover_until)
   claim if result is some(made) { made.funding.card == before.card }
   claim if result is some(made) {
@@ -101,6 +102,17 @@ pub spec fn adds_up(
   missing = total - before.cover(terms.cover_until)
   before.cover(terms.now) + taken(requests) - given_back(reversals) == total
     and taken(requests) == max(missing, 0)
+}
+
+// The total is paid from what's been collected, gift cards first, then from the holds that will
+// last, and then from the gift cards' balances. The card is only charged if a hold wouldn't last.
+spec fn keeps_priorities(before: Funding, after: Funding, total: Amount, terms: Terms) -> Bool {
+  missing = max(total - before.cover(terms.cover_until), 0)
+  drawn = min(missing, balances(before.gift_cards))
+  charged = if terms.cover_until < terms.new_hold_expires { 0 } else { missing - drawn }
+  left_for_cards = max(total - on_gift_cards(before.gift_cards), 0)
+  on_gift_cards(after.gift_cards) == total - left_for_cards + drawn
+    and on_cards(after.charges) == min(on_cards(before.charges), left_for_cards) + charged
 }
 
 // Payment by payment, making the steps turns the old funding into the new. So a step can't name the
