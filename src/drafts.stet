@@ -1,10 +1,12 @@
 // Makes a list of edits to an order, and accepts or refuses each in turn.
+part proofs/drafts
+
 import json { Json }
-import ./edits { Edit, Refusal }
+import ./edits { Edit, Refusal, is_made }
 import ./money
-import ./orders { Order, Parcel }
+import ./orders { Address, Order, Parcel }
 import ./payments { Terms }
-import ./pricing { same_item }
+import ./pricing { charges_nothing_for_removed, differs_only_in_charges, is_priced, same_item }
 import ./rates { Rates }
 
 // The refusal is none if the edit was accepted.
@@ -22,12 +24,17 @@ pub fn draft(confirmed: Order, changes: [Edit], tables: Rates, terms: Terms) -> 
   claim result.verdicts.map(verdict => verdict.change) == changes
   claim only_accepted_edits(confirmed, result.order, result.verdicts)
   claim respects_packing(confirmed, result.order)
+  claim is_edited(confirmed, result.order, result.verdicts, tables)
   claim identical(result.order, Order { ..confirmed, parcels: result.order.parcels })
 
   var order = copy confirmed, verdicts = List<Verdict>()
   for change in changes {
+    invariant is_edited(confirmed, order, verdicts, tables)
+
+    spec before = order
     var refusal: Refusal? = none
     make_edit(edit order, change, confirmed, tables, terms) catch reason { refusal = reason }
+    proof one_more_verdict(confirmed, before, order, verdicts, Verdict { change, refusal }, tables)
     verdicts.push(Verdict { change, refusal })
   }
 
@@ -44,6 +51,63 @@ pub spec fn only_accepted_edits(before: Order, after: Order, verdicts: [Verdict]
           or any verdict in verdicts { verdict.edited(id) and verdict.change.names_line(line) }
       }
   }
+}
+
+// Each parcel is what the accepted edits ask for, with the shipping and taxes that are due on that.
+pub spec fn is_edited(confirmed: Order, order: Order, verdicts: [Verdict], tables: Rates) -> Bool {
+  every id: Text { order.parcels.has(id) == confirmed.parcels.has(id) }
+    and every id, was in confirmed.parcels {
+      order.parcels.get(id) is some(parcel)
+        and is_as_asked(parcel, id, was, verdicts)
+        and is_priced(parcel, was, tables)
+        and charges_nothing_for_removed(parcel, was)
+    }
+}
+
+// The address, and each item's size and quantity, are the last that were asked for and accepted.
+// Each size costs and weighs what it did when it was confirmed, and only the charges differ
+// otherwise.
+spec fn is_as_asked(parcel: Parcel, id: Text, was: Parcel, verdicts: [Verdict]) -> Bool {
+  parcel.status == was.status
+    and parcel.service == was.service
+    and parcel.address == last_address(verdicts, id, was.address)
+    and every line_id: Text { parcel.lines.has(line_id) == was.lines.has(line_id) }
+    and every line_id, first in was.lines {
+      parcel.lines.get(line_id) is some(line)
+        and line.size == last_size(verdicts, id, line_id, first.size)
+        and line.quantity == last_quantity(verdicts, id, line_id, first.quantity)
+        and line.is_same_product(first)
+    }
+}
+
+spec fn last_address(verdicts: [Verdict], id: Text, confirmed: Address) -> Address {
+  last = verdicts.last() else return confirmed
+  if last.refusal is none and last.change is :address(new) and new.parcel == id { return new.to }
+  last_address(verdicts[..verdicts.size - 1], id, confirmed)
+}
+
+spec fn last_size(verdicts: [Verdict], id: Text, line_id: Text, confirmed: Text) -> Text {
+  last = verdicts.last() else return confirmed
+  if last.refusal is none
+      and last.change is :size(new)
+      and new.parcel == id
+      and new.line == line_id {
+    return new.to
+  }
+
+  last_size(verdicts[..verdicts.size - 1], id, line_id, confirmed)
+}
+
+spec fn last_quantity(verdicts: [Verdict], id: Text, line_id: Text, confirmed: u32) -> u32 {
+  last = verdicts.last() else return confirmed
+  if last.refusal is none
+      and last.change is :quantity(new)
+      and new.parcel == id
+      and new.line == line_id {
+    return new.to
+  }
+
+  last_quantity(verdicts[..verdicts.size - 1], id, line_id, confirmed)
 }
 
 spec fn Verdict.edited(self, parcel_id: Text) -> Bool {
@@ -64,6 +128,7 @@ pub spec fn respects_packing(before: Order, after: Order) -> Bool {
 fn make_edit(edit order: Order, change: Edit, confirmed: Order, tables: Rates, terms: Terms)
     fails Refusal {
   claim if fails { identical(order, old order) }
+  claim if succeeds { is_one_edit(change, old order, order, confirmed, tables) }
 
   id = change.parcel_id()
   parcel = order.parcels.get(id) else fail :no_such_parcel

@@ -54,6 +54,14 @@ pub spec fn Line.offer(self, size: Text) -> Offer? {
   Offer { unit_price: @unit_price, unit_grams: @unit_grams }
 }
 
+// They differ at most in size, quantity and tax. Each size costs and weighs the same in both.
+pub spec fn Line.is_same_product(self, other: Line) -> Bool {
+  @name == other.name
+    and @tax_category == other.tax_category
+    and @max_quantity == other.max_quantity
+    and every size: Text { @offer(size) == other.offer(size) }
+}
+
 pub spec fn Line.cost(self) -> Amount { @unit_price * @quantity + @tax }
 
 pub spec fn Parcel.cost(self) -> Amount {

@@ -1,6 +1,6 @@
 // The library's entry point. It reads no clock and moves no money: it says what to do.
 import json { Json }
-import ./drafts { Verdict, only_accepted_edits, respects_packing }
+import ./drafts { Verdict, is_edited, only_accepted_edits, respects_packing }
 import ./edits { Edit }
 import ./funding { Funding }
 import ./money { Money }
@@ -59,15 +59,22 @@ pub fn revise(order: Order, request: EditRequest, tables: Rates) -> Revision {
     result.verdicts.map(verdict => verdict.change) == request.edits
   }
 
+  claim if succeeds {
+    is_edited(order, result.revised.order, result.verdicts, tables)
+  }
+
   claim if succeeds { respects_packing(order, result.revised.order) }
   claim if succeeds {
     only_accepted_edits(order, result.revised.order, result.verdicts)
   }
 
   claim if succeeds {
-    is_covered(result.revised, request.now) and result.revised.order.ships_by == order.ships_by
+    result.revised.order.id == order.id
+      and result.revised.order.ships_by == order.ships_by
+      and result.revised.order.funding.card == order.funding.card
   }
 
+  claim if succeeds { is_covered(result.revised, request.now) }
   claim if succeeds {
     adds_up(
       order.funding,
