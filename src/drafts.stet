@@ -2,11 +2,14 @@
 part proofs/drafts
 
 import json { Json }
-import ./edits { Edit, Refusal, is_made }
-import ./money
+import ./edits { Edit, Refusal, is_made, objection }
+import ./funding { Funding }
+import ./money { Amount, max_amount }
 import ./orders { Address, Order, Parcel }
 import ./payments { Terms }
-import ./pricing { charges_nothing_for_removed, differs_only_in_charges, is_priced, same_item }
+import ./pricing {
+  charges_nothing_for_removed, differs_only_in_charges, is_priced, missing_rate, same_item,
+}
 import ./rates { Rates }
 
 // The refusal is none if the edit was accepted.
@@ -25,16 +28,38 @@ pub fn draft(confirmed: Order, changes: [Edit], tables: Rates, terms: Terms) -> 
   claim only_accepted_edits(confirmed, result.order, result.verdicts)
   claim respects_packing(confirmed, result.order)
   claim is_edited(confirmed, result.order, result.verdicts, tables)
+  claim if confirmed.cost() <= max_amount {
+    are_fair(result.verdicts, confirmed, tables, terms.cover_until)
+  }
+
+  claim if confirmed.cost() <= max_amount { result.order.cost() <= max_amount }
+  claim identical(result.order, confirmed)
+    or confirmed.funding.can_pay(result.order.cost(), terms.cover_until)
   claim identical(result.order, Order { ..confirmed, parcels: result.order.parcels })
 
   var order = copy confirmed, verdicts = List<Verdict>()
   for change in changes {
     invariant is_edited(confirmed, order, verdicts, tables)
+    invariant identical(order, Order { ..confirmed, parcels: order.parcels })
+    invariant if confirmed.cost() <= max_amount {
+      are_fair(verdicts, confirmed, tables, terms.cover_until)
+    }
 
     spec before = order
     var refusal: Refusal? = none
     make_edit(edit order, change, confirmed, tables, terms) catch reason { refusal = reason }
     proof one_more_verdict(confirmed, before, order, verdicts, Verdict { change, refusal }, tables)
+    proof if confirmed.cost() <= max_amount {
+      one_more_fair(
+        confirmed,
+        before,
+        verdicts,
+        Verdict { change, refusal },
+        tables,
+        terms.cover_until,
+      )
+    }
+
     verdicts.push(Verdict { change, refusal })
   }
 
@@ -110,6 +135,53 @@ spec fn last_quantity(verdicts: [Verdict], id: Text, line_id: Text, confirmed: u
   last_quantity(verdicts[..verdicts.size - 1], id, line_id, confirmed)
 }
 
+// Each verdict is the right one for the order as the earlier accepted edits left it.
+pub spec fn are_fair(verdicts: [Verdict], confirmed: Order, tables: Rates, until: Moment) -> Bool {
+  every at, verdict in verdicts {
+    any order: Order {
+      identical(order.funding, confirmed.funding)
+        and is_edited(confirmed, order, verdicts[..at], tables)
+        and is_fair(verdict.change, verdict.refusal, order, confirmed, tables, until)
+    }
+  }
+}
+
+// The refusal is the first reason that there is against the edit, and is none if there's no reason.
+spec fn is_fair(
+  change: Edit,
+  refusal: Refusal?,
+  order: Order,
+  confirmed: Order,
+  tables: Rates,
+  until: Moment,
+) -> Bool {
+  opaque
+  parcel = order.parcels.get(change.parcel_id()) else return refusal == :no_such_parcel
+  was = confirmed.parcels.get(change.parcel_id()) else return false
+  if objection(parcel, change) is some(reason) { return refusal == reason }
+
+  any edited: Parcel {
+    is_made(change, parcel, edited)
+      and if edited.goods() > max_amount {
+        refusal == :too_large
+      } else if missing_rate(edited, was, tables) is some(reason) {
+        refusal == reason
+      } else {
+        any priced: Parcel {
+          differs_only_in_charges(edited, priced)
+            and is_priced(priced, was, tables)
+            and refusal
+              == why_unpayable(order.cost() - parcel.cost() + priced.cost(), order.funding, until)
+        }
+      }
+  }
+}
+
+spec fn why_unpayable(total: Amount, paid: Funding, until: Moment) -> Refusal? {
+  if total > max_amount { return :too_large }
+  if paid.can_pay(total, until) { none } else { :needs_card }
+}
+
 spec fn Verdict.edited(self, parcel_id: Text) -> Bool {
   @refusal is none and @change.parcel_id() == parcel_id
 }
@@ -128,15 +200,29 @@ pub spec fn respects_packing(before: Order, after: Order) -> Bool {
 fn make_edit(edit order: Order, change: Edit, confirmed: Order, tables: Rates, terms: Terms)
     fails Refusal {
   claim if fails { identical(order, old order) }
+  claim if confirmed.cost() <= max_amount {
+    if fails reason {
+      is_fair(change, reason, old order, confirmed, tables, terms.cover_until)
+    } else {
+      is_fair(change, none, old order, confirmed, tables, terms.cover_until)
+    }
+  }
+
   claim if succeeds { is_one_edit(change, old order, order, confirmed, tables) }
 
   id = change.parcel_id()
   parcel = order.parcels.get(id) else fail :no_such_parcel
   was = confirmed.parcels.get(id) else panic("no edit adds a parcel")
 
+  prove if confirmed.cost() <= max_amount { was.goods() <= max_amount } by {
+    goods_are_part_of_cost(confirmed, id)
+  }
+
+  edited = edits.applied(parcel, change)
   var candidate = copy order
   total = {
-    candidate.parcels[id] = pricing.repriced(edits.applied(parcel, change), was, tables)
+    candidate.parcels[id] = pricing.repriced(edited, was, tables)
+    prove candidate.cost() == order.cost() - parcel.cost() + candidate.parcels[id].cost()
     candidate.total()
   } catch money.TooLarge(_) {
     fail :too_large

@@ -1,6 +1,6 @@
 // The library's entry point. It reads no clock and moves no money: it says what to do.
 import json { Json }
-import ./drafts { Verdict, is_edited, only_accepted_edits, respects_packing }
+import ./drafts { Verdict, are_fair, is_edited, only_accepted_edits, respects_packing }
 import ./edits { Edit }
 import ./funding { Funding }
 import ./money { Money }
@@ -61,6 +61,10 @@ pub fn revise(order: Order, request: EditRequest, tables: Rates) -> Revision {
 
   claim if succeeds {
     is_edited(order, result.revised.order, result.verdicts, tables)
+  }
+
+  claim if succeeds {
+    are_fair(result.verdicts, order, tables, max(request.now, order.ships_by))
   }
 
   claim if succeeds { respects_packing(order, result.revised.order) }

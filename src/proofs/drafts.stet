@@ -40,3 +40,23 @@ proof fn one_more_verdict(
 
   claim is_edited(confirmed, after, verdicts + [verdict], tables)
 }
+
+proof fn one_more_fair(
+  confirmed: Order,
+  order: Order,
+  verdicts: [Verdict],
+  verdict: Verdict,
+  tables: Rates,
+  until: Moment,
+) {
+  require are_fair(verdicts, confirmed, tables, until)
+  require identical(order.funding, confirmed.funding), is_edited(confirmed, order, verdicts, tables)
+  require is_fair(verdict.change, verdict.refusal, order, confirmed, tables, until)
+  claim are_fair(verdicts + [verdict], confirmed, tables, until)
+
+  prove every at in 0..=verdicts.size { (verdicts + [verdict])[..at] == verdicts[..at] }
+}
+
+proof fn goods_are_part_of_cost(order: Order, id: Text) {
+  claim if order.parcels.get(id) is some(parcel) { parcel.goods() <= parcel.cost() <= order.cost() }
+}
