@@ -45,22 +45,22 @@ pub fn draft(confirmed: Order, changes: [Edit], tables: Rates, terms: Terms) -> 
       are_fair(verdicts, confirmed, tables, terms.cover_until)
     }
 
+    // The prover can find these three, but they make its search much shorter.
+    invariant has_nothing_new(order, confirmed)
+    invariant confirmed.cost() > max_amount or order.cost() <= max_amount
+    invariant identical(order, confirmed)
+      or confirmed.funding.can_pay(order.cost(), terms.cover_until)
+
     spec before = order
     var refusal: Refusal? = none
     make_edit(edit order, change, confirmed, tables, terms) catch reason { refusal = reason }
-    proof one_more_verdict(confirmed, before, order, verdicts, Verdict { change, refusal }, tables)
+    verdict = Verdict { change, refusal }
+    proof one_more_verdict(confirmed, before, order, verdicts, verdict, tables)
     proof if confirmed.cost() <= max_amount {
-      one_more_fair(
-        confirmed,
-        before,
-        verdicts,
-        Verdict { change, refusal },
-        tables,
-        terms.cover_until,
-      )
+      one_more_fair(confirmed, before, verdicts, verdict, tables, terms.cover_until)
     }
 
-    verdicts.push(Verdict { change, refusal })
+    verdicts.push(verdict)
   }
 
   Draft { order, verdicts }
@@ -199,7 +199,13 @@ pub spec fn respects_packing(before: Order, after: Order) -> Bool {
 
 fn make_edit(edit order: Order, change: Edit, confirmed: Order, tables: Rates, terms: Terms)
     fails Refusal {
+  proved require has_nothing_new(order, confirmed)
+  claim never panics
   claim if fails { identical(order, old order) }
+  claim if succeeds {
+    order.cost() <= max_amount and order.funding.can_pay(order.cost(), terms.cover_until)
+  }
+
   claim if confirmed.cost() <= max_amount {
     if fails reason {
       is_fair(change, reason, old order, confirmed, tables, terms.cover_until)

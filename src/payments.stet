@@ -106,7 +106,7 @@ pub spec fn adds_up(
 
 // The total is paid from what's been collected, gift cards first, then from the holds that will
 // last, and then from the gift cards' balances. The card is only charged if a hold wouldn't last.
-spec fn keeps_priorities(before: Funding, after: Funding, total: Amount, terms: Terms) -> Bool {
+pub spec fn keeps_priorities(before: Funding, after: Funding, total: Amount, terms: Terms) -> Bool {
   missing = max(total - before.cover(terms.cover_until), 0)
   drawn = min(missing, balances(before.gift_cards))
   charged = if terms.cover_until < terms.new_hold_expires { 0 } else { missing - drawn }

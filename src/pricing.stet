@@ -40,6 +40,8 @@ pub spec fn same_item(a: Parcel, b: Parcel, line_id: Text) -> Bool {
 // Each charge stays as it was confirmed unless something that it depends on has changed. So a new
 // table doesn't reach what the shopper left alone, and edits that cancel out cost nothing.
 pub fn repriced(edited: Parcel, confirmed: Parcel, tables: Rates) -> Parcel {
+  proved require every id, _ in edited.lines { confirmed.lines.has(id) }
+  claim never panics
   claim if succeeds { differs_only_in_charges(edited, result) }
   claim if succeeds { is_priced(result, confirmed, tables) }
   claim if succeeds { charges_nothing_for_removed(result, confirmed) }

@@ -5,7 +5,7 @@ import ./edits { Edit }
 import ./funding { Funding }
 import ./money { Money }
 import ./orders { Order }
-import ./payments { Request, Reversal, Terms, adds_up, books_agree, covers }
+import ./payments { Request, Reversal, Terms, adds_up, books_agree, covers, keeps_priorities }
 import ./rates { Rates }
 
 pub data EditRequest {
@@ -55,6 +55,18 @@ pub BadFunding is Shown {
 // Decides each edit, and plans the payment for those that are accepted. With no edits, it just
 // renews the order's expiring holds. It fails only if the order can't be used as it was supplied.
 pub fn revise(order: Order, request: EditRequest, tables: Rates) -> Revision {
+  claim never panics
+  claim terminates
+  claim if not has_distinct_ids(order.funding, request.id) {
+    fails BadFunding.repeated_id(_)
+  } else if order.cost() > money.max_amount {
+    fails money.TooLarge
+  } else if order.funding.can_pay(order.cost(), max(request.now, order.ships_by)) {
+    succeeds
+  } else {
+    succeeds or fails BadFunding.no_card  // The edits may make it cheap enough.
+  }
+
   claim if succeeds {
     result.verdicts.map(verdict => verdict.change) == request.edits
   }
@@ -92,6 +104,15 @@ pub fn revise(order: Order, request: EditRequest, tables: Rates) -> Revision {
   claim if succeeds {
     books_agree(
       order.funding, result.requests, result.reversals, result.revised.order.funding, request.now,
+    )
+  }
+
+  claim if succeeds {
+    keeps_priorities(
+      order.funding,
+      result.revised.order.funding,
+      result.revised.total,
+      terms_for(order, request),
     )
   }
 
@@ -162,9 +183,7 @@ fn terms_for(order: Order, request: EditRequest) -> Terms {
 // A step names a payment by its kind and its id, so that has to pick out just one. A hold that's
 // partly collected may share its id with the charge.
 fn repeated_id(paid: Funding, new_id: Str) -> Text? {
-  claim if result is none {
-    every hold in paid.holds { hold.id != new_id }
-  }
+  claim (result is none) == has_distinct_ids(paid, new_id)
 
   if paid.holds.any(hold => hold.id == new_id) or paid.charges.any(charge => charge.id == new_id) {
     return new_id
@@ -176,11 +195,27 @@ fn repeated_id(paid: Funding, new_id: Str) -> Text? {
 }
 
 fn first_repeat(ids: [Text]) -> Text? {
+  claim (result is none) == are_distinct(ids)
+
   var seen = Set<Text>()
-  for id in ids {
+  for at, id in ids {
+    invariant every other: Text { seen.has(other) == ids[..at].has(other) }
+
     if seen.has(id) { return id }
     seen.add(id)
   }
 
   none
+}
+
+spec fn has_distinct_ids(paid: Funding, new_id: Text) -> Bool {
+  every hold in paid.holds { hold.id != new_id }
+    and every charge in paid.charges { charge.id != new_id }
+    and are_distinct(paid.gift_cards.map(gift_card => gift_card.id))
+    and are_distinct(paid.charges.map(charge => charge.id))
+    and are_distinct(paid.holds.map(hold => hold.id))
+}
+
+spec fn are_distinct(ids: [Text]) -> Bool {
+  every at, id in ids { not ids[..at].has(id) }
 }

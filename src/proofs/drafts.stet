@@ -60,3 +60,9 @@ proof fn one_more_fair(
 proof fn goods_are_part_of_cost(order: Order, id: Text) {
   claim if order.parcels.get(id) is some(parcel) { parcel.goods() <= parcel.cost() <= order.cost() }
 }
+
+spec fn has_nothing_new(order: Order, confirmed: Order) -> Bool {
+  every id, parcel in order.parcels {
+    confirmed.parcels.get(id) is some(was) and every line, _ in parcel.lines { was.lines.has(line) }
+  }
+}
