@@ -1,15 +1,17 @@
 // Edits one order again and again, and carries each plan out at a bank that keeps its own books.
+// Between visits, the warehouse packs and ships parcels, and the retailer collects holds.
 import ./edits { Edit }
 import ./funding { Charge, Funding, GiftCard, Hold }
 import ./money { Amount, Money }
-import ./orders { Order, Status }
+import ./orders { Line, Order, Parcel, Status }
 import ./payments { Request, Reversal }
-import ./revisions { EditRequest, Revision }
+import ./revisions { BadFunding, EditRequest, Revision }
 import ./samples { address_in, day, recount, redirect, resize, sample_order, sample_rates }
 import ./settling { Answer }
 
 type Bank {
   today: Int = 7,
+  has_card: Bool,
   balances: Map<Text, Amount> = Map(),
   spent: Map<Text, Amount> = Map(),  // From each gift card.
   charges: Map<Text, Amount> = Map(),
@@ -17,7 +19,7 @@ type Bank {
 }
 
 fn Bank.new(paid: Funding, today: Int) -> Bank {
-  var bank = Bank { today }
+  var bank = Bank { today, has_card: paid.card is not none }
   for gift_card in paid.gift_cards {
     bank.balances[gift_card.id] = gift_card.balance
     bank.spent[gift_card.id] = gift_card.charged
@@ -41,10 +43,11 @@ fn Bank.worth(self, on_day: Int) -> Amount {
     + @holds.values().filter(hold => hold.1 > day(on_day)).sum(hold => hold.0)
 }
 
-fn Bank.approve(edit self, step: Request) {
+fn Bank.approve(edit self, step: Request, hold_days: Int) {
   expect step.amount > 0
+  expect @has_card or step.action == :charge_gift_card
   match step.action {
-    :hold_card => @holds[step.id] = (step.amount, day(@today + 7))
+    :hold_card => @holds[step.id] = (step.amount, day(@today + hold_days))
     :charge_card => @charges[step.id] = step.amount
     :charge_gift_card => {
       deduct(edit @balances[step.id], step.amount)
@@ -66,6 +69,21 @@ fn Bank.reverse(edit self, step: Reversal) {
   @close_finished()
 }
 
+// Turns the order's first hold that's still valid into a charge, in both sets of books.
+fn Bank.collect(edit self, edit paid: Funding) {
+  at = paid.holds.find_where(hold => @holds.has(hold.id)) else return
+  Hold { id, amount, .. } = paid.holds.remove(at)
+  paid.charges.push(Charge { id, amount })
+  deduct(edit @holds[id].0, amount)
+  @charges[id] = amount
+  @close_finished()
+}
+
+// Whether it could pay that much on that day, with its card or by emptying its gift cards.
+fn Bank.can_pay(self, total: Amount, on_day: Int) -> Bool {
+  @has_card or @worth(on_day) + @balances.values().sum() >= total
+}
+
 fn deduct(edit account: Amount, amount: Amount) {
   expect 0 < amount <= account
   account -= amount
@@ -82,15 +100,15 @@ fn bill(order: Order) -> Amount {
   total
 }
 
-// Approves that many requests and declines the next. Returns the order that stands.
-fn Bank.settle(edit self, order: Order, revision: Revision, approvals: Int, ships: Int) -> Order {
+// Approves the visit's number of requests and declines the next. Returns the order that stands.
+fn Bank.settle(edit self, order: Order, revision: Revision, visit: Visit, ships: Int) -> Order {
   before = copy self
   var answers = List<Answer>()
   loop {
     match settling.next(revision, answers) {
-      :ask(_) if answers.size == approvals => answers.push(:declined)
+      :ask(_) if answers.size == visit.approvals => answers.push(:declined)
       :ask(request) => {
-        @approve(request)
+        @approve(request, visit.hold_days)
         answers.push(:approved)
       }
       :confirm(outcome) => {
@@ -103,6 +121,7 @@ fn Bank.settle(edit self, order: Order, revision: Revision, approvals: Int, ship
       :fall_back(outcome) => {
         for step in outcome.reversals { @reverse(step) }
         expect self == before and outcome.confirmation.order == order
+        expect outcome.confirmation.total == bill(order)
         expect revision.fallback.uncovered == max(bill(order) - @worth(ships), 0)
         return order
       }
@@ -112,6 +131,7 @@ fn Bank.settle(edit self, order: Order, revision: Revision, approvals: Int, ship
 
 type Few = u32 where it <= 3
 type Day = Int where 6 <= it <= 16
+type HoldDays = u32 where it <= 10
 type Sum = Money where it <= 120
 
 table Destination | region: Str | postal_code: Str | country: Str {
@@ -129,7 +149,17 @@ table ShirtSize | label: Str {
 }
 
 type Wish = size(ShirtSize) | shirts(Few) | mugs(Few) | move(Destination)
-data Visit { days_later: Few, wishes: List<(Status, Wish)>, approvals: Few }
+
+// The sample's parcels are named for the status that they start with.
+type Progress = advance(Status) | collect
+
+data Visit {
+  days_later: Few,
+  meanwhile: List<Progress>,
+  wishes: List<(Status, Wish)>,
+  hold_days: HoldDays,
+  approvals: Few,
+}
 
 fn edit_for(parcel: Str, wish: Wish) -> Edit {
   match wish {
@@ -143,8 +173,8 @@ fn edit_for(parcel: Str, wish: Wish) -> Edit {
 type Payment = gift_card(Sum, Sum) | charge(Sum) | hold(Sum, Day)
 
 // It may be worth more or less than the order.
-fn funding_of(paid: [Payment]) -> Funding {
-  var made = Funding { card: "visa" }
+fn funding_of(paid: [Payment], has_card: Bool) -> Funding {
+  var made = Funding { card: if has_card { "visa" } else { none } }
   for at, payment in paid {
     id = "payment {at}"
     match payment {
@@ -157,24 +187,108 @@ fn funding_of(paid: [Payment]) -> Funding {
   made
 }
 
+fn advance(edit parcel: Parcel) {
+  parcel.status = if parcel.status == :unpacked { :packed } else { :shipped }
+}
+
+// What's been packed or shipped stays so, and the mug, which has one size, keeps its price.
+fn expect_packing_respected(before: Order, after: Order) {
+  for id, was in before.parcels {
+    parcel = after.parcels[id]
+    expect parcel.status == was.status and parcel.lines["mug"].unit_price == 10
+    if was.status == :shipped { expect parcel == was }
+    if was.status == :packed {
+      for name, line in was.lines { expect Line { ..parcel.lines[name], tax: line.tax } == line }
+    }
+  }
+}
+
+fn run_visits(paid: Funding, ships: Day, visits: [Visit]) -> Order {
+  var order = Order { ..sample_order(), ships_by: day(ships), funding: paid }
+  var bank = Bank(order.funding, 7)
+  for number, visit in visits {
+    bank.today += visit.days_later
+    bank.close_finished()
+    for progress in visit.meanwhile {
+      match progress {
+        :advance(parcel) => advance(edit order.parcels[parcel.name])
+        :collect => bank.collect(edit order.funding)
+      }
+    }
+
+    request = EditRequest {
+      id: "visit {number}",
+      now: day(bank.today),
+      hold_hours: 24 * visit.hold_days,
+      edits: visit.wishes.map(((parcel, wish)) => edit_for(parcel.name, wish)),
+    }
+
+    revision = revisions.revise(order, request, sample_rates()) catch BadFunding.no_card {
+      expect not bank.can_pay(bill(order), ships)
+      continue
+    }
+
+    expect not bank.has_card or revision.verdicts.all(verdict => verdict.refusal != :needs_card)
+    expect_packing_respected(order, revision.revised.order)
+    order = bank.settle(order, revision, visit, ships)
+    expect bank == Bank(order.funding, bank.today)
+  }
+
+  order
+}
+
 test "the bank's books match the order after every visit" (
   paid: [Payment; 4],
   ships: Day,
   visits: List<Visit>,
 ) {
-  var order = Order { ..sample_order(), ships_by: day(ships), funding: funding_of(paid) }
-  var bank = Bank(order.funding, 7)
-  for number, visit in visits {
-    bank.today += visit.days_later
-    bank.close_finished()
+  _ = run_visits(funding_of(paid, has_card: true), ships, visits)
+}
 
-    changes = visit.wishes.map(((status, wish)) => edit_for(status.name, wish))
-    request = EditRequest { ..samples.request_for(changes, bank.today), id: "visit {number}" }
-    revision = revisions.revise(order, request, sample_rates())
-    order = bank.settle(order, revision, visit.approvals, ships)
+// The extra gift card pays for the sample order, so that most runs get as far as their edits.
+test "with no card, only gift cards are asked for more" (
+  paid: [Payment; 2],
+  balance: Sum,
+  ships: Day,
+  visits: List<Visit>,
+) {
+  var without_card = funding_of(paid, has_card: false)
+  without_card.gift_cards.push(GiftCard { id: "gift", charged: 181.50, balance })
+  _ = run_visits(without_card, ships, visits)
+}
 
-    expect bank == Bank(order.funding, bank.today)
-    expect order.parcels["shipped"] == samples.sample_parcel(:shipped)
-    expect order.parcels["unpacked"].lines["mug"].unit_price == 10
+test "with no card, an order is only turned away if it can't be paid for" (
+  paid: [Payment; 4],
+  ships: Day,
+  visits: List<Visit>,
+) {
+  _ = run_visits(funding_of(paid, has_card: false), ships, visits)
+}
+
+test "an edit stays once its parcel is packed and shipped, and later ones come too late" {
+  first = Visit {
+    days_later: 0,
+    meanwhile: [],
+    wishes: [(:unpacked, :size(:extra_large))],
+    hold_days: 3,
+    approvals: 3,
   }
+
+  second = Visit {
+    ..first,
+    days_later: 1,
+    meanwhile: [:advance(:unpacked)],
+    wishes: [(:unpacked, :size(:medium)), (:unpacked, :move(:city))],
+  }
+
+  third = Visit {
+    ..second,
+    meanwhile: [:advance(:unpacked), :collect],
+    wishes: [(:unpacked, :move(:home))],
+  }
+
+  order = run_visits(sample_order().funding, 9, [first, second, third])
+  parcel = order.parcels["unpacked"]
+  expect parcel.status == :shipped and parcel.lines["shirt"].size == "XL"
+  expect parcel.address.region == "NY" and bill(order) == 193.95
 }
