@@ -42,3 +42,10 @@ test "an unknown size or line, or a blank street, is refused" {
   expect applied(unpacked(), recount("hat", 1)) fails :no_such_line
   expect applied(unpacked(), redirect(no_street)) fails :incomplete_address
 }
+
+test "another quantity changes nothing else" {
+  quantity = each(u32(0), 1, 5)
+  var expected = unpacked()
+  expected.lines["shirt"].quantity = quantity
+  expect applied(unpacked(), recount("shirt", quantity)) == expected
+}

@@ -67,3 +67,35 @@ test "the tax on something free is only dropped once it's removed" {
   expect charges(repriced(no_mug, confirmed, sample_rates())) == [4, 0, 5, 0.50]
   expect repriced(emptied, confirmed, sample_rates()).total() == 0
 }
+
+test "another postal code in the same region is a move" {
+  var confirmed = sample_parcel(:unpacked)
+  confirmed.address = address_in("NY", "12207")
+  moved = edits.applied(confirmed, redirect(address_in("NY", "10001")))
+  expect charges(repriced(moved, confirmed, sample_rates())) == [3.55, 0.89, 5, 0.44]
+}
+
+test "a dearer size of the same weight can reach free shipping" {
+  var confirmed = sample_parcel(:unpacked)
+  confirmed.lines["mug"].unit_grams = 2000
+  confirmed.lines["shirt"].other_sizes["L"].unit_price = 45
+  dearer = edits.applied(confirmed, resize("L"))
+  expect charges(repriced(dearer, confirmed, sample_rates())) == [9, 1, 0, 0]
+}
+
+test "shipping is taxed under its own category" {
+  var tables = sample_rates()
+  tables.tax.push(rates.TaxRow { ..tables.tax[0], category: "shipping", rate: 0.02 })
+  expect charges(after([resize("XL")], tables)) == [4.80, 1, 9, 0.18]
+}
+
+test "a place that only taxes shipping can't price the items" {
+  var tables = sample_rates()
+  tables.tax.push(rates.TaxRow {
+    zone: rates.Zone { country: "MX" },
+    category: "shipping",
+    rate: 0,
+  })
+
+  expect after([redirect(address_in("", "01000", "MX"))], tables) fails Refusal.no_tax_rate
+}

@@ -1,5 +1,5 @@
 import ./funding { Hold }
-import ./samples { day, request_for, resize, sample_order, sample_rates }
+import ./samples { day, recount, request_for, resize, sample_order, sample_rates }
 
 fn revised(changes: [Edit], order: Order = sample_order(), today: Int = 7) -> Revision {
   revise(order, request_for(changes, today), sample_rates())
@@ -37,4 +37,19 @@ test "a gift card can't be listed twice, and a request can't reuse a payment's i
 
   request = EditRequest { ..request_for([]), id: each("held", "paid") }
   expect revise(sample_order(), request, sample_rates()) fails BadFunding.repeated_id(_)
+}
+
+test "a new hold lasts as long as the request says, or else the card is charged" {
+  request = EditRequest { ..request_for([resize("XL")]), hold_hours: 49 }
+  held = revise(sample_order(), request, sample_rates())
+  expect held.revised.order.funding.holds[1].expires == day(9) + 1h
+
+  charged = revise(sample_order(), EditRequest { ..request, hold_hours: 48 }, sample_rates())
+  expect charged.requests == [Request { action: :charge_card, id: "new", amount: 13.20 }]
+}
+
+test "a cheaper order falls back on its whole original total" {
+  revision = revised([recount("mug", 0)], today: 12)
+  expect revision.revised.total == 170.50
+  expect revision.fallback.original.total == 181.50 and revision.fallback.uncovered == 100
 }
