@@ -1,5 +1,6 @@
 // Edits one order again and again, and carries each plan out at a bank that keeps its own books.
 // Between visits, the warehouse packs and ships parcels, and the retailer collects holds.
+import json
 import ./edits { Edit }
 import ./funding { Charge, Funding, GiftCard, Hold }
 import ./money { Amount, Money }
@@ -8,6 +9,7 @@ import ./payments { Request, Reversal }
 import ./revisions { BadFunding, EditRequest, Revision }
 import ./samples { address_in, day, recount, redirect, resize, sample_order, sample_rates }
 import ./settling { Answer }
+import ./wording
 
 type Bank {
   today: Int = 7,
@@ -203,6 +205,24 @@ fn expect_packing_respected(before: Order, after: Order) {
   }
 }
 
+// The amounts that end the text's indented rows, added up.
+fn sum_of_rows(text: Str) -> Amount {
+  text.lines().filter(row => row.starts_with("  ")).sum(row => {
+    Amount.read(row.words().last() else "") else panic("a row ends with an amount")
+  })
+}
+
+// No proof reaches the text or the JSON, which are what the shopper and the retailer get.
+fn expect_written_faithfully(revision: Revision) {
+  total = bill(revision.revised.order)
+  [charges, payments] = wording.confirmation(revision.revised)
+      .split_text("\nTotal {total}\n")
+      .list()
+    else panic("the total is shown once")
+  expect sum_of_rows(charges) == total and sum_of_rows(payments) == total
+  expect json.decode_strict<Revision>(json.encode(revision)) == revision
+}
+
 fn run_visits(paid: Funding, ships: Day, visits: [Visit]) -> Order {
   var order = Order { ..sample_order(), ships_by: day(ships), funding: paid }
   var bank = Bank(order.funding, 7)
@@ -230,6 +250,7 @@ fn run_visits(paid: Funding, ships: Day, visits: [Visit]) -> Order {
 
     expect not bank.has_card or revision.verdicts.all(verdict => verdict.refusal != :needs_card)
     expect_packing_respected(order, revision.revised.order)
+    expect_written_faithfully(revision)
     order = bank.settle(order, revision, visit, ships)
     expect bank == Bank(order.funding, bank.today)
   }
