@@ -56,6 +56,11 @@ fn Edit.kind(self) -> Kind {
 }
 
 pub fn Edit.parcel_id(self) -> Str {
+  // Other claims rely on this, so a slip here would change what they say.
+  claim if self is :size(new) { result == new.parcel }
+  claim if self is :quantity(new) { result == new.parcel }
+  claim if self is :address(new) { result == new.parcel }
+
   match self {
     :size(new) => new.parcel
     :quantity(new) => new.parcel

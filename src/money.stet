@@ -30,4 +30,5 @@ pub fn times(price: Money, quantity: u32) -> Money {
 
 expect times(19.99, 3) == 59.97
 expect times(max_amount, u32.max_value()) fails TooLarge {}
+expect add(9_999_999_999_999.98, 0.01) == max_amount
 expect add(max_amount, 0.01) fails TooLarge {}
