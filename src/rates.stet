@@ -107,7 +107,6 @@ pub fn Rates.tax_on(self, amount: Money, place: Place, category: Str) -> Money? 
   closest = try rows.max_by(row => (row.zone.narrowness(), row.category is not none))
   proof {
     spec to = place.destination()
-    prove rows == @tax.filter(row => row.applies(to, category))
     prove rows.first_where(row => row.is_closest(@tax, to, category)) == closest
     prove @tax.first_where(row => row.is_closest(@tax, to, category)) == closest
   }

@@ -53,8 +53,6 @@ proof fn one_more_fair(
   require identical(order.funding, confirmed.funding), is_edited(confirmed, order, verdicts, tables)
   require is_fair(verdict.change, verdict.refusal, order, confirmed, tables, until)
   claim are_fair(verdicts + [verdict], confirmed, tables, until)
-
-  prove every at in 0..=verdicts.size { (verdicts + [verdict])[..at] == verdicts[..at] }
 }
 
 proof fn goods_are_part_of_cost(order: Order, id: Text) {

@@ -18,17 +18,7 @@ proof fn lightest_is_first_bracket(
 
   claim all.first_where(row => row.is_bracket(all, to, service, grams)) == lightest
 
-  prove lightest.is_bracket(all, to, service, grams)
-  prove every row in all {
-    if row.is_bracket(all, to, service, grams) { row.zone.rank() == narrowest }
-  }
-
   prove fitting.first_where(row => row.is_bracket(all, to, service, grams)) == lightest
-  first_of_filtered(
-    all,
-    row => row.serves(to, service),
-    row => row.is_bracket(all, to, service, grams),
-  )
   first_of_filtered(
     served,
     row => row.zone.rank() == narrowest and grams <= row.max_grams,
