@@ -227,8 +227,10 @@ fn make_edit(edit order: Order, change: Edit, confirmed: Order, tables: Rates, t
   edited = edits.applied(parcel, change)
   var candidate = copy order
   total = {
-    candidate.parcels[id] = pricing.repriced(edited, was, tables)
-    prove candidate.cost() == order.cost() - parcel.cost() + candidate.parcels[id].cost()
+    priced = pricing.repriced(edited, was, tables)
+    spec cost = order.cost() - parcel.cost() + priced.cost()
+    candidate.parcels[id] = priced
+    prove candidate.cost() == cost
     candidate.total()
   } catch money.TooLarge(_) {
     fail :too_large

@@ -59,3 +59,22 @@ test "the card is charged if a new hold wouldn't last either" {
   expect steps(planned(sample(), 181.50, ships: 14))
     == ["charge_card new 100.00", "release_hold held 100.00"]
 }
+
+test "of several payments of one kind, the first is spent first and given back last" {
+  before = Funding {
+    gift_cards: [
+      GiftCard { id: "g1", charged: 10, balance: 5 },
+      GiftCard { id: "g2", charged: 10, balance: 5 },
+    ],
+    charges: [Charge { id: "c1", amount: 10 }, Charge { id: "c2", amount: 10 }],
+    holds: [
+      Hold { id: "h1", amount: 10, expires: day(12) },
+      Hold { id: "h2", amount: 10, expires: day(12) },
+    ],
+  }
+
+  expect steps(planned(before, 66)) == ["charge_gift_card g1 5.00", "charge_gift_card g2 1.00"]
+  expect steps(planned(before, 59)) == ["release_hold h2 1.00"]
+  expect steps(planned(before, 39))[0] == "refund_charge c2 1.00"
+  expect steps(planned(before, 19))[0] == "refund_gift_card g2 1.00"
+}

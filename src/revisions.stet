@@ -90,6 +90,10 @@ pub fn revise(order: Order, request: EditRequest, tables: Rates) -> Revision {
       and result.revised.order.funding.card == order.funding.card
   }
 
+  claim if succeeds {
+    order.funding.can_pay(result.revised.total, max(request.now, order.ships_by))
+  }
+
   claim if succeeds { is_covered(result.revised, request.now) }
   claim if succeeds {
     adds_up(

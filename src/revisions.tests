@@ -53,3 +53,11 @@ test "a cheaper order falls back on its whole original total" {
   expect revision.revised.total == 170.50
   expect revision.fallback.original.total == 181.50 and revision.fallback.uncovered == 100
 }
+
+test "an edit can make an uncovered order with no card cheap enough" {
+  var order = sample_order()
+  order.funding.card = none
+  order.funding.holds[0].amount = 89
+  expect revised([], order) fails BadFunding.no_card
+  expect revised([recount("mug", 0)], order).revised.total == 170.50
+}
