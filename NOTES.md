@@ -8,6 +8,7 @@ SPEC.md is silent on these. Each has the answer that the library gives today.
 - **What if even a new hold wouldn't last that long,** as for a preorder? The card is charged now, since nothing else keeps the order covered.
 - **What if the original order's holds have run out, and the new payment is declined?** No plan can cover it then. The fallback keeps the original order, and says how much of it is uncovered.
 - **Can a hold be released in part?** The library assumes so. That keeps the cover exact without asking the card again for an order that got cheaper.
+- **Is the tax on something free kept once it's removed?** An order may come with tax on a gift, or on free shipping. That tax is dropped with the item, or when the parcel is emptied.
 
 ## Rules that must always hold
 1. A parcel that has shipped is never altered.
@@ -16,10 +17,13 @@ SPEC.md is silent on these. Each has the answer that the library gives today.
 4. No hold is released until every payment that the new order needs is approved.
 5. If a payment is declined, I keep my original order, and get back whatever the edit took.
 6. An edit that's refused changes neither my parcels nor my total.
+7. An edit is only refused for a reason that's true, and one that's accepted changes only what I asked for, with its shipping and tax.
+8. I don't pay for an item that I removed, or to ship a parcel that I emptied.
+9. No hold is counted on for longer than the bank keeps it.
 
 ## Other rules
 - Edits are decided in the order given, each against the order as the earlier accepted ones left it.
-- A quantity of 0 removes an item, which stays listed and can be put back. A removed item costs nothing, and nor does shipping a parcel that's been emptied. That includes any tax on a gift or on free shipping.
+- A quantity of 0 removes an item, which stays listed and can be put back.
 - Shipping is repriced only if a parcel's destination, weight or value of goods differs from what was confirmed. So removing an item can lose free shipping.
 - A tax is worked out again only if its amount or destination differs, or what it was on is removed. It's rounded for each line, with half a cent going up. Shipping is taxed under the category `shipping`.
 - A destination is a country, region and postal code, without regard to case, spaces or hyphens. A new name, street or city alone costs nothing.

@@ -47,19 +47,43 @@ A plan is right for the order as it was supplied, so the retailer has to:
 
 ## What's proved
 
-For every revision that `revise` returns:
+`revise` never panics, and always ends. It gives a revision for any order whose payment ids are distinct, whose total is in range, and which has a card or enough funding already. It fails if the ids repeat or the total is out of range, and it never gives a revision that an order with no card can't pay for.
+
+**Edits**
+- Each edit is refused for the first reason that holds against it, given the earlier accepted edits. If none holds, it's accepted.
+- Each parcel's address, and each item's size and quantity, are the last that were accepted for it, or else the confirmed ones. Each size costs and weighs what it did in the supplied order. No parcel or item is added or dropped, and no status or service changes.
 - A shipped parcel is unchanged, and so are a packed parcel's items, apart from their tax.
-- A parcel that no accepted edit names is unchanged. An item that none names keeps its size, quantity and price.
+- A parcel that no accepted edit names is unchanged. An item that none names keeps its size, quantity and price, and keeps its tax unless it goes to another destination.
+
+**Prices**
+- Each shipping charge and tax is the confirmed one or the tables' one, by the rules in [NOTES.md](NOTES.md). That covers which row applies, ties, free shipping and rounding.
+- Nobody pays for an item that they removed, or to ship a parcel that they emptied.
+
+**Payments**
 - The revised total is the sum of the order's goods, shipping and taxes. Its holds and collected payments equal that to the cent, both now and when it ships.
-- The old funding, plus the requests, less the reversals, comes to that same total.
-- The fallback's order is exactly the one that was supplied.
-- `next` releases none of the order's holds until every request is approved. After any decline it gives the fallback, with one reversal for each request that was approved.
+- An old hold keeps its expiry, and a new one is recorded as lasting no longer than `hold_hours`.
+- For each hold, charge and gift card, the old amount, plus the requests that name it, less the reversals that name it, is the new amount. The requests add up to just what's missing.
+- Gift card balances are spent before the card is asked, and the card is only charged if a new hold wouldn't last. A cheaper order gives up holds, then charges, then gift card payments.
+- The fallback has exactly the order that was supplied, its whole total, and how much of that is uncovered when it ships.
+- `next` releases none of the order's holds until every request is approved. After any decline it gives the fallback, and reverses in full each request that was approved, and nothing else.
+
+## Where the proofs stop
+
+- They take the input as true: the packing statuses, the time, the old holds' expiries, `hold_hours` and the tables. They don't cover the retailer's duties above, or what a bank does.
+- They're about one revision. At the next, the order that's supplied counts as the confirmed one.
+- A fallback isn't always covered. If the original's holds run out and the new payment is declined, it only says how much is missing.
+- What lower case, a space and a blank text are comes from Stet's libraries, whose claims are assumed. So is enough memory.
 
 ## What's only tested
 
-- That an allowed edit is accepted and made, and the reason given for a refusal.
-- Which table rows apply, the shipping and tax that they give, and that an untouched item keeps its tax unless it's sent somewhere else.
-- That each step is of the right kind and names the right hold, charge or gift card, and that a fallback gives back all that was taken. Generated runs of edits and declines are carried out at a simulated bank, whose books have to match.
-- The confirmation's text, the JSON and the command.
+- A series of revisions. Generated visits, with and without a card, are carried out at a simulated bank whose books have to match. Between them, days pass, parcels are packed and shipped, and holds are collected.
+- That no step is for 0.00, the order of the steps, and which of several payments of one kind is used first.
+- That an order with no card and too little funding can be revised by an edit that makes it cheap enough.
+- The confirmation's text and the JSON. At each of those visits, the text's rows have to add up to the total, and the revision has to read back.
+- The command.
 
-Ranges are checked at run time: amounts and totals are from 0 to 9,999,999,999,999.99, tax rates from 0 to 1, and quantities and grams fit in 32 bits. 500 edits to an order of 2,000 lines, with 40,000 tax rows, take about 5 seconds.
+## What's checked at run time
+
+Amounts and totals are from 0 to 9,999,999,999,999.99, tax rates from 0 to 1, and quantities and grams fit in 32 bits. A revision that's read back from JSON is checked for those ranges, and for a new hold that has an old one's id. The rest of it is trusted.
+
+500 edits to an order of 2,000 lines, with 40,000 tax rows, take about 5 seconds.
