@@ -4,7 +4,7 @@ A library that decides which size, quantity and address edits to a confirmed ord
 
 ## Try it
 
-    stet build
+    stet build src/order_edit/main.stet -o tmp/main
     tmp/main options examples/order.json         # the kinds of edit that each parcel still allows
     tmp/main plan examples/order.json            # verdicts, payment steps, revised order and fallback
     tmp/main confirmation examples/order.json    # the revised confirmation, as text
@@ -12,7 +12,7 @@ A library that decides which size, quantity and address edits to a confirmed ord
     tmp/main next examples/order.json approved   # confirm the new order, and release the old hold
     tmp/main next examples/order.json declined   # keep the original order, and its hold
 
-[examples/order.json](examples/order.json) shows every field of the input: the `order` with its funding, the `rates` tables, and the shopper's `request`. A file of `-` is standard input. The command exits with 1 for input that it can't use, 2 for a bad command line or an unreadable file, and 3 if output was lost. A refused edit isn't an error: its verdict has a `refusal`, from the list in [src/edits.stet](src/edits.stet).
+[examples/order.json](examples/order.json) shows every field of the input: the `order` with its funding, the `rates` tables, and the shopper's `request`. A file of `-` is standard input. The command exits with 1 for input that it can't use, 2 for a bad command line or an unreadable file, and 3 if output was lost. A refused edit isn't an error: its verdict has a `refusal`, from the list in [edits.stet](edits.stet).
 
 | Parcel | Size or quantity | Address |
 |-|-|-|
@@ -21,6 +21,8 @@ A library that decides which size, quantity and address edits to a confirmed ord
 | `shipped` | no | no |
 
 ## Use the library
+
+Add it to your project with `stet add DIR shop/revisions`. Then import `shop/revisions`, and the modules beside it, such as `shop/revisions/settling`.
 
 `revisions.revise` makes the plan. Its *requests* take money and may be declined, and its *reversals* give money back. `settling.next` hands them out in a safe order, and `wording.confirmation` writes the result for the shopper. Here `ask_processor`, `save` and `give_back` are yours:
 

@@ -1,4 +1,7 @@
 // The gift cards, card charges and card holds that pay for an order. The ids are the retailer's.
+
+pub module
+
 import json { Json }
 import ./money { Amount, Money }
 

@@ -1,4 +1,7 @@
 // What a shopper can ask for, and whether a parcel still allows it.
+
+pub module
+
 import json { Json }
 import ./orders { Address, Line, Offer, Parcel, Status }
 
@@ -126,7 +129,7 @@ spec fn is_resized(was: Line, line: Line, size: Text) -> Bool {
 }
 
 // Returns the parcel with the edit made. Its shipping and taxes are still the old ones.
-pub fn applied(take parcel: Parcel, change: Edit) -> Parcel fails Refusal {
+internal fn applied(take parcel: Parcel, change: Edit) -> Parcel fails Refusal {
   claim if objection(old parcel, change) is some(reason) { fails reason } else { succeeds }
   claim if succeeds { is_made(change, old parcel, result) }
   claim if old parcel.status == :shipped { fails }

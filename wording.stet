@@ -1,4 +1,7 @@
 // Writes a confirmation as plain text.
+
+pub module
+
 import printf
 import unicode
 import ./money { Money }
@@ -6,7 +9,7 @@ import ./orders { Address, Line, Parcel }
 import ./revisions { Confirmation }
 
 // The confirmation as it's sent to the shopper.
-pub fn confirmation(confirmed: Confirmation) -> Text {
+pub fn confirmation(confirmed: Confirmation) -> Text fails money.TooLarge {
   order = confirmed.order
   var text = "Order {one_line(order.id)}\n"
   for id, parcel in order.parcels {

@@ -1,5 +1,7 @@
 // Exact amounts of money, in the order's one currency.
 
+pub module
+
 // This keeps an amount within the 15 digits that every JSON reader takes without rounding.
 pub const max_amount: Amount = 9_999_999_999_999.99
 
@@ -13,14 +15,14 @@ pub TooLarge is Shown {
   fn text(self) -> LogLine { "the order costs more than {max_amount}" }
 }
 
-pub fn add(a: Money, b: Money) -> Money {
+pub fn add(a: Money, b: Money) -> Money fails TooLarge {
   claim fails == (a + b > max_amount)
   claim if succeeds { result == a + b }
 
   Money.of(a + b) else fail TooLarge {}
 }
 
-pub fn times(price: Money, quantity: u32) -> Money {
+pub fn times(price: Money, quantity: u32) -> Money fails TooLarge {
   claim fails == (price * quantity > max_amount)
   claim if succeeds { result == price * quantity }
 

@@ -1,4 +1,7 @@
 // The retailer's shipping and tax tables, and which row applies to an address.
+
+pub module
+
 part proofs/rates
 
 import json { Json }

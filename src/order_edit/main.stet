@@ -2,13 +2,13 @@
 import cli
 import io
 import json { Json }
+import revisions { EditRequest, Revision }
 import system
-import ./edits { Kind }
-import ./orders { Order }
-import ./rates { Rates }
-import ./revisions { EditRequest, Revision }
-import ./settling { Answer }
-import ./wording
+import revisions/edits { Kind }
+import revisions/orders { Order }
+import revisions/rates { Rates }
+import revisions/settling { Answer }
+import revisions/wording
 
 // Decides the edits to a confirmed order, and plans the payments for them.
 type Command =

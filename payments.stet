@@ -1,4 +1,7 @@
 // Plans the payment steps that make an order's funding match a new total.
+
+pub module
+
 import json { Json }
 import ./funding { Charge, Funding, GiftCard, Hold, balances, held, on_cards, on_gift_cards }
 import ./money { Amount, Money }
@@ -43,7 +46,7 @@ pub data Plan { requests: List<Request> = [], reversals: List<Reversal> = [], fu
 //
 // Collected money is kept before holds are, so a cheaper order releases holds before it refunds
 // anything.
-pub fn plan(before: Funding, total: Money, terms: Terms) -> Plan? {
+internal fn plan(before: Funding, total: Money, terms: Terms) -> Plan? {
   claim if result is some(made) { covers(made.funding, total, terms) }
   claim if result is some(made) { adds_up(before, made.requests, made.reversals, total, terms) }
   claim if result is some(made) {

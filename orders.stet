@@ -1,4 +1,7 @@
 // A confirmed order, as the retailer supplies it and as the library hands it back.
+
+pub module
+
 import json { Json }
 import ./funding { Funding }
 import ./money { Amount, Money }
@@ -84,9 +87,9 @@ pub spec fn Parcel.is_empty(self) -> Bool {
 pub spec fn Order.cost(self) -> Amount { @parcels.values().sum(parcel => parcel.cost()) }
 
 // The price of the line's goods, before tax.
-pub fn Line.subtotal(self) -> Money { money.times(@unit_price, @quantity) }
+pub fn Line.subtotal(self) -> Money fails money.TooLarge { money.times(@unit_price, @quantity) }
 
-pub fn Parcel.total(self) -> Money {
+pub fn Parcel.total(self) -> Money fails money.TooLarge {
   claim fails == (@cost() > money.max_amount)
   claim if succeeds { result == @cost() }
 
@@ -98,7 +101,7 @@ pub fn Parcel.total(self) -> Money {
   total
 }
 
-pub fn Order.total(self) -> Money {
+pub fn Order.total(self) -> Money fails money.TooLarge {
   claim fails == (@cost() > money.max_amount)
   claim if succeeds { result == @cost() }
 

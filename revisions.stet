@@ -1,12 +1,17 @@
 // The library's entry point. It reads no clock and moves no money: it says what to do.
+
+pub module
+
 import json { Json }
-import ./drafts { Verdict, are_fair, is_edited, only_accepted_edits, respects_packing }
+import ./drafts { are_fair, is_edited, only_accepted_edits, respects_packing }
 import ./edits { Edit }
 import ./funding { Funding }
 import ./money { Money }
 import ./orders { Order }
 import ./payments { Request, Reversal, Terms, adds_up, books_agree, covers, keeps_priorities }
 import ./rates { Rates }
+
+pub type Verdict = drafts.Verdict
 
 pub data EditRequest {
   id: Text,  // New for each attempt. A new hold or charge is given this id.
@@ -54,7 +59,8 @@ pub BadFunding is Shown {
 
 // Decides each edit, and plans the payment for those that are accepted. With no edits, it just
 // renews the order's expiring holds. It fails only if the order can't be used as it was supplied.
-pub fn revise(order: Order, request: EditRequest, tables: Rates) -> Revision {
+pub fn revise(order: Order, request: EditRequest, tables: Rates) -> Revision
+    fails BadFunding | money.TooLarge {
   claim never panics
   claim terminates
   claim if not has_distinct_ids(order.funding, request.id) {

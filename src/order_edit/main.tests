@@ -1,8 +1,8 @@
 // These tests run the real main on a simulated machine.
+import revisions/money
 import server/scenarios { CommandResult, run_command }
-import ./money
 
-const example: [u8] = embed "../examples/order.json"
+const example: [u8] = embed "../../examples/order.json"
 
 fn with_tool(scene: fn()) {
   scenarios.run(main, autostart: false, files: [("order.json", example.utf8_lossy())], scene)

@@ -1,4 +1,7 @@
 // Walks a revision's payment steps in a safe order, one answer at a time.
+
+pub module
+
 import json { Json }
 import ./payments { Request, Reversal }
 import ./revisions { Confirmation, Revision }
@@ -19,7 +22,7 @@ pub TooManyAnswers is Shown {
 }
 
 // Says what to do, given the answers so far, which are in the order of the revision's requests.
-pub fn next(revision: Revision, answers: [Answer]) -> Next {
+pub fn next(revision: Revision, answers: [Answer]) -> Next fails TooManyAnswers {
   claim fails == (answers.size > revision.requests.size)
   claim if succeeds {
     match result {
