@@ -66,10 +66,12 @@ pub fn repriced(edited: Parcel, confirmed: Parcel, tables: Rates) -> Parcel {
     confirmed.shipping
   }
 
+  taxes = tables.taxes_at(place)
+
   // Something free may have been taxed, so taking it away can change its tax and not its price.
   is_emptied = load is none and load_of(confirmed) is not none
   parcel.shipping_tax = if has_moved or is_emptied or parcel.shipping != confirmed.shipping {
-    tables.tax_on(parcel.shipping, place, rates.shipping_category) else fail Refusal.no_tax_rate
+    taxes.tax_on(parcel.shipping, place, rates.shipping_category) else fail Refusal.no_tax_rate
   } else {
     confirmed.shipping_tax
   }
@@ -88,7 +90,7 @@ pub fn repriced(edited: Parcel, confirmed: Parcel, tables: Rates) -> Parcel {
     subtotal = line.subtotal()
     is_removed = line.quantity == 0 and was.quantity > 0
     parcel.lines[id].tax = if has_moved or is_removed or subtotal != was.subtotal() {
-      tables.tax_on(subtotal, place, line.tax_category) else fail Refusal.no_tax_rate
+      taxes.tax_on(subtotal, place, line.tax_category) else fail Refusal.no_tax_rate
     } else {
       was.tax
     }

@@ -97,6 +97,29 @@ pub fn Rates.shipping_for(self, place: Place, service: Str, grams: u32, goods: M
   if bracket.free_from is some(threshold) and goods >= threshold { 0 } else { bracket.price }
 }
 
+// The tax rows for one place. A table can have a row for each postal code, so this saves searching
+// it all for each line of a parcel.
+internal fn Rates.taxes_at(self, place: Place) -> Rates {
+  claim every amount: Amount {
+    every category: Text {
+      result.listed_tax(amount, place.destination(), category)
+        == @listed_tax(amount, place.destination(), category)
+    }
+  }
+
+  local = Rates { shipping: [], tax: @tax.filter(row => row.zone.includes(place)) }
+  prove every amount: Amount {
+    every category: Text {
+      local.listed_tax(amount, place.destination(), category)
+        == @listed_tax(amount, place.destination(), category)
+    }
+  } by {
+    other_places_change_no_tax(self, local, amount, place.destination(), category)
+  }
+
+  local
+}
+
 // Returns none if the table has no rate for that category in that place.
 pub fn Rates.tax_on(self, amount: Money, place: Place, category: Str) -> Money? {
   claim result == @listed_tax(amount, place.destination(), category)

@@ -26,6 +26,27 @@ proof fn lightest_is_first_bracket(
   )
 }
 
+proof fn other_places_change_no_tax(
+  all: Rates,
+  local: Rates,
+  amount: Amount,
+  to: Destination,
+  category: Str,
+) {
+  require local.tax == all.tax.filter(row => to.is_in(row.zone))
+  claim local.listed_tax(amount, to, category) == all.listed_tax(amount, to, category)
+
+  prove every row: TaxRow {
+    row.is_closest(local.tax, to, category) == row.is_closest(all.tax, to, category)
+  }
+
+  first_of_filtered(
+    all.tax,
+    row => to.is_in(row.zone),
+    row => row.is_closest(all.tax, to, category),
+  )
+}
+
 proof fn first_of_filtered<T: Exact>(rows: [T], keep: fn(T) -> Bool, wanted: fn(T) -> Bool) {
   require every row in rows { keep(row) or not wanted(row) }
   claim identical(rows.filter(keep).first_where(wanted), rows.first_where(wanted))
