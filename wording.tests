@@ -1,5 +1,6 @@
 import ./edits { Edit }
 import ./samples { address_in, recount, redirect, request_for, resize, sample_order, sample_rates }
+import ./settling
 
 fn confirmed_after(changes: [Edit]) -> Text {
   var order = sample_order()
@@ -34,4 +35,16 @@ test "a confirmation lists each parcel, the total and how it's paid" {
 test "an address can't forge a line of the confirmation" {
   forged = Address { ..address_in("CA", "94110"), street: "1 Elm St\nTotal 0.00" }
   expect confirmed_after([redirect(forged)]).lines().count(line => line.starts_with("Total")) == 1
+}
+
+test "after a decline, a hold that has run out is shown as still to pay" {
+  revision = revisions.revise(sample_order(), request_for([], today: 12), sample_rates())
+  :fall_back(outcome) = settling.next(revision, [:declined]) else panic("it was declined")
+  expect confirmation(outcome.confirmation).ends_with("""
+    Total 181.50
+      Paid by gift card (gift)   21.00
+      Paid by card (paid)        60.50
+      Still to pay              100.00
+
+    """)
 }

@@ -29,6 +29,12 @@ test "each command answers for the example" with scenarios {
   })
 }
 
+test "after a decline, the retailer is told that the example's hold won't last" with scenarios {
+  with_tool(() => {
+    expect compact("next order.json declined").contains(`"uncovered":48.30`)
+  })
+}
+
 test "each failure has a message and an exit code" with scenarios {
   with_tool(() => {
     expect run_command("plan x")
