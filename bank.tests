@@ -6,7 +6,7 @@ import ./funding { Charge, Funding, GiftCard, Hold }
 import ./money { Amount, Money }
 import ./orders { Line, Order, Parcel, Status }
 import ./payments { Request, Reversal }
-import ./revisions { BadFunding, EditRequest, Revision }
+import ./revisions { BadFunding, Confirmation, EditRequest, Revision }
 import ./samples { address_in, day, recount, redirect, resize, sample_order, sample_rates }
 import ./settling { Answer }
 import ./wording
@@ -118,6 +118,7 @@ fn Bank.settle(edit self, order: Order, revision: Revision, visit: Visit, ships:
         total = bill(outcome.confirmation.order)
         expect not answers.has(:declined)
         expect @worth(@today) == total and @worth(ships) == total
+        expect_true_text(outcome.confirmation, @worth(ships))
         return outcome.confirmation.order
       }
       :fall_back(outcome) => {
@@ -125,6 +126,7 @@ fn Bank.settle(edit self, order: Order, revision: Revision, visit: Visit, ships:
         expect self == before and outcome.confirmation.order == order
         expect outcome.confirmation.total == bill(order)
         expect revision.fallback.uncovered == max(bill(order) - @worth(ships), 0)
+        expect_true_text(outcome.confirmation, @worth(ships))
         return order
       }
     }
@@ -205,21 +207,26 @@ fn expect_packing_respected(before: Order, after: Order) {
   }
 }
 
-// The amounts that end the text's indented rows, added up.
-fn sum_of_rows(text: Str) -> Amount {
-  text.lines().filter(row => row.starts_with("  ")).sum(row => {
+// The amounts that end the text's indented rows, added up, for those that start with that label.
+fn sum_of_rows(text: Str, label: Str = "") -> Amount {
+  text.lines().filter(row => row.starts_with("  {label}")).sum(row => {
     Amount.read(row.words().last() else "") else panic("a row ends with an amount")
   })
 }
 
+// The text shows what the order costs, what there'll be to pay for it when it ships, and the rest.
+fn expect_true_text(confirmation: Confirmation, worth: Amount) {
+  total = bill(confirmation.order)
+  [charges, payments] = wording.confirmation(confirmation).split_text("\nTotal {total}\n").list()
+    else panic("the total is shown once")
+  owed = max(total - worth, 0)
+  expect sum_of_rows(charges) == total
+  expect sum_of_rows(payments, "Still to pay") == owed and sum_of_rows(payments) == worth + owed
+}
+
 // No proof reaches the text or the JSON, which are what the shopper and the retailer get.
 fn expect_written_faithfully(revision: Revision) {
-  total = bill(revision.revised.order)
-  [charges, payments] = wording.confirmation(revision.revised)
-      .split_text("\nTotal {total}\n")
-      .list()
-    else panic("the total is shown once")
-  expect sum_of_rows(charges) == total and sum_of_rows(payments) == total
+  expect_true_text(revision.revised, bill(revision.revised.order))
   expect json.decode_strict<Revision>(json.encode(revision)) == revision
 }
 
