@@ -32,4 +32,5 @@ SPEC.md is silent on these. Each has the answer that the library gives today.
 - A dearer order spends gift card balances first, and holds only what's still missing on the card. With no card, an edit that gift cards can't cover is refused.
 - A cheaper order releases holds first, then refunds card charges, and refunds gift cards last.
 - A hold is no longer valid at the moment that it expires. One that's already expired is dropped, with no release.
+- A fallback's text leaves out a hold that won't last until the order ships, and shows what's uncovered as "Still to pay".
 - An order has one currency, with two decimal places.

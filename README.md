@@ -10,7 +10,7 @@ A library that decides which size, quantity and address edits to a confirmed ord
     tmp/main confirmation examples/order.json    # the revised confirmation, as text
     tmp/main next examples/order.json            # ask for a new hold of 57.70
     tmp/main next examples/order.json approved   # confirm the new order, and release the old hold
-    tmp/main next examples/order.json declined   # keep the original order, and its hold
+    tmp/main next examples/order.json declined   # keep the original order, whose hold won't last
 
 [examples/order.json](examples/order.json) shows every field of the input: the `order` with its funding, the `rates` tables, and the shopper's `request`. A file of `-` is standard input. The command exits with 1 for input that it can't use, 2 for a bad command line or an unreadable file, and 3 if output was lost. A refused edit isn't an error: its verdict has a `refusal`, from the list in [edits.stet](edits.stet).
 
@@ -43,6 +43,7 @@ loop {
 
 A plan is right for the order as it was supplied, so the retailer has to:
 - pause packing, collection and other edits of that order until the outcome is saved.
+- ship nothing more of an order whose confirmation has an `uncovered` amount, which only a fallback can. Revising it with no edits asks for just that amount.
 - give each attempt a new `request.id`. With a step's action and id, that makes an idempotency key.
 - find out what became of a request that timed out, and not call it declined. A revision can be kept as JSON meanwhile.
 - check that a new address exists, and write its country and region in the codes that the tables use.

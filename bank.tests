@@ -125,7 +125,7 @@ fn Bank.settle(edit self, order: Order, revision: Revision, visit: Visit, ships:
         for step in outcome.reversals { @reverse(step) }
         expect self == before and outcome.confirmation.order == order
         expect outcome.confirmation.total == bill(order)
-        expect revision.fallback.uncovered == max(bill(order) - @worth(ships), 0)
+        expect outcome.confirmation.uncovered == max(bill(order) - @worth(ships), 0)
         expect_true_text(outcome.confirmation, @worth(ships))
         return order
       }

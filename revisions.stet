@@ -20,12 +20,11 @@ pub data EditRequest {
   edits: List<Edit>,
 }
 
-pub data Confirmation { order: Order, total: Money }
-
-// What stands if a request is declined.
-pub data Fallback {
-  original: Confirmation,
-  uncovered: Money,  // How much of it is left unpaid once its expiring holds have run out.
+pub data Confirmation {
+  order: Order,
+  total: Money,
+  cover_until: Moment,  // A hold only counts if it's still valid then.
+  uncovered: Money,     // What the funding leaves unpaid then. It's 0 except in a fallback.
 }
 
 pub type Revision {
@@ -33,13 +32,12 @@ pub type Revision {
   pub readonly requests: List<Request>,
   pub readonly reversals: List<Reversal>,  // Only for after every request is approved.
   pub readonly revised: Confirmation,
-  pub readonly fallback: Fallback,
+  pub readonly fallback: Confirmation,  // What stands if a request is declined.
 }
   // A new hold can't be mistaken for one that the order already has.
   // allow(slow-guard): a revision asks for at most one hold.
   claim every step in @requests {
-    step.action != :hold_card
-      or every hold in @fallback.original.order.funding.holds { hold.id != step.id }
+    step.action != :hold_card or every hold in @fallback.order.funding.holds { hold.id != step.id }
   }
 
 pub EditRequest is Json
@@ -130,7 +128,10 @@ pub fn revise(order: Order, request: EditRequest, tables: Rates) -> Revision
     has_true_expiries(result.revised.order.funding, order.funding, request)
   }
 
-  claim if succeeds { falls_back_on(result.fallback, order, request.now) }
+  claim if succeeds { identical(result.fallback.order, order) }
+  claim if succeeds {
+    has_true_sums(result.revised, request.now) and has_true_sums(result.fallback, request.now)
+  }
 
   if repeated_id(order.funding, request.id) is some(id) { fail BadFunding.repeated_id(id) }
   original_total = order.total()
@@ -144,9 +145,16 @@ pub fn revise(order: Order, request: EditRequest, tables: Rates) -> Revision
     verdicts: draft.verdicts,
     requests: plan.requests,
     reversals: plan.reversals,
-    revised: Confirmation { order: Order { ..draft.order, funding: plan.funding }, total },
-    fallback: Fallback {
-      original: Confirmation { order, total: original_total },
+    revised: Confirmation {
+      order: Order { ..draft.order, funding: plan.funding },
+      total,
+      cover_until: terms.cover_until,
+      uncovered: 0,
+    },
+    fallback: Confirmation {
+      order,
+      total: original_total,
+      cover_until: terms.cover_until,
       uncovered: order.funding.shortfall(original_total, terms.cover_until),
     },
   }
@@ -169,11 +177,12 @@ spec fn has_true_expiries(after: Funding, before: Funding, request: EditRequest)
   }
 }
 
-// It's the order as it was supplied, with its whole cost, and what its funding won't pay of that.
-spec fn falls_back_on(fallback: Fallback, order: Order, now: Moment) -> Bool {
-  identical(fallback.original.order, order)
-    and fallback.original.total == order.cost()
-    and fallback.uncovered == max(order.cost() - order.funding.cover(max(now, order.ships_by)), 0)
+// It gives its order's whole cost, and what the funding won't pay of that when the order ships.
+spec fn has_true_sums(confirmation: Confirmation, now: Moment) -> Bool {
+  Confirmation { order, total, cover_until, uncovered } = confirmation
+  total == order.cost()
+    and cover_until == max(now, order.ships_by)
+    and uncovered == max(order.cost() - order.funding.cover(cover_until), 0)
 }
 
 fn terms_for(order: Order, request: EditRequest) -> Terms {

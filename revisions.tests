@@ -15,7 +15,7 @@ test "a revision has the new order, its payment steps, and the original to fall 
   expect revision.requests == [Request { action: :hold_card, id: "new", amount: 13.20 }]
   expect revision.reversals.is_empty()
   expect revision.fallback
-    == Fallback { original: Confirmation { order: sample_order(), total: 181.50 }, uncovered: 0 }
+    == Confirmation { order: sample_order(), total: 181.50, cover_until: day(9), uncovered: 0 }
 }
 
 test "a late order's expired hold is renewed with no edits, and the fallback is uncovered" {
@@ -51,7 +51,7 @@ test "a new hold lasts as long as the request says, or else the card is charged"
 test "a cheaper order falls back on its whole original total" {
   revision = revised([recount("mug", 0)], today: 12)
   expect revision.revised.total == 170.50
-  expect revision.fallback.original.total == 181.50 and revision.fallback.uncovered == 100
+  expect revision.fallback.total == 181.50 and revision.fallback.uncovered == 100
 }
 
 test "an edit can make an uncovered order with no card cheap enough" {

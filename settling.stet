@@ -32,7 +32,7 @@ pub fn next(revision: Revision, answers: [Answer]) -> Next fails TooManyAnswers 
         and identical(outcome.confirmation, revision.revised)
         and outcome.reversals == revision.reversals
       :fall_back(outcome) => answers.has(:declined)
-        and identical(outcome.confirmation, revision.fallback.original)
+        and identical(outcome.confirmation, revision.fallback)
         and undoes_approved(outcome.reversals, revision.requests, answers)
     }
   }
@@ -40,7 +40,7 @@ pub fn next(revision: Revision, answers: [Answer]) -> Next fails TooManyAnswers 
   if answers.size > revision.requests.size { fail TooManyAnswers {} }
   if answers.has(:declined) {
     reversals = undo(revision.requests, answers)
-    return :fall_back(Outcome { confirmation: revision.fallback.original, reversals })
+    return :fall_back(Outcome { confirmation: revision.fallback, reversals })
   }
 
   if revision.requests.get(answers.size) is some(request) { return :ask(request) }
@@ -77,7 +77,7 @@ pub proof fn holds_outlast_requests(revision: Revision, answers: [Answer]) {
     :confirm(_) => answers.count(answer => answer == :approved) == revision.requests.size
     :fall_back(outcome) => every reversal in outcome.reversals {
       reversal.action != :release_hold
-        or every hold in revision.fallback.original.order.funding.holds { hold.id != reversal.id }
+        or every hold in revision.fallback.order.funding.holds { hold.id != reversal.id }
     }
   }
 }

@@ -21,7 +21,7 @@ test "the old hold is released only once every request is approved" {
 
 test "a decline keeps the original order, and gives back what the edit took" {
   revision = two_requests()
-  confirmation = revision.fallback.original
+  confirmation = revision.fallback
   refund = Reversal { action: :refund_gift_card, id: "gift", amount: 5 }
   expect next(revision, [:declined]) == :fall_back(Outcome { confirmation, reversals: [] })
   expect next(revision, [:approved, :declined])

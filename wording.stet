@@ -25,7 +25,11 @@ pub fn confirmation(confirmed: Confirmation) -> Text fails money.TooLarge {
   }
 
   for charge in order.funding.charges { rows.push(("Paid by card ({charge.id})", charge.amount)) }
-  for hold in order.funding.holds { rows.push(("Held on card ({hold.id})", hold.amount)) }
+  for hold in order.funding.holds {
+    if hold.is_valid(confirmed.cover_until) { rows.push(("Held on card ({hold.id})", hold.amount)) }
+  }
+
+  if confirmed.uncovered > 0 { rows.push(("Still to pay", confirmed.uncovered)) }
   text + "\nTotal {confirmed.total}\n" + amounts(rows)
 }
 

@@ -25,7 +25,9 @@ test "each command answers for the example" with scenarios {
 
     declined = compact("next order.json declined")
     expect declined.starts_with(`{"next":"fall_back"`)
-    expect declined.ends_with(`"total":64.13},"reversals":[]}`)
+    expect declined.ends_with(
+      `"total":64.13,"cover_until":"2027-01-09T17:00:00.000Z","uncovered":48.30},"reversals":[]}`
+    )
   })
 }
 
