@@ -46,6 +46,10 @@ test "case, spaces and hyphens don't change the place" {
   expect tax(100, address_in("NY", "1 0-001")) == 8.88
 }
 
+test "a postal code that's pasted, or typed in full width, is the same place" {
+  expect tax(100, address_in("NY", each("10\u{2011}001", "\u{200b}10001", "１０００１"))) == 8.88
+}
+
 test "the first of two rows that tie is used" {
   zone = Zone { country: "US" }
   row = ShippingRow { zone, service: "ground", max_grams: 10, price: 2 }
