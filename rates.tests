@@ -50,6 +50,36 @@ test "a postal code that's pasted, or typed in full width, is the same place" {
   expect tax(100, address_in("NY", each("10\u{2011}001", "\u{200b}10001", "１０００１"))) == 8.88
 }
 
+// Every character that has that Unicode property.
+fn chars_with(property: Str) -> List<Char> {
+  ranges = unicode.property_ranges(property) else panic("that's a property")
+  var chars = List<Char>()
+  for range in ranges.chunks(2) {
+    for point in range[0]..=range[1] {
+      chars.push(Char.of(u32(point)) else panic("it's a character"))
+    }
+  }
+
+  chars
+}
+
+fn place_of(code: Str) -> Place { Place(address_in(code, code, code)) }
+
+test "no space, dash or invisible character changes a place" {
+  unseen = ["White_Space", "Dash", "Default_Ignorable_Code_Point", "Control"]
+  for char in unseen.flat_map(property => chars_with(property)) {
+    expect place_of("{char}A{char}1{char}") == place_of("A1")
+  }
+}
+
+test "each letter and digit counts, whatever its case and width" {
+  for char in "0123456789ABCDEFGHIJKLMNOPQRSTUVWXYZ".chars {
+    wide = Char.of(u32(Int(char) + 0xfee0)) else panic("ASCII has full-width forms")
+    expect place_of("{wide}") == place_of("{char.lower_ascii()}")
+    expect place_of("A{wide}") != place_of("A")
+  }
+}
+
 test "the first of two rows that tie is used" {
   zone = Zone { country: "US" }
   row = ShippingRow { zone, service: "ground", max_grams: 10, price: 2 }
