@@ -26,7 +26,7 @@ SPEC.md is silent on these. Each has the answer that the library gives today.
 - A quantity of 0 removes an item, which stays listed and can be put back.
 - Shipping is repriced only if a parcel's destination, weight or value of goods differs from what was confirmed. So removing an item can lose free shipping.
 - A tax is worked out again only if its amount or destination differs, or what it was on is removed. It's rounded for each line, with half a cent going up. Shipping is taxed under the category `shipping`.
-- A destination is a country, region and postal code, without regard to case, spaces or hyphens. A new name, street or city alone costs nothing.
+- A destination is a country, region and postal code, without regard to case, width, spaces, dashes or invisible characters. A new name, street or city alone costs nothing.
 - The narrowest zone in a table wins: the longest postal prefix, then a named region, then the country. Within it, shipping takes the lightest bracket that fits, and tax prefers a row that names the category. The first row wins a tie.
 - An edit is refused if the tables have no row for it. A place with no tax needs a row with a rate of 0. An amount of 0 needs no tax row, and an empty parcel needs no shipping row.
 - A dearer order spends gift card balances first, and holds only what's still missing on the card. With no card, an edit that gift cards can't cover is refused.

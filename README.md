@@ -75,7 +75,7 @@ A plan is right for the order as it was supplied, so the retailer has to:
 - They take the input as true: the packing statuses, the time, the old holds' expiries, `hold_hours` and the tables. They don't cover the retailer's duties above, or what a bank does.
 - They're about one revision. At the next, the order that's supplied counts as the confirmed one.
 - A fallback isn't always covered. If the original's holds run out and the new payment is declined, it only says how much is missing.
-- What lower case, a space and a blank text are comes from Stet's libraries, whose claims are assumed. So is enough memory.
+- What lower case, a plain form, a space, a dash, an invisible character and a blank text are comes from Stet's libraries, whose claims are assumed. So is enough memory.
 
 ## What's only tested
 

@@ -50,11 +50,20 @@ fn normalized(code: Str) -> Text {
   claim result == spelling(code)
 
   var kept = ""
-  for char in unicode.lower(code).chars {
-    if not char.is_space() and char != '-' { kept.push_char(char) }
+  for char in unicode.lower(unicode.nfkc(code)).chars {
+    if not is_filler(char) { kept.push_char(char) }
   }
 
   kept
+}
+
+// A space, a dash or something invisible. Unicode files the swung dash and the minus sign apart
+// from the other dashes.
+fn is_filler(char: Char) -> Bool {
+  char.is_space()
+    or char is '\u{2053}' | '\u{2212}'
+    or unicode.category(char) is :dash_punctuation | :control
+    or unicode.is_default_ignorable(char)
 }
 
 fn Zone.includes(self, place: Place) -> Bool {
@@ -158,15 +167,17 @@ pub spec fn Place.destination(self) -> Destination {
   Destination { country: @country, region: @region, postal_code: @postal_code }
 }
 
-// The code in lower case, without its spaces and hyphens.
+// The code in plain lower case, without its spaces, dashes and invisible characters.
 spec fn spelling(code: Str) -> List<u8> {
   opaque
-  utf8_chars(unicode.lowered(code)).flat_map(point => unless_separator(point))
+  utf8_chars(unicode.lowered(unicode.nfkc(code))).flat_map(point => unless_filler(point))
 }
 
-spec fn unless_separator(point: Int) -> [u8] {
+spec fn unless_filler(point: Int) -> [u8] {
   char = Char.of(u32.wrap(point)) else return []
-  if char.is_space() or char == '-' { [] } else { "{char}".bytes }
+  is_dash = unicode.category(char) == :dash_punctuation or char is '\u{2053}' | '\u{2212}'
+  is_invisible = unicode.category(char) == :control or unicode.is_default_ignorable(char)
+  if char.is_space() or is_dash or is_invisible { [] } else { "{char}".bytes }
 }
 
 spec fn Destination.is_in(self, zone: Zone) -> Bool {
