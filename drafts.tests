@@ -30,6 +30,14 @@ test "edits that cancel out leave the order as it was" {
   expect drafted(there_and_back).order == sample_order()
 }
 
+test "a sold-out item can be put back, up to the quantity that was confirmed" {
+  var order = sample_order()
+  order.parcels["unpacked"].lines["shirt"].max_quantity = 0
+  undone = drafted([recount("shirt", 0), recount("shirt", 3), recount("shirt", 2)], order)
+  expect undone.refusals() == [none, :over_max_quantity, none]
+  expect undone.order == order
+}
+
 test "with no card, an edit can only spend what earlier edits saved" {
   var order = sample_order()
   order.funding.card = none
