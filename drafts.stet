@@ -197,6 +197,13 @@ pub spec fn respects_packing(before: Order, after: Order) -> Bool {
   }
 }
 
+spec fn asks_for_more(change: Edit, confirmed: Order) -> Bool {
+  change is :quantity(new)
+    and confirmed.parcels.get(new.parcel) is some(parcel)
+    and parcel.lines.get(new.line) is some(line)
+    and new.to > line.quantity
+}
+
 fn make_edit(edit order: Order, change: Edit, confirmed: Order, tables: Rates, terms: Terms)
     fails Refusal {
   proved require has_nothing_new(order, confirmed)
@@ -214,6 +221,8 @@ fn make_edit(edit order: Order, change: Edit, confirmed: Order, tables: Rates, t
     }
   }
 
+  // Nobody is told that what they were confirmed is too many.
+  claim if fails :over_max_quantity { asks_for_more(change, confirmed) }
   claim if succeeds { is_one_edit(change, old order, order, confirmed, tables) }
 
   id = change.parcel_id()
