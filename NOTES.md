@@ -23,7 +23,7 @@ SPEC.md is silent on these. Each has the answer that the library gives today.
 
 ## Other rules
 - Edits are decided in the order given, each against the order as the earlier accepted ones left it.
-- A quantity of 0 removes an item, which stays listed and can be put back.
+- A quantity of 0 removes an item, which stays listed and can be put back. `max_quantity` only limits going above the quantity in the order that's supplied.
 - Shipping is repriced only if a parcel's destination, weight or value of goods differs from what was confirmed. So removing an item can lose free shipping.
 - A tax is worked out again only if its amount or destination differs, or what it was on is removed. It's rounded for each line, with half a cent going up. Shipping is taxed under the category `shipping`.
 - A destination is a country, region and postal code, without regard to case, width, spaces, dashes or invisible characters. A new name, street or city alone costs nothing.

@@ -80,7 +80,7 @@ pub spec fn Edit.names_line(self, line_id: Text) -> Bool {
 }
 
 // Why the parcel doesn't allow the edit, or none if it does.
-pub spec fn objection(parcel: Parcel, change: Edit) -> Refusal? {
+pub spec fn objection(parcel: Parcel, change: Edit, confirmed: Parcel) -> Refusal? {
   if parcel.status == :shipped { return :shipped }
   if parcel.status == :packed and change is not :address(_) { return :packed }
 
@@ -91,8 +91,9 @@ pub spec fn objection(parcel: Parcel, change: Edit) -> Refusal? {
     }
     :quantity(new) => {
       line = parcel.lines.get(new.line) else return :no_such_line
+      was = confirmed.lines.get(new.line) else return :no_such_line
       most = line.max_quantity else return none
-      if new.to > max(most, line.quantity) { :over_max_quantity } else { none }
+      if new.to > max(most, was.quantity) { :over_max_quantity } else { none }
     }
     :address(NewAddress { to, .. }) => {
       has_blank =
@@ -129,8 +130,14 @@ spec fn is_resized(was: Line, line: Line, size: Text) -> Bool {
 }
 
 // Returns the parcel with the edit made. Its shipping and taxes are still the old ones.
-internal fn applied(take parcel: Parcel, change: Edit) -> Parcel fails Refusal {
-  claim if objection(old parcel, change) is some(reason) { fails reason } else { succeeds }
+internal fn applied(take parcel: Parcel, change: Edit, confirmed: Parcel) -> Parcel fails Refusal {
+  proved require every id, _ in parcel.lines { confirmed.lines.has(id) }
+  claim if objection(old parcel, change, confirmed) is some(reason) {
+    fails reason
+  } else {
+    succeeds
+  }
+
   claim if succeeds { is_made(change, old parcel, result) }
   claim if old parcel.status == :shipped { fails }
   claim if succeeds {
@@ -151,7 +158,8 @@ internal fn applied(take parcel: Parcel, change: Edit) -> Parcel fails Refusal {
     }
     :quantity(new) => {
       edit line = parcel.lines.get(new.line) else fail :no_such_line
-      set_quantity(edit line, new.to)
+      was = confirmed.lines.get(new.line) else panic("no edit adds a line")
+      set_quantity(edit line, new.to, was.quantity)
     }
     :address(new) => {
       if not is_complete(new.to) { fail :incomplete_address }
@@ -173,8 +181,8 @@ fn set_size(edit line: Line, size: Str) fails Refusal {
   line.unit_grams = offer.unit_grams
 }
 
-fn set_quantity(edit line: Line, quantity: u32) fails Refusal {
-  if quantity > line.quantity and line.max_quantity is some(most) and quantity > most {
+fn set_quantity(edit line: Line, quantity: u32, confirmed_quantity: u32) fails Refusal {
+  if quantity > confirmed_quantity and line.max_quantity is some(most) and quantity > most {
     fail :over_max_quantity
   }
 

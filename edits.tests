@@ -2,6 +2,8 @@ import ./samples { address_in, recount, redirect, resize, sample_parcel }
 
 fn unpacked() -> Parcel { sample_parcel(:unpacked) }
 
+fn edited(parcel: Parcel, change: Edit) -> Parcel { applied(parcel, change, confirmed: parcel) }
+
 test "the packing status says which edits are still possible" {
   expect possible(unpacked()) == [:size, :quantity, :address]
   expect possible(sample_parcel(:packed)) == [:address]
@@ -9,43 +11,43 @@ test "the packing status says which edits are still possible" {
 }
 
 test "a shipped parcel refuses every edit" (change: Edit) {
-  expect applied(sample_parcel(:shipped), change) fails :shipped
+  expect edited(sample_parcel(:shipped), change) fails :shipped
 }
 
 test "a packed parcel can only be readdressed" {
   parcel = sample_parcel(:packed)
   address = address_in("NY", "12207")
-  expect applied(parcel, each(resize("L"), recount("mug", 2))) fails :packed
-  expect applied(parcel, redirect(address)) == Parcel { ..parcel, address }
+  expect edited(parcel, each(resize("L"), recount("mug", 2))) fails :packed
+  expect edited(parcel, redirect(address)) == Parcel { ..parcel, address }
 }
 
 test "another size has its own price and weight, and can be changed back" {
-  larger = applied(unpacked(), resize("XL"))
+  larger = edited(unpacked(), resize("XL"))
   shirt = larger.lines["shirt"]
   expect shirt.size == "XL" and shirt.unit_price == 24 and shirt.unit_grams == 400
-  expect applied(larger, resize("M")) == unpacked()
-  expect applied(unpacked(), resize("M")) == unpacked()
+  expect edited(larger, resize("M")) == unpacked()
+  expect edited(unpacked(), resize("M")) == unpacked()
 }
 
 test "the most that can be ordered only limits an increase" {
-  expect applied(unpacked(), recount("shirt", 5)).lines["shirt"].quantity == 5
-  expect applied(unpacked(), recount("shirt", 6)) fails :over_max_quantity
+  expect edited(unpacked(), recount("shirt", 5)).lines["shirt"].quantity == 5
+  expect edited(unpacked(), recount("shirt", 6)) fails :over_max_quantity
 
   var sold_out = unpacked()
   sold_out.lines["shirt"].max_quantity = 0
-  expect applied(sold_out, recount("shirt", 1)).lines["shirt"].quantity == 1
+  expect edited(sold_out, recount("shirt", 1)).lines["shirt"].quantity == 1
 }
 
 test "an unknown size or line, or a blank street, is refused" {
   no_street = Address { ..address_in("NY", "12207"), street: " " }
-  expect applied(unpacked(), resize("XS")) fails :size_not_offered
-  expect applied(unpacked(), recount("hat", 1)) fails :no_such_line
-  expect applied(unpacked(), redirect(no_street)) fails :incomplete_address
+  expect edited(unpacked(), resize("XS")) fails :size_not_offered
+  expect edited(unpacked(), recount("hat", 1)) fails :no_such_line
+  expect edited(unpacked(), redirect(no_street)) fails :incomplete_address
 }
 
 test "another quantity changes nothing else" {
   quantity = each(u32(0), 1, 5)
   var expected = unpacked()
   expected.lines["shirt"].quantity = quantity
-  expect applied(unpacked(), recount("shirt", quantity)) == expected
+  expect edited(unpacked(), recount("shirt", quantity)) == expected
 }

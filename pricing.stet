@@ -45,6 +45,7 @@ pub fn repriced(edited: Parcel, confirmed: Parcel, tables: Rates) -> Parcel {
   claim if succeeds { differs_only_in_charges(edited, result) }
   claim if succeeds { is_priced(result, confirmed, tables) }
   claim if succeeds { charges_nothing_for_removed(result, confirmed) }
+  claim if fails Refusal(reason) { reason is :no_shipping_rate | :no_tax_rate }
   claim if confirmed.goods() <= money.max_amount {
     if edited.goods() > money.max_amount {
       fails money.TooLarge
