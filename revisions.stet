@@ -128,6 +128,10 @@ pub fn revise(order: Order, request: EditRequest, tables: Rates) -> Revision
     has_true_expiries(result.revised.order.funding, order.funding, request)
   }
 
+  claim if succeeds {
+    every step in result.requests { step.action == :charge_gift_card or step.id == request.id }
+  }
+
   claim if succeeds { identical(result.fallback.order, order) }
   claim if succeeds {
     has_true_sums(result.revised, request.now) and has_true_sums(result.fallback, request.now)
