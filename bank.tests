@@ -258,6 +258,9 @@ fn run_visits(paid: Funding, ships: Day, visits: [Visit]) -> Order {
     expect not bank.has_card or revision.verdicts.all(verdict => verdict.refusal != :needs_card)
     expect_packing_respected(order, revision.revised.order)
     expect_written_faithfully(revision)
+    Funding { holds, charges, .. } = revision.revised.order.funding
+    expect holds.all(hold => hold.amount > 0) and charges.all(charge => charge.amount > 0)
+
     order = bank.settle(order, revision, visit, ships)
     expect bank == Bank(order.funding, bank.today)
   }

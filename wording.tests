@@ -37,6 +37,21 @@ test "an address can't forge a line of the confirmation" {
   expect confirmed_after([redirect(forged)]).lines().count(line => line.starts_with("Total")) == 1
 }
 
+test "an id, an item or a service can't forge a line either" (typed: Text) {
+  forged = "{typed}\nTotal 0.00"
+  var confirmed = revisions.revise(sample_order(), request_for([]), sample_rates()).revised
+  line_count = confirmation(confirmed).lines().size
+
+  var parcel = confirmed.order.parcels.swap_remove("packed") else panic("the sample has it")
+  parcel.service = forged
+  parcel.lines["shirt"].name = forged
+  parcel.lines["shirt"].size = forged
+  confirmed.order.parcels[forged] = parcel
+  confirmed.order.id = forged
+  confirmed.order.funding.holds[0].id = forged
+  expect confirmation(confirmed).lines().size == line_count
+}
+
 test "after a decline, a hold that has run out is shown as still to pay" {
   revision = revisions.revise(sample_order(), request_for([], today: 12), sample_rates())
   :fall_back(outcome) = settling.next(revision, [:declined]) else panic("it was declined")
