@@ -4,11 +4,16 @@
 SPEC.md is silent on these. Each has the answer that the library gives today.
 
 - **What does another size, or one more unit, cost?** The spec lists no catalog. So each line of the order carries the other sizes on offer, with their prices. More units cost the line's confirmed price, and the retailer can protect stock or a sale price with `max_quantity`.
-- **How long must a hold last to be "valid"?** Past the order's `ships_by` time, or past now if that's later. A hold that expires sooner is replaced, even if the edits cost nothing or are all refused. If that replacement is declined, the original order stands, even where the edits made it cheaper.
+- **How long must a hold last to be "valid"?** Past the order's `ships_by` time, or past now if that's later. A hold that expires sooner is replaced, even if the edits cost nothing or are all refused. If that replacement is declined, the original order stands, even where the edits made it cheaper. Once `ships_by` has passed, a hold with a second left counts in full. The alternative is a margin, or refusing a late order until it has a new date.
 - **What if even a new hold wouldn't last that long,** as for a preorder? The card is charged now, since nothing else keeps the order covered.
-- **What if the original order's holds have run out, and the new payment is declined?** No plan can cover it then. The fallback keeps the original order, and says how much of it is uncovered.
+- **What if the original order's holds have run out, and the new payment is declined?** The fallback keeps the original order and its funding just as they were supplied, and says how much is uncovered. It asks for nothing more, though the card might approve the smaller amount, or never have been asked because a gift card was declined first. The retailer can revise again with no edits. The alternative is a fallback with payment steps of its own, which could also release any excess.
 - **Can a hold be released in part?** The library assumes so. That keeps the cover exact without asking the card again for an order that got cheaper.
-- **Is the tax on something free kept once it's removed?** An order may come with tax on a gift, or on free shipping. That tax is dropped with the item, or when the parcel is emptied.
+- **Is the tax on something free kept once it's removed?** An order may come with tax on a gift, or on free shipping. That tax is dropped with the item, or when the parcel is emptied or moved. It stays whole if only the gift's quantity changes. The alternative is to share it out by unit.
+- **Should a request's edits be judged together?** Each is judged alone. So two removals are both refused if only the pair would fit the funding of an order with no card, which then can't be revised, or would empty a parcel whose service has left the tables. Judging the end result would accept them.
+- **May a gift card's balance replace an expiring hold?** It does, even if the shopper changed nothing. The alternative is to renew the hold on the card, and spend balances only on an increase.
+- **Must a new address have a region and a postal code?** No, since some countries have none. So leaving them out gets the whole country's rates, which may be lower. The alternative is to refuse that where the tables have narrower zones.
+- **Does a shipping promotion outlast an edit?** Not if the tables lack it, and the shipping is repriced. Even adding four digits to a ZIP code does that. The alternative is to keep the confirmed charge while the same row applies.
+- **Can a revision that's kept as JSON be altered?** The library assumes not. If a request in it is cut to 0.01, approving that still releases the old hold. The alternative is to sign it, or to keep the input and plan again, as the command does.
 
 ## Rules that must always hold
 1. A parcel that has shipped is never altered.
@@ -20,6 +25,7 @@ SPEC.md is silent on these. Each has the answer that the library gives today.
 7. An edit is only refused for a reason that's true, and one that's accepted changes only what I asked for, with its shipping and tax.
 8. I don't pay for an item that I removed, or to ship a parcel that I emptied.
 9. No hold is counted on for longer than the bank keeps it.
+10. A confirmation that isn't paid for says how much is missing.
 
 ## Other rules
 - Edits are decided in the order given, each against the order as the earlier accepted ones left it.

@@ -33,7 +33,7 @@ loop {
   match settling.next(revision, answers) {
     :ask(step) => answers.push(ask_processor(step))
     :confirm(outcome) | :fall_back(outcome) => {
-      save(outcome.confirmation.order)
+      save(outcome)  // With its reversals, so that a crash can't lose a refund.
       for step in outcome.reversals { give_back(step) }
       return wording.confirmation(outcome.confirmation)
     }
@@ -46,7 +46,8 @@ A plan is right for the order as it was supplied, so the retailer has to:
 - ship nothing more of an order whose confirmation has an `uncovered` amount, which only a fallback can. Revising it with no edits asks for just that amount.
 - give each attempt a new `request.id`. With a step's action and id, that makes an idempotency key.
 - find out what became of a request that timed out, and not call it declined. A revision can be kept as JSON meanwhile.
-- check that a new address exists, and write its country and region in the codes that the tables use.
+- keep `ships_by` and the gift cards' balances up to date.
+- check that a new address exists and has its region and postal code, and write its country and region in the codes that the tables use.
 
 ## What's proved
 
@@ -56,11 +57,12 @@ A plan is right for the order as it was supplied, so the retailer has to:
 - Each edit is refused for the first reason that holds against it, given the earlier accepted edits. If none holds, it's accepted.
 - Each parcel's address, and each item's size and quantity, are the last that were accepted for it, or else the confirmed ones. Each size costs and weighs what it did in the supplied order. No parcel or item is added or dropped, and no status or service changes.
 - A shipped parcel is unchanged, and so are a packed parcel's items, apart from their tax.
+- Nobody is told that the quantity that they were confirmed is too many.
 - A parcel that no accepted edit names is unchanged. An item that none names keeps its size, quantity and price, and keeps its tax unless it goes to another destination.
 
 **Prices**
 - Each shipping charge and tax is the confirmed one or the tables' one, by the rules in [NOTES.md](NOTES.md). That covers which row applies, ties, free shipping and rounding.
-- Nobody pays for an item that they removed, or to ship a parcel that they emptied.
+- Nobody pays for an item whose quantity they set to 0, or to ship a parcel that they emptied.
 
 **Payments**
 - The revised total is the sum of the order's goods, shipping and taxes. Its holds and collected payments equal that to the cent, both now and when it ships.
@@ -80,13 +82,13 @@ A plan is right for the order as it was supplied, so the retailer has to:
 ## What's only tested
 
 - A series of revisions. Generated visits, with and without a card, are carried out at a simulated bank whose books have to match. Between them, days pass, parcels are packed and shipped, and holds are collected.
-- That no step is for 0.00, the order of the steps, and which of several payments of one kind is used first.
+- That no step, hold or card charge is for 0.00, the order of the steps, and which of several payments of one kind is used first.
 - That an order with no card and too little funding can be revised by an edit that makes it cheap enough.
-- The confirmation's text and the JSON. At each of those visits, the text's rows have to add up to the total, and the revision has to read back.
-- The command.
+- The confirmation's text and the JSON. At each of those visits, the text's charges have to add up to the total, its payments have to match the bank's, even after a decline, and the revision has to read back.
+- The command, and using the library from another project.
 
 ## What's checked at run time
 
 Amounts and totals are from 0 to 9,999,999,999,999.99, tax rates from 0 to 1, and quantities and grams fit in 32 bits. A revision that's read back from JSON is checked for those ranges, and for a new hold that has an old one's id. The rest of it is trusted.
 
-500 edits to an order of 2,000 lines, with 40,000 tax rows, take about 5 seconds.
+500 edits to an order of 2,000 lines, with 40,000 tax rows, take about 2 seconds.

@@ -8,7 +8,7 @@ import ./revisions { Confirmation, Revision }
 
 pub type Answer = approved | declined
 
-// Save the confirmation's order, and then make the reversals.
+// Save all of this, and then make the reversals. The order alone doesn't say what's owed back.
 pub data Outcome { confirmation: Confirmation, reversals: List<Reversal> }
 
 pub type Next = ask(Request) | confirm(Outcome) | fall_back(Outcome)
