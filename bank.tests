@@ -230,8 +230,8 @@ fn expect_written_faithfully(revision: Revision) {
   expect json.decode_strict<Revision>(json.encode(revision)) == revision
 }
 
-fn run_visits(paid: Funding, ships: Day, visits: [Visit]) -> Order {
-  var order = Order { ..sample_order(), ships_by: day(ships), funding: paid }
+fn run_visits(paid: Funding, due: Day, visits: [Visit]) -> Order {
+  var order = Order { ..sample_order(), ships_by: day(due), funding: paid }
   var bank = Bank(order.funding, 7)
   for number, visit in visits {
     bank.today += visit.days_later
@@ -243,6 +243,7 @@ fn run_visits(paid: Funding, ships: Day, visits: [Visit]) -> Order {
       }
     }
 
+    ships = max(due, bank.today + 1)  // What hasn't left by its day leaves tomorrow.
     request = EditRequest {
       id: "visit {number}",
       now: day(bank.today),

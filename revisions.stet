@@ -65,7 +65,7 @@ pub fn revise(order: Order, request: EditRequest, tables: Rates) -> Revision
     fails BadFunding.repeated_id(_)
   } else if order.cost() > money.max_amount {
     fails money.TooLarge
-  } else if order.funding.can_pay(order.cost(), max(request.now, order.ships_by)) {
+  } else if order.funding.can_pay(order.cost(), ships_at(order, request.now)) {
     succeeds
   } else {
     succeeds or fails BadFunding.no_card  // The edits may make it cheap enough.
@@ -80,7 +80,7 @@ pub fn revise(order: Order, request: EditRequest, tables: Rates) -> Revision
   }
 
   claim if succeeds {
-    are_fair(result.verdicts, order, tables, max(request.now, order.ships_by))
+    are_fair(result.verdicts, order, tables, ships_at(order, request.now))
   }
 
   claim if succeeds { respects_packing(order, result.revised.order) }
@@ -95,7 +95,7 @@ pub fn revise(order: Order, request: EditRequest, tables: Rates) -> Revision
   }
 
   claim if succeeds {
-    order.funding.can_pay(result.revised.total, max(request.now, order.ships_by))
+    order.funding.can_pay(result.revised.total, ships_at(order, request.now))
   }
 
   claim if succeeds { is_covered(result.revised, request.now) }
@@ -164,12 +164,17 @@ pub fn revise(order: Order, request: EditRequest, tables: Rates) -> Revision
   }
 }
 
+// When the last parcel is taken to leave. One that's late still has to be packed and handed over.
+spec fn ships_at(order: Order, now: Moment) -> Moment {
+  if now < order.ships_by { order.ships_by } else { now + 24h }
+}
+
 // The total is what the order costs, and what its funding is worth both now and when it ships.
 spec fn is_covered(confirmation: Confirmation, now: Moment) -> Bool {
   order = confirmation.order
   confirmation.total == order.cost()
     and order.funding.cover(now) == order.cost()
-    and (order.ships_by < now or order.funding.cover(order.ships_by) == order.cost())
+    and order.funding.cover(ships_at(order, now)) == order.cost()
 }
 
 // No hold is recorded as lasting longer than the bank keeps it, which the cover relies on.
@@ -185,7 +190,7 @@ spec fn has_true_expiries(after: Funding, before: Funding, request: EditRequest)
 spec fn has_true_sums(confirmation: Confirmation, now: Moment) -> Bool {
   Confirmation { order, total, cover_until, uncovered } = confirmation
   total == order.cost()
-    and cover_until == max(now, order.ships_by)
+    and cover_until == ships_at(order, now)
     and uncovered == max(order.cost() - order.funding.cover(cover_until), 0)
 }
 
