@@ -4,7 +4,6 @@
 SPEC.md is silent on these. Each has the answer that the library gives today.
 
 - **What does another size, or one more unit, cost?** The spec lists no catalog. So each line of the order carries the other sizes on offer, with their prices. More units cost the line's confirmed price, and the retailer can protect stock or a sale price with `max_quantity`.
-- **How long must a hold last to be "valid"?** Past the order's `ships_by` time, or past now if that's later. A hold that expires sooner is replaced, even if the edits cost nothing or are all refused. If that replacement is declined, the original order stands, even where the edits made it cheaper. Once `ships_by` has passed, a hold with a second left counts in full. The alternative is a margin, or refusing a late order until it has a new date.
 - **What if even a new hold wouldn't last that long,** as for a preorder? The card is charged now, since nothing else keeps the order covered.
 - **What if the original order's holds have run out, and the new payment is declined?** The fallback keeps the original order and its funding just as they were supplied, and says how much is uncovered. It asks for nothing more, though the card might approve the smaller amount, or never have been asked because a gift card was declined first. The retailer can revise again with no edits. The alternative is a fallback with payment steps of its own, which could also release any excess.
 - **Can a hold be released in part?** The library assumes so. That keeps the cover exact without asking the card again for an order that got cheaper.
@@ -37,6 +36,8 @@ SPEC.md is silent on these. Each has the answer that the library gives today.
 - An edit is refused if the tables have no row for it. A place with no tax needs a row with a rate of 0. An amount of 0 needs no tax row, and an empty parcel needs no shipping row.
 - A dearer order spends gift card balances first, and holds only what's still missing on the card. With no card, an edit that gift cards can't cover is refused.
 - A cheaper order releases holds first, then refunds card charges, and refunds gift cards last.
+- A hold only counts if it lasts past the time that the order ships, which a confirmation gives as `cover_until`. That's `ships_by`, or 24 hours after `now` if `now` is at or after `ships_by`. The order's `ships_by` stays as supplied.
+- A hold that expires sooner is replaced, even if the edits cost nothing or are all refused. If that's declined, the original order stands even where the edits made it cheaper, since no edit is accepted without cover.
 - A hold is no longer valid at the moment that it expires. One that's already expired is dropped, with no release.
 - A fallback's text leaves out a hold that won't last until the order ships, and shows what's uncovered as "Still to pay".
 - An order has one currency, with two decimal places.

@@ -65,7 +65,7 @@ A plan is right for the order as it was supplied, so the retailer has to:
 - Nobody pays for an item whose quantity they set to 0, or to ship a parcel that they emptied.
 
 **Payments**
-- The revised total is the sum of the order's goods, shipping and taxes. Its holds and collected payments equal that to the cent, both now and when it ships.
+- The revised total is the sum of the order's goods, shipping and taxes. Its holds and collected payments equal that to the cent, both now and when it ships. An order that's late is taken to ship 24 hours from now.
 - A new hold or charge has the request's id. An old hold keeps its expiry, and a new one is recorded as lasting no longer than `hold_hours`.
 - For each hold, charge and gift card, the old amount, plus the requests that name it, less the reversals that name it, is the new amount. The requests add up to just what's missing.
 - Gift card balances are spent before the card is asked, and the card is only charged if a new hold wouldn't last. A cheaper order gives up holds, then charges, then gift card payments.

@@ -196,13 +196,13 @@ spec fn has_true_sums(confirmation: Confirmation, now: Moment) -> Bool {
 
 fn terms_for(order: Order, request: EditRequest) -> Terms {
   claim result.now == request.now and result.new_id == request.id
-  claim result.cover_until
-    == if order.ships_by < request.now { request.now } else { order.ships_by }
+  claim result.cover_until == ships_at(order, request.now)
   claim result.new_hold_expires == request.now + 1h * request.hold_hours
 
+  is_late = request.now >= order.ships_by
   Terms {
     now: request.now,
-    cover_until: max(request.now, order.ships_by),
+    cover_until: if is_late { request.now + 24h } else { order.ships_by },
     new_hold_expires: request.now + 1h * request.hold_hours,
     new_id: request.id,
   }
