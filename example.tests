@@ -22,6 +22,10 @@ fn january(day_and_time: Str) -> Moment {
 
 fn hold(id: Str, amount: Money) -> Request { Request { action: :hold_card, id, amount } }
 
+fn from_gift_card(amount: Money) -> Request {
+  Request { action: :charge_gift_card, id: "gift-1", amount }
+}
+
 fn release(amount: Money) -> Reversal { Reversal { action: :release_hold, id: "hold-1", amount } }
 
 fn unedited(ships_by: Str, hold_expires: Str) -> Input {
@@ -55,4 +59,24 @@ test "a late order is charged if a new hold would last only 24 hours" {
 test "an order that's due in a second isn't late" {
   revision = unedited(ships_by: "07T12:00:01", hold_expires: "07T12:00:02").revised()
   expect revision.requests.is_empty() and revision.revised.cover_until == january("07T12:00:01")
+}
+
+test "a hold is renewed on the card, and only from a gift card if there's no card" {
+  var input = example()
+  input.order.funding.gift_cards[0].balance = 60
+  input.request.edits = []
+  expect input.revised().requests == [hold("edit-1", 48.30)]
+  expect input.revised().reversals == [release(48.30)]
+
+  input.order.funding.card = none
+  expect input.revised().requests == [from_gift_card(48.30)]
+  expect input.revised().reversals == [release(48.30)]
+}
+
+test "a gift card pays for what the edits add, and the card renews the hold" {
+  var input = example()
+  input.order.funding.gift_cards[0].balance = 20
+  revision = input.revised()
+  expect revision.revised.total == 73.53
+  expect revision.requests == [from_gift_card(9.40), hold("edit-1", 48.30)]
 }
