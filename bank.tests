@@ -111,6 +111,8 @@ fn Bank.settle(edit self, order: Order, revision: Revision, visit: Visit, ships:
       :ask(_) if answers.size == visit.approvals => answers.push(:declined)
       :ask(request) => {
         @approve(request, visit.hold_days)
+        spent = @spent.values().sum() - before.spent.values().sum()
+        expect not @has_card or spent <= max(bill(revision.revised.order) - bill(order), 0)
         answers.push(:approved)
       }
       :confirm(outcome) => {

@@ -5,7 +5,7 @@ pub module
 import json { Json }
 import ./drafts { are_fair, is_edited, only_accepted_edits, respects_packing }
 import ./edits { Edit }
-import ./funding { Funding }
+import ./funding { Funding, on_gift_cards }
 import ./money { Money }
 import ./orders { Order }
 import ./payments { Request, Reversal, Terms, adds_up, books_agree, covers, keeps_priorities }
@@ -122,6 +122,12 @@ pub fn revise(order: Order, request: EditRequest, tables: Rates) -> Revision
       result.revised.total,
       terms_for(order, request),
     )
+  }
+
+  // A shopper who has a card loses no more from their gift cards than their edits add.
+  claim if succeeds and order.funding.card is not none {
+    on_gift_cards(result.revised.order.funding.gift_cards) - on_gift_cards(order.funding.gift_cards)
+      <= max(result.revised.order.cost() - order.cost(), 0)
   }
 
   claim if succeeds {
