@@ -9,7 +9,6 @@ SPEC.md is silent on these. Each has the answer that the library gives today.
 - **Can a hold be released in part?** The library assumes so. That keeps the cover exact without asking the card again for an order that got cheaper.
 - **Is the tax on something free kept once it's removed?** An order may come with tax on a gift, or on free shipping. That tax is dropped with the item, or when the parcel is emptied or moved. It stays whole if only the gift's quantity changes. The alternative is to share it out by unit.
 - **Should a request's edits be judged together?** Each is judged alone. So two removals are both refused if only the pair would fit the funding of an order with no card, which then can't be revised, or would empty a parcel whose service has left the tables. Judging the end result would accept them.
-- **May a gift card's balance replace an expiring hold?** It does, even if the shopper changed nothing. The alternative is to renew the hold on the card, and spend balances only on an increase.
 - **Must a new address have a region and a postal code?** No, since some countries have none. So leaving them out gets the whole country's rates, which may be lower. The alternative is to refuse that where the tables have narrower zones.
 - **Does a shipping promotion outlast an edit?** Not if the tables lack it, and the shipping is repriced. Even adding four digits to a ZIP code does that. The alternative is to keep the confirmed charge while the same row applies.
 - **Can a revision that's kept as JSON be altered?** The library assumes not. If a request in it is cut to 0.01, approving that still releases the old hold. The alternative is to sign it, or to keep the input and plan again, as the command does.
@@ -25,6 +24,7 @@ SPEC.md is silent on these. Each has the answer that the library gives today.
 8. I don't pay for an item that I removed, or to ship a parcel that I emptied.
 9. No hold is counted on for longer than the bank keeps it.
 10. A confirmation that isn't paid for says how much is missing.
+11. If my order has a card, a revision takes no more from my gift cards than it adds to the total.
 
 ## Other rules
 - Edits are decided in the order given, each against the order as the earlier accepted ones left it.
@@ -34,7 +34,7 @@ SPEC.md is silent on these. Each has the answer that the library gives today.
 - A destination is a country, region and postal code, without regard to case, width, spaces, dashes or invisible characters. A new name, street or city alone costs nothing.
 - The narrowest zone in a table wins: the longest postal prefix, then a named region, then the country. Within it, shipping takes the lightest bracket that fits, and tax prefers a row that names the category. The first row wins a tie.
 - An edit is refused if the tables have no row for it. A place with no tax needs a row with a rate of 0. An amount of 0 needs no tax row, and an empty parcel needs no shipping row.
-- A dearer order spends gift card balances first, and holds only what's still missing on the card. With no card, an edit that gift cards can't cover is refused.
+- What's missing is paid from gift card balances first, up to the amount by which the revised total exceeds the supplied order's. The card covers the rest. With no card, balances cover anything that's missing, and an edit that they can't cover is refused.
 - A cheaper order releases holds first, then refunds card charges, and refunds gift cards last.
 - A hold only counts if it lasts past the time that the order ships, which a confirmation gives as `cover_until`. That's `ships_by`, or 24 hours after `now` if `now` is at or after `ships_by`. The order's `ships_by` stays as supplied.
 - A hold that expires sooner is replaced, even if the edits cost nothing or are all refused. If that's declined, the original order stands even where the edits made it cheaper, since no edit is accepted without cover.

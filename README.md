@@ -68,7 +68,7 @@ A plan is right for the order as it was supplied, so the retailer has to:
 - The revised total is the sum of the order's goods, shipping and taxes. Its holds and collected payments equal that to the cent, both now and when it ships. An order that's late is taken to ship 24 hours from now.
 - A new hold or charge has the request's id. An old hold keeps its expiry, and a new one is recorded as lasting no longer than `hold_hours`.
 - For each hold, charge and gift card, the old amount, plus the requests that name it, less the reversals that name it, is the new amount. The requests add up to just what's missing.
-- Gift card balances are spent before the card is asked, and the card is only charged if a new hold wouldn't last. A cheaper order gives up holds, then charges, then gift card payments.
+- Gift card balances are spent before the card is asked. If there's a card, they pay no more than the revision adds to the total. The card is only charged if a new hold wouldn't last. A cheaper order gives up holds, then charges, then gift card payments.
 - The fallback has exactly the order that was supplied, its whole total, and how much of that is uncovered when it ships.
 - `next` releases none of the order's holds until every request is approved. After any decline it gives the fallback, and reverses in full each request that was approved, and nothing else.
 

@@ -1,7 +1,14 @@
 import ./samples { address_in, day, recount, redirect, resize, sample_order, sample_rates }
 
 fn drafted(changes: [Edit], order: Order = sample_order()) -> Draft {
-  terms = Terms { now: day(7), cover_until: day(9), new_hold_expires: day(14), new_id: "new" }
+  terms = Terms {
+    now: day(7),
+    cover_until: day(9),
+    new_hold_expires: day(14),
+    new_id: "new",
+    supplied_total: order.total(),
+  }
+
   draft(order, changes, sample_rates(), terms)
 }
 

@@ -36,7 +36,8 @@ pub data Terms {
   now: Moment,
   cover_until: Moment,  // A hold is only kept if it's still valid then.
   new_hold_expires: Moment,
-  new_id: Text,  // For a new hold or charge.
+  new_id: Text,           // For a new hold or charge.
+  supplied_total: Money,  // What the order cost before its edits.
 } where now <= cover_until
 
 // The reversals are for after every request is approved, and `funding` is what's left after both.
@@ -71,7 +72,13 @@ internal fn plan(before: Funding, total: Money, terms: Terms) -> Plan? {
   var gift_cards = keep_gift_cards(before.gift_cards, edit unpaid, edit reversals)
   var charges = keep_charges(before.charges, edit unpaid, edit reversals)
   var holds = keep_holds(before.holds, terms, edit unpaid, edit reversals)
-  var requests = draw_gift_cards(edit gift_cards, edit unpaid)
+
+  // If there's a card, balances only pay for what the edits add, and so never renew a hold.
+  added = total - min(terms.supplied_total, total)
+  share = if before.card is none { unpaid } else { min(added, unpaid) }
+  var undrawn: Money = share
+  var requests = draw_gift_cards(edit gift_cards, edit undrawn)
+  unpaid -= share - undrawn
 
   if unpaid > 0 {
     if before.card is none { return none }
@@ -108,10 +115,12 @@ pub spec fn adds_up(
 }
 
 // The total is paid from what's been collected, gift cards first, then from the holds that will
-// last, and then from the gift cards' balances. The card is only charged if a hold wouldn't last.
+// last, and then from the gift cards' balances. With a card, those pay at most what the edits add.
+// The card is only charged if a hold wouldn't last.
 pub spec fn keeps_priorities(before: Funding, after: Funding, total: Amount, terms: Terms) -> Bool {
   missing = max(total - before.cover(terms.cover_until), 0)
-  drawn = min(missing, balances(before.gift_cards))
+  allowed = if before.card is none { missing } else { max(total - terms.supplied_total, 0) }
+  drawn = min(min(missing, allowed), balances(before.gift_cards))
   charged = if terms.cover_until < terms.new_hold_expires { 0 } else { missing - drawn }
   left_for_cards = max(total - on_gift_cards(before.gift_cards), 0)
   on_gift_cards(after.gift_cards) == total - left_for_cards + drawn

@@ -9,6 +9,7 @@ fn planned(before: Funding, total: Money, today: Int = 7, ships: Int = 9) -> Pla
     cover_until: day(ships),
     new_hold_expires: day(today + 7),
     new_id: "new",
+    supplied_total: 181.50,
   })
 }
 
@@ -36,6 +37,18 @@ test "a gift card's balance is spent before the card is asked" {
   before.card = none
   expect steps(planned(before, 186.50)) == ["charge_gift_card gift 5.00"]
   expect planned(before, 186.51) is none
+}
+
+test "with a card, gift cards pay no more than the increase between them" {
+  var before = sample()
+  before.gift_cards[0].balance = 2
+  before.gift_cards.push(GiftCard { id: "other", charged: 0, balance: 500 })
+  expect steps(planned(before, 170, today: 12, ships: 13)) == ["hold_card new 88.50"]
+  expect steps(planned(before, 184, today: 12, ships: 13))
+    == ["charge_gift_card gift 2.00", "charge_gift_card other 0.50", "hold_card new 100.00"]
+
+  before.holds[0].amount = 102
+  expect steps(planned(before, 184)) == ["charge_gift_card gift 0.50"]
 }
 
 test "a cheaper order gives up holds first, then charges, and gift cards last" {

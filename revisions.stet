@@ -105,7 +105,7 @@ pub fn revise(order: Order, request: EditRequest, tables: Rates) -> Revision
       result.requests,
       result.reversals,
       result.revised.total,
-      terms_for(order, request),
+      terms_for(order, request, result.fallback.total),
     )
   }
 
@@ -120,7 +120,7 @@ pub fn revise(order: Order, request: EditRequest, tables: Rates) -> Revision
       order.funding,
       result.revised.order.funding,
       result.revised.total,
-      terms_for(order, request),
+      terms_for(order, request, result.fallback.total),
     )
   }
 
@@ -145,7 +145,7 @@ pub fn revise(order: Order, request: EditRequest, tables: Rates) -> Revision
 
   if repeated_id(order.funding, request.id) is some(id) { fail BadFunding.repeated_id(id) }
   original_total = order.total()
-  terms = terms_for(order, request)
+  terms = terms_for(order, request, original_total)
 
   draft = drafts.draft(order, request.edits, tables, terms)
   total = draft.order.total()
@@ -200,10 +200,11 @@ spec fn has_true_sums(confirmation: Confirmation, now: Moment) -> Bool {
     and uncovered == max(order.cost() - order.funding.cover(cover_until), 0)
 }
 
-fn terms_for(order: Order, request: EditRequest) -> Terms {
+fn terms_for(order: Order, request: EditRequest, supplied_total: Money) -> Terms {
   claim result.now == request.now and result.new_id == request.id
   claim result.cover_until == ships_at(order, request.now)
   claim result.new_hold_expires == request.now + 1h * request.hold_hours
+  claim result.supplied_total == supplied_total
 
   is_late = request.now >= order.ships_by
   Terms {
@@ -211,6 +212,7 @@ fn terms_for(order: Order, request: EditRequest) -> Terms {
     cover_until: if is_late { request.now + 24h } else { order.ships_by },
     new_hold_expires: request.now + 1h * request.hold_hours,
     new_id: request.id,
+    supplied_total,
   }
 }
 
