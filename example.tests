@@ -1,11 +1,14 @@
 // Variations on examples/order.json, whose total is 64.13.
 import json { Json }
 import time
+import ./funding { Funding, GiftCard, Hold }
 import ./money { Money }
 import ./orders { Order }
 import ./payments { Request, Reversal }
 import ./rates { Rates }
-import ./revisions { EditRequest, Revision }
+import ./revisions { BadFunding, Confirmation, EditRequest, Revision }
+import ./samples { recount }
+import ./settling { Answer, Next, Outcome, TooManyAnswers }
 
 const example_json: [u8] = embed "examples/order.json"
 
@@ -14,6 +17,27 @@ data Input is Json { order: Order, rates: Rates, request: EditRequest }
 fn example() -> Input { json.decode_strict<Input>(example_json) }
 
 fn Input.revised(self) -> Revision { revisions.revise(@order, @request, @rates) }
+
+fn Input.after(self, answers: [Answer]) -> Next { settling.next(@revised(), answers) }
+
+// The fallback to the order as it was supplied, whose hold won't last.
+fn Input.left_unpaid(self, reversals: [Reversal]) -> Next {
+  confirmation = Confirmation {
+    order: @order,
+    total: 64.13,
+    cover_until: @order.ships_by,
+    uncovered: 48.30,
+  }
+
+  :fall_back(Outcome { confirmation, reversals })
+}
+
+// The fallback to the original order, with that as its only hold.
+fn Input.covered_by(self, only: Hold, reversals: [Reversal]) -> Next {
+  order = Order { ..@order, funding: Funding { ..@order.funding, holds: [only] } }
+  confirmation = Confirmation { order, total: 64.13, cover_until: order.ships_by, uncovered: 0 }
+  :fall_back(Outcome { confirmation, reversals })
+}
 
 // A time in January 2027, such as "07T12:00:00".
 fn january(day_and_time: Str) -> Moment {
@@ -26,7 +50,17 @@ fn from_gift_card(amount: Money) -> Request {
   Request { action: :charge_gift_card, id: "gift-1", amount }
 }
 
+fn to_gift_card(amount: Money) -> Reversal {
+  Reversal { action: :refund_gift_card, id: "gift-1", amount }
+}
+
 fn release(amount: Money) -> Reversal { Reversal { action: :release_hold, id: "hold-1", amount } }
+
+fn with_lasting_hold(amount: Money) -> Input {
+  var input = example()
+  input.order.funding.holds = [Hold { id: "hold-1", amount, expires: january("12T09:00:00") }]
+  input
+}
 
 fn unedited(ships_by: Str, hold_expires: Str) -> Input {
   var input = example()
@@ -79,4 +113,88 @@ test "a gift card pays for what the edits add, and the card renews the hold" {
   revision = input.revised()
   expect revision.revised.total == 73.53
   expect revision.requests == [from_gift_card(9.40), hold("edit-1", 48.30)]
+}
+
+test "after a decline, the card is asked to cover the original order" {
+  input = example()
+  expect input.after([:declined]) == :ask(hold("edit-1-fallback", 48.30))
+  expect input.after([:declined, :declined]) == input.left_unpaid([])
+
+  renewed = Hold { id: "edit-1-fallback", amount: 48.30, expires: january("14T12:00:00") }
+  expect input.after([:declined, :approved]) == input.covered_by(renewed, [release(48.30)])
+  expect input.after([:declined, each(Answer.all), each(Answer.all)]) fails TooManyAnswers {}
+}
+
+test "the original order is charged if a new hold wouldn't last" {
+  var input = example()
+  input.request.hold_hours = 24
+  expect input.after([:declined])
+    == :ask(Request { action: :charge_card, id: "edit-1-fallback", amount: 48.30 })
+}
+
+test "a card that has just declined less isn't asked again" {
+  var input = example()
+  input.request.edits = [recount("shirt", 1, "B")]
+  expect input.after([]) == :ask(hold("edit-1", 26.65))
+  expect input.after([:declined]) == input.left_unpaid([])
+  expect input.after([:declined, :approved]) fails TooManyAnswers {}
+}
+
+test "the card isn't asked twice for one amount, but it's asked once a gift card declines" {
+  var input = example()
+  input.order.funding.gift_cards[0].balance = 20
+  expect input.after([:approved, :declined]) == input.left_unpaid([to_gift_card(9.40)])
+  expect input.after([:declined]) == :ask(hold("edit-1-fallback", 48.30))
+}
+
+test "a fallback that's approved still gives back what the edits took" {
+  var input = example()
+  input.order.funding.gift_cards[0].balance = 9.39
+  expect input.after([:approved]) == :ask(hold("edit-1", 48.31))
+
+  renewed = Hold { id: "edit-1-fallback", amount: 48.30, expires: january("14T12:00:00") }
+  expect input.after([:approved, :declined, :approved])
+    == input.covered_by(renewed, [to_gift_card(9.39), release(48.30)])
+  expect input.after([:approved, :declined, :declined]) == input.left_unpaid([to_gift_card(9.39)])
+}
+
+test "with no card, a fallback asks for nothing" {
+  var input = example()
+  input.order.funding.card = none
+  input.order.funding.gift_cards[0].balance = 60
+  expect input.after([:declined]) == input.left_unpaid([])
+}
+
+test "a fallback that needs no payment gives back its excess" {
+  var input = with_lasting_hold(60)
+  input.request.edits = [recount("shirt", 4, "B")]
+  expect input.after([]) == :ask(hold("edit-1", 31.60))
+
+  kept = Hold { ..input.order.funding.holds[0], amount: 48.30 }
+  expect input.after([:declined]) == input.covered_by(kept, [release(11.70)])
+  expect input.after([:declined, :approved]) fails TooManyAnswers {}
+}
+
+// Two would have the same idempotency key, and the processor would drop the second.
+test "a gift card gets its excess and what the edits took in one refund" {
+  var input = example()
+  input.order.funding = Funding {
+    card: "visa",
+    gift_cards: [GiftCard { id: "gift-1", charged: 65, balance: 5 }],
+  }
+
+  :fall_back(outcome) = input.after([:approved, :declined]) else panic("it was declined")
+  expect outcome.reversals == [to_gift_card(5.87)]
+}
+
+test "an order that already uses the fallback's id is turned away, even if it's covered" {
+  var input = with_lasting_hold(48.30)
+  input.request.edits = []
+  if each(true, false) {
+    input.order.funding.holds[0].id = "edit-1-fallback"
+  } else {
+    input.order.funding.charges[0].id = "edit-1-fallback"
+  }
+
+  expect input.revised() fails BadFunding.repeated_id("edit-1-fallback")
 }
