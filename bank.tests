@@ -8,7 +8,7 @@ import ./orders { Line, Order, Parcel, Status }
 import ./payments { Request, Reversal }
 import ./revisions { BadFunding, Confirmation, EditRequest, Revision }
 import ./samples { address_in, day, recount, redirect, resize, sample_order, sample_rates }
-import ./settling { Answer }
+import ./settling { Answer, Outcome }
 import ./wording
 
 type Bank {
@@ -105,34 +105,64 @@ fn bill(order: Order) -> Amount {
 // Approves the visit's number of requests and declines the next. Returns the order that stands.
 fn Bank.settle(edit self, order: Order, revision: Revision, visit: Visit, ships: Int) -> Order {
   before = copy self
-  var answers = List<Answer>()
+  missing = max(bill(order) - @worth(ships), 0)
+  var answers = List<Answer>(), may_ask_card = @has_card
   loop {
     match settling.next(revision, answers) {
-      :ask(_) if answers.size == visit.approvals => answers.push(:declined)
       :ask(request) => {
-        @approve(request, visit.hold_days)
+        is_for_card = request.action != :charge_gift_card
+        is_second_try = answers.has(:declined)
+        if is_second_try {
+          expect may_ask_card and is_for_card and request.amount == missing
+        }
+
+        if (is_second_try and visit.approves_fallback) or answers.size < visit.approvals {
+          @approve(request, visit.hold_days)
+          answers.push(:approved)
+        } else {
+          if is_for_card and request.amount <= missing { may_ask_card = false }
+          answers.push(:declined)
+        }
+
         spent = @spent.values().sum() - before.spent.values().sum()
         expect not @has_card or spent <= max(bill(revision.revised.order) - bill(order), 0)
-        answers.push(:approved)
       }
       :confirm(outcome) => {
-        for step in outcome.reversals { @reverse(step) }
-        total = bill(outcome.confirmation.order)
+        @finish(outcome, ships)
         expect not answers.has(:declined)
-        expect @worth(@today) == total and @worth(ships) == total
-        expect_true_text(outcome.confirmation, @worth(ships))
+        @expect_covered(outcome.confirmation, ships)
         return outcome.confirmation.order
       }
       :fall_back(outcome) => {
-        for step in outcome.reversals { @reverse(step) }
-        expect self == before and outcome.confirmation.order == order
-        expect outcome.confirmation.total == bill(order)
-        expect outcome.confirmation.uncovered == max(bill(order) - @worth(ships), 0)
-        expect_true_text(outcome.confirmation, @worth(ships))
-        return order
+        @finish(outcome, ships)
+        standing = outcome.confirmation.order
+        expect answers.has(:declined) and Order { ..standing, funding: order.funding } == order
+        expect @spent.all((id, amount) => amount <= before.spent[id])
+        if missing == 0 or may_ask_card {
+          @expect_covered(outcome.confirmation, ships)
+        } else {
+          expect self == before and standing == order
+          expect outcome.confirmation.uncovered == missing
+        }
+
+        return standing
       }
     }
   }
+}
+
+// Makes the reversals. Two with one action and id would have the same idempotency key.
+fn Bank.finish(edit self, outcome: Outcome, ships: Int) {
+  expect Set.of(outcome.reversals.map(step => (step.action, step.id))).size
+    == outcome.reversals.size
+  for step in outcome.reversals { @reverse(step) }
+  expect outcome.confirmation.total == bill(outcome.confirmation.order)
+  expect_true_text(outcome.confirmation, @worth(ships))
+}
+
+fn Bank.expect_covered(self, confirmation: Confirmation, ships: Int) {
+  total = bill(confirmation.order)
+  expect @worth(@today) == total and @worth(ships) == total and confirmation.uncovered == 0
 }
 
 type Few = u32 where it <= 3
@@ -165,6 +195,7 @@ data Visit {
   wishes: List<(Status, Wish)>,
   hold_days: HoldDays,
   approvals: Few,
+  approves_fallback: Bool,
 }
 
 fn edit_for(parcel: Str, wish: Wish) -> Edit {
@@ -306,6 +337,7 @@ test "an edit stays once its parcel is packed and shipped, and later ones come t
     wishes: [(:unpacked, :size(:extra_large))],
     hold_days: 3,
     approvals: 3,
+    approves_fallback: true,
   }
 
   second = Visit {

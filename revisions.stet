@@ -176,7 +176,7 @@ spec fn ships_at(order: Order, now: Moment) -> Moment {
 }
 
 // The total is what the order costs, and what its funding is worth both now and when it ships.
-spec fn is_covered(confirmation: Confirmation, now: Moment) -> Bool {
+internal spec fn is_covered(confirmation: Confirmation, now: Moment) -> Bool {
   order = confirmation.order
   confirmation.total == order.cost()
     and order.funding.cover(now) == order.cost()

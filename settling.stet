@@ -3,8 +3,10 @@
 pub module
 
 import json { Json }
+import ./orders { Order }
 import ./payments { Request, Reversal }
-import ./revisions { Confirmation, Revision }
+import ./rates { Rates }
+import ./revisions { Confirmation, EditRequest, Revision, is_covered }
 
 pub type Answer = approved | declined
 
@@ -78,6 +80,30 @@ pub proof fn holds_outlast_requests(revision: Revision, answers: [Answer]) {
     :fall_back(outcome) => every reversal in outcome.reversals {
       reversal.action != :release_hold
         or every hold in revision.fallback.order.funding.holds { hold.id != reversal.id }
+    }
+  }
+}
+
+// Whichever order stands is covered to the cent, unless it has no card, or its card has just
+// declined as little as is missing.
+pub proof fn what_stands_is_covered(
+  order: Order,
+  request: EditRequest,
+  tables: Rates,
+  answers: [Answer],
+) {
+  claim if revisions.revise(order, request, tables) returns revision
+      and next(revision, answers) returns step {
+    match step {
+      :ask(_) => true
+      :confirm(outcome) => is_covered(outcome.confirmation, request.now)
+      :fall_back(outcome) => is_covered(outcome.confirmation, request.now)
+        or (outcome.confirmation.uncovered > 0
+          and answers.last() == :declined
+          and (order.funding.card is none
+            or (next(revision, answers[..answers.size - 1]) is :ask(declined)
+              and declined.action != :charge_gift_card
+              and declined.amount <= outcome.confirmation.uncovered)))
     }
   }
 }
