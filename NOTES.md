@@ -5,7 +5,6 @@ SPEC.md is silent on these. Each has the answer that the library gives today.
 
 - **What does another size, or one more unit, cost?** The spec lists no catalog. So each line of the order carries the other sizes on offer, with their prices. More units cost the line's confirmed price, and the retailer can protect stock or a sale price with `max_quantity`.
 - **What if even a new hold wouldn't last that long,** as for a preorder? The card is charged now, since nothing else keeps the order covered.
-- **What if the original order's holds have run out, and the new payment is declined?** The fallback keeps the original order and its funding just as they were supplied, and says how much is uncovered. It asks for nothing more, though the card might approve the smaller amount, or never have been asked because a gift card was declined first. The retailer can revise again with no edits. The alternative is a fallback with payment steps of its own, which could also release any excess.
 - **Can a hold be released in part?** The library assumes so. That keeps the cover exact without asking the card again for an order that got cheaper.
 - **Is the tax on something free kept once it's removed?** An order may come with tax on a gift, or on free shipping. That tax is dropped with the item, or when the parcel is emptied or moved. It stays whole if only the gift's quantity changes. The alternative is to share it out by unit.
 - **Should a request's edits be judged together?** Each is judged alone. So two removals are both refused if only the pair would fit the funding of an order with no card, which then can't be revised, or would empty a parcel whose service has left the tables. Judging the end result would accept them.
@@ -16,8 +15,8 @@ SPEC.md is silent on these. Each has the answer that the library gives today.
 ## Rules that must always hold
 1. A parcel that has shipped is never altered.
 2. An item that I didn't change keeps the price that I was confirmed.
-3. What's held and collected is exactly what my accepted order costs, to the cent.
-4. No hold is released until every payment that the new order needs is approved.
+3. Once the payments that it asked for are approved, the order that stands, revised or original, is covered to the cent.
+4. No hold that my order still needs is released before its replacement is approved. None is released until every payment for the order that stands is approved.
 5. If a payment is declined, I keep my original order, and get back whatever the edit took.
 6. An edit that's refused changes neither my parcels nor my total.
 7. An edit is only refused for a reason that's true, and one that's accepted changes only what I asked for, with its shipping and tax.
@@ -39,5 +38,9 @@ SPEC.md is silent on these. Each has the answer that the library gives today.
 - A hold only counts if it lasts past the time that the order ships, which a confirmation gives as `cover_until`. That's `ships_by`, or 24 hours after `now` if `now` is at or after `ships_by`. The order's `ships_by` stays as supplied.
 - A hold that expires sooner is replaced, even if the edits cost nothing or are all refused. If that's declined, the original order stands even where the edits made it cheaper, since no edit is accepted without cover.
 - A hold is no longer valid at the moment that it expires. One that's already expired is dropped, with no release.
+- After a decline, an original order that's uncovered and has a card asks it once for just the uncovered amount, unless the card has just declined that amount or less. If that's declined or can't be asked, the funding stays as it was supplied. A fallback never spends a gift card's balance.
+- An original order that needs no payment gives back any excess, as a request with no edits would.
+- A fallback gives back what the edits took first, and then the rest. A gift card that's owed both gets one refund for the sum.
+- An order that has a hold or a charge with the fallback's id is turned away, even if no fallback would be needed.
 - A fallback's text leaves out a hold that won't last until the order ships, and shows what's uncovered as "Still to pay".
 - An order has one currency, with two decimal places.

@@ -10,7 +10,9 @@ A library that decides which size, quantity and address edits to a confirmed ord
     tmp/main confirmation examples/order.json    # the revised confirmation, as text
     tmp/main next examples/order.json            # ask for a new hold of 57.70
     tmp/main next examples/order.json approved   # confirm the new order, and release the old hold
-    tmp/main next examples/order.json declined   # keep the original order, whose hold won't last
+    tmp/main next examples/order.json declined   # ask for 48.30, since the original's hold won't last
+    tmp/main next examples/order.json declined approved  # keep the original order, with that new hold
+    tmp/main next examples/order.json declined declined  # keep it with 48.30 uncovered
 
 [examples/order.json](examples/order.json) shows every field of the input: the `order` with its funding, the `rates` tables, and the shopper's `request`. A file of `-` is standard input. The command exits with 1 for input that it can't use, 2 for a bad command line or an unreadable file, and 3 if output was lost. A refused edit isn't an error: its verdict has a `refusal`, from the list in [edits.stet](edits.stet).
 
@@ -24,7 +26,7 @@ A library that decides which size, quantity and address edits to a confirmed ord
 
 Add it to your project with `stet add DIR shop/revisions`. Then import `shop/revisions`, and the modules beside it, such as `shop/revisions/settling`.
 
-`revisions.revise` makes the plan. Its *requests* take money and may be declined, and its *reversals* give money back. `settling.next` hands them out in a safe order, and `wording.confirmation` writes the result for the shopper. Here `ask_processor`, `save` and `give_back` are yours:
+`revisions.revise` makes the plan. Its *requests* take money and may be declined, and its *reversals* give money back. `settling.next` hands them out in a safe order, and `wording.confirmation` writes the result for the shopper. After a decline the original order stands, and `next` may ask the card once more, to cover that. So give it the answers in the order that it asked, and take the order from its outcome: a revision's `fallback` is the order as supplied, before its `fallback_plan`. Here `ask_processor`, `save` and `give_back` are yours:
 
 ```stet
 revision = revisions.revise(order, request, tables)
@@ -44,14 +46,14 @@ loop {
 A plan is right for the order as it was supplied, so the retailer has to:
 - pause packing, collection and other edits of that order until the outcome is saved.
 - ship nothing more of an order whose confirmation has an `uncovered` amount, which only a fallback can. Revising it with no edits asks for just that amount.
-- give each attempt a new `request.id`. With a step's action and id, that makes an idempotency key.
+- give each attempt a new `request.id`. With a step's action and id, that makes an idempotency key. The order's holds and charges can't already have that id, or that id with `-fallback` added.
 - find out what became of a request that timed out, and not call it declined. A revision can be kept as JSON meanwhile.
 - keep `ships_by` and the gift cards' balances up to date.
 - check that a new address exists and has its region and postal code, and write its country and region in the codes that the tables use.
 
 ## What's proved
 
-`revise` never panics, and always ends. It gives a revision for any order whose payment ids are distinct, whose total is in range, and which has a card or enough funding already. It fails if the ids repeat or the total is out of range, and it never gives a revision that an order with no card can't pay for.
+`revise` never panics, and always ends. It gives a revision for any order whose payment ids are distinct from each other and from the request's two, whose total is in range, and which has a card or enough funding already. It fails if the ids repeat or the total is out of range, and it never gives a revision that an order with no card can't pay for.
 
 **Edits**
 - Each edit is refused for the first reason that holds against it, given the earlier accepted edits. If none holds, it's accepted.
@@ -66,29 +68,34 @@ A plan is right for the order as it was supplied, so the retailer has to:
 
 **Payments**
 - The revised total is the sum of the order's goods, shipping and taxes. Its holds and collected payments equal that to the cent, both now and when it ships. An order that's late is taken to ship 24 hours from now.
-- A new hold or charge has the request's id. An old hold keeps its expiry, and a new one is recorded as lasting no longer than `hold_hours`.
+- A new hold or charge has the request's id, with `-fallback` added if it's for the original order. An old hold keeps its expiry, and a new one is recorded as lasting no longer than `hold_hours`.
 - For each hold, charge and gift card, the old amount, plus the requests that name it, less the reversals that name it, is the new amount. The requests add up to just what's missing.
 - Gift card balances are spent before the card is asked. If there's a card, they pay no more than the revision adds to the total. The card is only charged if a new hold wouldn't last. A cheaper order gives up holds, then charges, then gift card payments.
-- The fallback has exactly the order that was supplied, its whole total, and how much of that is uncovered when it ships.
-- `next` releases none of the order's holds until every request is approved. After any decline it gives the fallback, and reverses in full each request that was approved, and nothing else.
+- `next` releases none of the order's holds until every request for the order that stands is approved.
+
+**After a decline**
+- The original order stands, with its parcels and its total. Each request that was approved for the edits is reversed in full.
+- That order is covered to the cent, and any excess is given back, by the same rules as a revised one. If something is missing, the card is asked once for just that, but never for as much as it has just declined.
+- It's only left uncovered if it has no card, or the card has just declined the missing amount or less. Then it's exactly the order that was supplied, it says how much is missing, and nothing else is reversed.
+- An answer that `next` didn't ask for is an error.
 
 ## Where the proofs stop
 
 - They take the input as true: the packing statuses, the time, the old holds' expiries, `hold_hours` and the tables. They don't cover the retailer's duties above, or what a bank does.
-- They're about one revision. At the next, the order that's supplied counts as the confirmed one.
-- A fallback isn't always covered. If the original's holds run out and the new payment is declined, it only says how much is missing.
+- They're about one revision, as `revise` made it. At the next, the order that's supplied counts as the confirmed one.
 - What lower case, a plain form, a space, a dash, an invisible character and a blank text are comes from Stet's libraries, whose claims are assumed. So is enough memory.
 
 ## What's only tested
 
 - A series of revisions. Generated visits, with and without a card, are carried out at a simulated bank whose books have to match. Between them, days pass, parcels are packed and shipped, and holds are collected.
 - That no step, hold or card charge is for 0.00, the order of the steps, and which of several payments of one kind is used first.
+- That an outcome has only one reversal for each payment, so that no two share an idempotency key.
 - That an order with no card and too little funding can be revised by an edit that makes it cheap enough.
 - The confirmation's text and the JSON. At each of those visits, the text's charges have to add up to the total, its payments have to match the bank's, even after a decline, and the revision has to read back.
 - The command, and using the library from another project.
 
 ## What's checked at run time
 
-Amounts and totals are from 0 to 9,999,999,999,999.99, tax rates from 0 to 1, and quantities and grams fit in 32 bits. A revision that's read back from JSON is checked for those ranges, and for a new hold that has an old one's id. The rest of it is trusted.
+Amounts and totals are from 0 to 9,999,999,999,999.99, tax rates from 0 to 1, and quantities and grams fit in 32 bits. A revision that's read back from JSON is checked for those ranges, for a new hold that has an old one's id, and for a fallback that asks more than once. The rest of it is trusted. One that has no `fallback_plan` falls back at once, to the order as it was supplied.
 
 500 edits to an order of 2,000 lines, with 40,000 tax rows, take about 2 seconds.

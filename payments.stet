@@ -32,6 +32,34 @@ pub fn Request.undone(self) -> Reversal {
   Reversal { action: @action.undo, id: @id, amount: @amount }
 }
 
+// Both lists of reversals, with those for the same payment added together. Apart, they'd have the
+// same idempotency key, and the second would be dropped.
+internal fn combined(first: [Reversal], second: [Reversal]) -> List<Reversal> {
+  claim gives_back_both(result, first, second)
+
+  var reversals = copy first
+  for step in second {
+    if first.find_where(other => other.action == step.action and other.id == step.id) is some(at) {
+      reversals[at].amount = Money.of(reversals[at].amount + step.amount)
+        else panic("no more is given back than a gift card is worth")
+    } else {
+      reversals.push(step)
+    }
+  }
+
+  reversals
+}
+
+// Each payment gets back what the two lists give it between them.
+pub spec fn gives_back_both(reversals: [Reversal], first: [Reversal], second: [Reversal]) -> Bool {
+  every action: ReversalAction {
+    every id: Text {
+      given_back_by(reversals, action, id)
+        == given_back_by(first, action, id) + given_back_by(second, action, id)
+    }
+  }
+}
+
 pub data Terms {
   now: Moment,
   cover_until: Moment,  // A hold is only kept if it's still valid then.
@@ -61,6 +89,14 @@ internal fn plan(before: Funding, total: Money, terms: Terms) -> Plan? {
   claim if result is some(made) { keeps_priorities(before, made.funding, total, terms) }
   claim (result is not none) == before.can_pay(total, terms.cover_until)
   claim if result is some(made) { made.funding.card == before.card }
+  claim if result is some(made) and before.cover(terms.cover_until) >= total {
+    made.requests.is_empty()
+  }
+
+  claim if result is some(made) and before.card is not none and total <= terms.supplied_total {
+    made.requests.size <= 1 and every step in made.requests { step.action != :charge_gift_card }
+  }
+
   claim if result is some(made) {
     every hold in made.funding.holds {
       hold.is_left_of(before.holds)
@@ -295,6 +331,7 @@ fn keep_holds(
 fn draw_gift_cards(edit gift_cards: List<GiftCard>, edit unpaid: Money) -> List<Request> {
   claim unpaid == max(old unpaid - balances(old gift_cards), 0)
   claim every step in result { step.action == :charge_gift_card }
+  claim old unpaid > 0 or result.is_empty()
   claim on_gift_cards(gift_cards) == on_gift_cards(old gift_cards) + old unpaid - unpaid
   claim taken(result) == old unpaid - unpaid
   claim every id: Text {

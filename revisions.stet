@@ -8,7 +8,7 @@ import ./edits { Edit }
 import ./funding { Funding, on_gift_cards }
 import ./money { Money }
 import ./orders { Order }
-import ./payments { Request, Reversal, Terms, adds_up, books_agree, covers, keeps_priorities }
+import ./payments { Plan, Request, Reversal, Terms, adds_up, books_agree, covers, keeps_priorities }
 import ./rates { Rates }
 
 pub type Verdict = drafts.Verdict
@@ -18,6 +18,13 @@ pub data EditRequest {
   now: Moment,
   hold_hours: u32,  // How long a new hold is sure to last.
   edits: List<Edit>,
+}
+
+// For the hold or charge that covers the original order after a decline.
+fn EditRequest.fallback_id(self) -> Text {
+  claim result == @id + "-fallback"
+
+  @id + "-fallback"
 }
 
 pub data Confirmation {
@@ -32,12 +39,23 @@ pub type Revision {
   pub readonly requests: List<Request>,
   pub readonly reversals: List<Reversal>,  // Only for after every request is approved.
   pub readonly revised: Confirmation,
-  pub readonly fallback: Confirmation,  // What stands if a request is declined.
+  pub readonly fallback: Confirmation,  // The order as it was supplied.
+
+  // What covers the fallback to the cent after a decline. It's none if that would take a card and
+  // the order has none, or if the revision was kept as JSON without one.
+  pub readonly fallback_plan: Plan? = none,
 }
   // A new hold can't be mistaken for one that the order already has.
   // allow(slow-guard): a revision asks for at most one hold.
   claim every step in @requests {
     step.action != :hold_card or every hold in @fallback.order.funding.holds { hold.id != step.id }
+  }
+  // The fallback asks at most once, and the same goes for its hold.
+  claim if @fallback_plan is some(plan) {
+    plan.requests.size <= 1 and every step in plan.requests {
+      step.action != :hold_card
+        or every hold in @fallback.order.funding.holds { hold.id != step.id }
+    }
   }
 
 pub EditRequest is Json
@@ -61,7 +79,7 @@ pub fn revise(order: Order, request: EditRequest, tables: Rates) -> Revision
     fails BadFunding | money.TooLarge {
   claim never panics
   claim terminates
-  claim if not has_distinct_ids(order.funding, request.id) {
+  claim if not has_distinct_ids(order.funding, request) {
     fails BadFunding.repeated_id(_)
   } else if order.cost() > money.max_amount {
     fails money.TooLarge
@@ -131,7 +149,7 @@ pub fn revise(order: Order, request: EditRequest, tables: Rates) -> Revision
   }
 
   claim if succeeds {
-    has_true_expiries(result.revised.order.funding, order.funding, request)
+    has_true_expiries(result.revised.order.funding, order.funding, request, request.id)
   }
 
   claim if succeeds {
@@ -143,13 +161,28 @@ pub fn revise(order: Order, request: EditRequest, tables: Rates) -> Revision
     has_true_sums(result.revised, request.now) and has_true_sums(result.fallback, request.now)
   }
 
-  if repeated_id(order.funding, request.id) is some(id) { fail BadFunding.repeated_id(id) }
+  claim if succeeds {
+    match result.fallback_plan {
+      some(plan) => covers_fallback(plan, result.fallback, request)
+      none => order.funding.card is none and result.fallback.uncovered > 0
+    }
+  }
+
+  if repeated_id(order.funding, request) is some(id) { fail BadFunding.repeated_id(id) }
   original_total = order.total()
   terms = terms_for(order, request, original_total)
 
   draft = drafts.draft(order, request.edits, tables, terms)
   total = draft.order.total()
   plan = payments.plan(order.funding, total, terms) else fail BadFunding.no_card
+
+  // Only the card is asked to pay for a fallback.
+  uncovered = order.funding.shortfall(original_total, terms.cover_until)
+  fallback_plan = if uncovered == 0 or order.funding.card is not none {
+    payments.plan(order.funding, original_total, Terms { ..terms, new_id: request.fallback_id() })
+  } else {
+    none
+  }
 
   Revision {
     verdicts: draft.verdicts,
@@ -165,8 +198,9 @@ pub fn revise(order: Order, request: EditRequest, tables: Rates) -> Revision
       order,
       total: original_total,
       cover_until: terms.cover_until,
-      uncovered: order.funding.shortfall(original_total, terms.cover_until),
+      uncovered,
     },
+    fallback_plan,
   }
 }
 
@@ -183,11 +217,35 @@ internal spec fn is_covered(confirmation: Confirmation, now: Moment) -> Bool {
     and order.funding.cover(ships_at(order, now)) == order.cost()
 }
 
+// The plan covers the original order by the same rules as the revised one. It asks only the card,
+// and only for what's uncovered.
+spec fn covers_fallback(plan: Plan, fallback: Confirmation, request: EditRequest) -> Bool {
+  before = fallback.order.funding
+  terms = terms_for(fallback.order, request, fallback.total)
+  covers(plan.funding, fallback.total, terms)
+    and books_agree(before, plan.requests, plan.reversals, plan.funding, request.now)
+    and keeps_priorities(before, plan.funding, fallback.total, terms)
+    and has_true_expiries(plan.funding, before, request, request.fallback_id())
+    and plan.funding.card == before.card
+    and plan.requests.size == (if fallback.uncovered > 0 { 1 } else { 0 })
+    and every step in plan.requests {
+      before.card is not none
+        and step.action != :charge_gift_card
+        and step.id == request.fallback_id()
+        and step.amount == fallback.uncovered
+    }
+}
+
 // No hold is recorded as lasting longer than the bank keeps it, which the cover relies on.
-spec fn has_true_expiries(after: Funding, before: Funding, request: EditRequest) -> Bool {
+spec fn has_true_expiries(
+  after: Funding,
+  before: Funding,
+  request: EditRequest,
+  new_id: Text,
+) -> Bool {
   every hold in after.holds {
     hold.is_left_of(before.holds)
-      or (hold.id == request.id
+      or (hold.id == new_id
         and (hold.expires - request.now).micros() <= request.hold_hours * 3_600_000_000)
   }
 }
@@ -218,11 +276,14 @@ fn terms_for(order: Order, request: EditRequest, supplied_total: Money) -> Terms
 
 // A step names a payment by its kind and its id, so that has to pick out just one. A hold that's
 // partly collected may share its id with the charge.
-fn repeated_id(paid: Funding, new_id: Str) -> Text? {
-  claim (result is none) == has_distinct_ids(paid, new_id)
+fn repeated_id(paid: Funding, request: EditRequest) -> Text? {
+  claim (result is none) == has_distinct_ids(paid, request)
 
-  if paid.holds.any(hold => hold.id == new_id) or paid.charges.any(charge => charge.id == new_id) {
-    return new_id
+  for new_id in [request.id, request.fallback_id()] {
+    if paid.holds.any(hold => hold.id == new_id)
+        or paid.charges.any(charge => charge.id == new_id) {
+      return new_id
+    }
   }
 
   first_repeat(paid.gift_cards.map(gift_card => gift_card.id))
@@ -244,9 +305,11 @@ fn first_repeat(ids: [Text]) -> Text? {
   none
 }
 
-spec fn has_distinct_ids(paid: Funding, new_id: Text) -> Bool {
-  every hold in paid.holds { hold.id != new_id }
-    and every charge in paid.charges { charge.id != new_id }
+spec fn has_distinct_ids(paid: Funding, request: EditRequest) -> Bool {
+  every hold in paid.holds { hold.id != request.id and hold.id != request.fallback_id() }
+    and every charge in paid.charges {
+      charge.id != request.id and charge.id != request.fallback_id()
+    }
     and are_distinct(paid.gift_cards.map(gift_card => gift_card.id))
     and are_distinct(paid.charges.map(charge => charge.id))
     and are_distinct(paid.holds.map(hold => hold.id))

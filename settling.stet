@@ -4,7 +4,7 @@ pub module
 
 import json { Json }
 import ./orders { Order }
-import ./payments { Request, Reversal }
+import ./payments { Plan, Request, Reversal, gives_back_both }
 import ./rates { Rates }
 import ./revisions { Confirmation, EditRequest, Revision, is_covered }
 
@@ -23,63 +23,107 @@ pub TooManyAnswers is Shown {
   fn text(self) -> LogLine { "there are more answers than payment requests" }
 }
 
-// Says what to do, given the answers so far, which are in the order of the revision's requests.
+// Says what to do, given the answers so far, which are in the order that it asked.
 pub fn next(revision: Revision, answers: [Answer]) -> Next fails TooManyAnswers {
-  claim fails == (answers.size > revision.requests.size)
-  claim if succeeds {
-    match result {
-      :ask(request) => not answers.has(:declined) and revision.requests.get(answers.size) == request
-      :confirm(outcome) => answers.size == revision.requests.size
-        and answers.all(answer => answer == :approved)
-        and identical(outcome.confirmation, revision.revised)
-        and outcome.reversals == revision.reversals
-      :fall_back(outcome) => answers.has(:declined)
-        and identical(outcome.confirmation, revision.fallback)
-        and undoes_approved(outcome.reversals, revision.requests, answers)
-    }
+  claim if answers.find(:declined) is some(at) and at < revision.requests.size {
+    later = answers[at + 1..]
+    fails == (later.size > (plan_after(revision, at)?.requests.size else 0))
+      and if succeeds { follows_decline(result, revision, at, later) }
+  } else {
+    fails == (answers.size > revision.requests.size)
+      and if succeeds {
+        match result {
+          :ask(request) => revision.requests.get(answers.size) == request
+          :confirm(outcome) => answers.size == revision.requests.size
+            and answers.all(answer => answer == :approved)
+            and identical(outcome.confirmation, revision.revised)
+            and outcome.reversals == revision.reversals
+          :fall_back(_) => false
+        }
+      }
+  }
+
+  if answers.find(:declined) is some(at) and at < revision.requests.size {
+    return after_decline(revision, at, answers[at + 1..])
   }
 
   if answers.size > revision.requests.size { fail TooManyAnswers {} }
-  if answers.has(:declined) {
-    reversals = undo(revision.requests, answers)
-    return :fall_back(Outcome { confirmation: revision.fallback, reversals })
-  }
-
   if revision.requests.get(answers.size) is some(request) { return :ask(request) }
   :confirm(Outcome { confirmation: revision.revised, reversals: revision.reversals })
 }
 
-fn undo(requests: [Request], answers: [Answer]) -> List<Reversal> {
-  require answers.size <= requests.size
-  claim undoes_approved(result, requests, answers)
+// The request at that position was declined, and `later` are the answers since.
+fn after_decline(revision: Revision, at: Size, later: [Answer]) -> Next fails TooManyAnswers {
+  require at < revision.requests.size
 
-  var reversals = List<Reversal>()
-  for at, answer in answers {
-    if answer == :approved { reversals.push(requests[at].undone()) }
+  undone = revision.requests[..at].map(request => request.undone())
+  if plan_after(revision, at) is some(plan) {
+    if later.size > plan.requests.size { fail TooManyAnswers {} }
+    if plan.requests.get(later.size) is some(request) { return :ask(request) }
+    if not later.has(:declined) {
+      order = Order { ..revision.fallback.order, funding: plan.funding }
+      return :fall_back(Outcome {
+        confirmation: Confirmation { ..revision.fallback, order, uncovered: 0 },
+        reversals: payments.combined(undone, plan.reversals),
+      })
+    }
+  } else if not later.is_empty() {
+    fail TooManyAnswers {}
   }
 
-  reversals
+  :fall_back(Outcome { confirmation: revision.fallback, reversals: undone })
 }
 
-// Each request that was approved is reversed in full, and nothing else is.
-spec fn undoes_approved(reversals: [Reversal], requests: [Request], answers: [Answer]) -> Bool {
-  answers.size <= requests.size
-    and reversals == range_list(0, answers.size)
-      .filter(at => answers[at] == :approved)
-      .map(at => requests[at].undone())
+// The plan for the fallback, unless it would ask the card for as much as that has just declined.
+fn plan_after(revision: Revision, at: Size) -> read Plan? {
+  require at < revision.requests.size
+
+  declined = revision.requests[at]
+  plan = try revision.fallback_plan
+  is_hopeless = declined.action != :charge_gift_card
+    and plan.requests.any(request => request.amount >= declined.amount)
+  if is_hopeless { none } else { plan }
+}
+
+// The original order stands, and each request that was approved before the decline is reversed in
+// full. Its funding only changes once the fallback's own plan is approved.
+spec fn follows_decline(step: Next, revision: Revision, at: Size, later: [Answer]) -> Bool {
+  if at >= revision.requests.size { return false }
+  undone = revision.requests[..at].map(request => request.undone())
+  match step {
+    :ask(request) =>
+      later.is_empty() and plan_after(revision, at) is some(plan) and plan.requests == [request]
+    :confirm(_) => false
+    :fall_back(outcome) => if plan_after(revision, at) is some(plan) and not later.has(:declined) {
+      order = Order { ..revision.fallback.order, funding: plan.funding }
+      later.size == plan.requests.size
+        and identical(outcome.confirmation, Confirmation {
+          ..revision.fallback,
+          order,
+          uncovered: 0,
+        })
+        and gives_back_both(outcome.reversals, undone, plan.reversals)
+    } else {
+      identical(outcome.confirmation, revision.fallback) and outcome.reversals == undone
+    }
+  }
 }
 
 // Whatever the order and its edits, nothing tells the retailer to release one of its holds before
-// every request is approved. In particular, undoing a new hold never names an old one.
+// every request for the order that stands is approved. In particular, undoing a new hold never
+// names an old one.
 pub proof fn holds_outlast_requests(revision: Revision, answers: [Answer]) {
-  require answers.size <= revision.requests.size
-
-  claim match next(revision, answers) {
-    :ask(_) => true
-    :confirm(_) => answers.count(answer => answer == :approved) == revision.requests.size
-    :fall_back(outcome) => every reversal in outcome.reversals {
-      reversal.action != :release_hold
-        or every hold in revision.fallback.order.funding.holds { hold.id != reversal.id }
+  claim if next(revision, answers) returns step {
+    match step {
+      :ask(_) => true
+      :confirm(_) => answers.count(answer => answer == :approved) == revision.requests.size
+      :fall_back(outcome) => (revision.fallback_plan is some(plan)
+          and (plan.requests.is_empty() or answers.last() == :approved)
+          and outcome.confirmation.order.funding == plan.funding)
+        or every reversal in outcome.reversals {
+          reversal.action != :release_hold
+            or every hold in revision.fallback.order.funding.holds { hold.id != reversal.id }
+        }
     }
   }
 }
@@ -105,5 +149,17 @@ pub proof fn what_stands_is_covered(
               and declined.action != :charge_gift_card
               and declined.amount <= outcome.confirmation.uncovered)))
     }
+  }
+}
+
+// After a decline the card is asked just once, and never for as much as it has just declined.
+pub proof fn a_decline_is_respected(revision: Revision, answers: [Answer]) {
+  claim if answers.has(:declined)
+      and next(revision, answers) returns step
+      and step is :ask(request) {
+    earlier = answers[..answers.size - 1]
+    not earlier.has(:declined)
+      and next(revision, earlier) is :ask(declined)
+      and (declined.action == :charge_gift_card or request.amount < declined.amount)
   }
 }

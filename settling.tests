@@ -23,14 +23,16 @@ test "a decline keeps the original order, and gives back what the edit took" {
   revision = two_requests()
   confirmation = revision.fallback
   refund = Reversal { action: :refund_gift_card, id: "gift", amount: 5 }
-  expect next(revision, [:declined]) == :fall_back(Outcome { confirmation, reversals: [] })
-  expect next(revision, [:approved, :declined])
+  expect next(revision, [:declined, :declined])
+    == :fall_back(Outcome { confirmation, reversals: [] })
+  expect next(revision, [:approved, :declined, :declined])
     == :fall_back(Outcome { confirmation, reversals: [refund] })
 }
 
-test "a request that was approved after another's decline is undone too" {
+test "an approval after a decline is the fallback's, and not the next request's" {
   :fall_back(outcome) = next(two_requests(), [:declined, :approved]) else panic("it was declined")
-  expect outcome.reversals == [Reversal { action: :release_hold, id: "new", amount: 108.20 }]
+  expect outcome.confirmation.order.funding.holds.map(hold => hold.id) == ["new-fallback"]
+  expect outcome.reversals == [Reversal { action: :release_hold, id: "held", amount: 100 }]
 }
 
 test "a cheaper order is confirmed without asking, and takes no answers" {
@@ -41,4 +43,17 @@ test "a cheaper order is confirmed without asking, and takes no answers" {
 
 test "a revision can be kept as JSON between answers" {
   expect json.decode_strict<Revision>(json.encode(two_requests())) == two_requests()
+}
+
+test "a revision that was kept with no plan for its fallback falls back at once" {
+  (start, _) = json.encode(two_requests()).cut_text(`,"fallback_plan":`)
+  revision = json.decode_strict<Revision>(start + "}")
+  refund = Reversal { action: :refund_gift_card, id: "gift", amount: 5 }
+  expect next(revision, [:approved, :declined])
+    == :fall_back(Outcome { confirmation: revision.fallback, reversals: [refund] })
+}
+
+test "a kept revision isn't read if a new hold has an old one's id" {
+  text = json.encode(two_requests()).replace(each(`"new"`, `"new-fallback"`), `"held"`)
+  expect json.decode_strict<Revision>(text) fails json.Error { .. }
 }

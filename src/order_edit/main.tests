@@ -23,7 +23,10 @@ test "each command answers for the example" with scenarios {
     expect approved.starts_with(`{"next":"confirm"`)
     expect approved.ends_with(`[{"action":"release_hold","id":"hold-1","amount":48.30}]}`)
 
-    declined = compact("next order.json declined")
+    expect compact("next order.json declined")
+      == `{"next":"ask","action":"hold_card","id":"edit-1-fallback","amount":48.30}`
+
+    declined = compact("next order.json declined declined")
     expect declined.starts_with(`{"next":"fall_back"`)
     expect declined.ends_with(
       `"total":64.13,"cover_until":"2027-01-09T17:00:00.000Z","uncovered":48.30},"reversals":[]}`
@@ -31,9 +34,9 @@ test "each command answers for the example" with scenarios {
   })
 }
 
-test "after a decline, the retailer is told that the example's hold won't last" with scenarios {
+test "after two declines, the retailer is told that the example's hold won't last" with scenarios {
   with_tool(() => {
-    expect compact("next order.json declined").contains(`"uncovered":48.30`)
+    expect compact("next order.json declined declined").contains(`"uncovered":48.30`)
   })
 }
 
@@ -46,6 +49,11 @@ test "each failure has a message and an exit code" with scenarios {
       exit_code: 1,
       stderr: "order-edit: there are more answers than payment requests\n",
     }
+
+    one_shirt = example.utf8_lossy().cut_text(`"edits"`).0
+      + `"edits": [{ "change": "quantity", "parcel": "B", "line": "shirt", "to": 1 }] } }`
+    expect run_command("next - declined", input: one_shirt).exit_code == 0
+    expect run_command("next - declined approved", input: one_shirt).exit_code == 1
 
     expect run_command("plan -", input: example.utf8_lossy().replace("edit-1", "hold-1"))
       == CommandResult { exit_code: 1, stderr: "order-edit: the payment id hold-1 is used twice\n" }
