@@ -3,11 +3,11 @@ import json { Json }
 import time
 import ./funding { Funding, GiftCard, Hold }
 import ./money { Money }
-import ./orders { Order }
+import ./orders { Address, Order }
 import ./payments { Request, Reversal }
-import ./rates { Rates }
+import ./rates { Rates, TaxRow, Zone }
 import ./revisions { BadFunding, Confirmation, EditRequest, Revision }
-import ./samples { recount }
+import ./samples { recount, redirect }
 import ./settling { Answer, Next, Outcome, TooManyAnswers }
 
 const example_json: [u8] = embed "examples/order.json"
@@ -197,4 +197,36 @@ test "an order that already uses the fallback's id is turned away, even if it's 
   }
 
   expect input.revised() fails BadFunding.repeated_id("edit-1-fallback")
+}
+
+// The only edit gives parcel B its own address with those codes. All of the US has a tax rate.
+fn readdressed(region: Str, postal_code: Str) -> Input {
+  var input = with_lasting_hold(48.30)
+  input.rates.tax.push(TaxRow { zone: Zone { country: "US" }, rate: 0 })
+  to = Address { ..input.order.parcels["B"].address, region, postal_code }
+  input.request.edits = [redirect(to, "B")]
+  input
+}
+
+test "an address can't avoid its tax by leaving out its region or postal code" {
+  (region, postal_code) = each(("", ""), ("", "95616"), ("CA", "-"), (" \u{200b}\u{2014}", "95616"))
+  revision = readdressed(region, postal_code).revised()
+  expect revision.verdicts[0].refusal == :incomplete_address
+  expect revision.revised.total == 64.13
+  expect revision.requests.is_empty() and revision.reversals.is_empty()
+}
+
+test "a name can be corrected on an address that was confirmed with no codes, but not left out" {
+  var input = readdressed("CA", "95616")
+  confirmed = Address { ..input.order.parcels["B"].address, region: "", postal_code: "" }
+  input.order.parcels["B"].address = confirmed
+  input.request.edits.push(redirect(Address { ..confirmed, name: "Anne Lee", region: "-" }, "B"))
+  input.request.edits.push(redirect(Address { ..confirmed, name: " " }, "B"))
+  input.request.edits.push(redirect(Address { ..confirmed, region: "CA" }, "B"))
+
+  revision = input.revised()
+  expect revision.verdicts.map(verdict => verdict.refusal)
+    == [none, none, :incomplete_address, :incomplete_address]
+  expect revision.revised.order.parcels["B"].address.name == "Anne Lee"
+  expect revision.revised.total == 64.13
 }
