@@ -1,6 +1,11 @@
+import ./rates { ShippingRow, TaxRow, Zone }
 import ./samples { address_in, day, recount, redirect, resize, sample_order, sample_rates }
 
-fn drafted(changes: [Edit], order: Order = sample_order()) -> Draft {
+fn drafted(
+  changes: [Edit],
+  order: Order = sample_order(),
+  tables: Rates = sample_rates(),
+) -> Draft {
   terms = Terms {
     now: day(7),
     cover_until: day(9),
@@ -9,7 +14,7 @@ fn drafted(changes: [Edit], order: Order = sample_order()) -> Draft {
     supplied_total: order.total(),
   }
 
-  draft(order, changes, sample_rates(), terms)
+  draft(order, changes, tables, terms)
 }
 
 fn Draft.refusals(self) -> List<Refusal?> { @verdicts.map(verdict => verdict.refusal) }
@@ -56,4 +61,53 @@ test "an edit that would overflow the total is refused" {
   var order = sample_order()
   order.parcels["unpacked"].lines["mug"].unit_price = 5_000_000_000_000
   expect drafted([recount("mug", each(2, u32.max_value()))], order).refusals() == [:too_large]
+}
+
+// How a code may be written in an address or a table, and what it comes to.
+table Code | typed: Str   | meant: Str {
+  blank    | ""           | ""
+  filler   | " -\u{200b}" | ""
+  first    | "A"          | "A"
+  second   | "b"          | "B"
+}
+
+data Area { is_abroad: Bool, region: Code, postal_code: Code }
+
+fn Area.country(self) -> Str {
+  if @is_abroad { "MX" } else { "us" }
+}
+
+fn Area.zone(self) -> Zone {
+  Zone { country: @country(), region: @region.typed, postal_prefix: @postal_code.typed }
+}
+
+fn Area.address(self) -> Address { address_in(@region.typed, @postal_code.typed, @country()) }
+
+fn Area.meant(self) -> (Bool, Str, Str) { (@is_abroad, @region.meant, @postal_code.meant) }
+
+test "a new address is incomplete just when it hides a code that a rate could depend on" (
+  shipping: List<(Area, Bool)>,
+  tax: List<Area>,
+  from: Area,
+  to: Area,
+) {
+  tables = Rates {
+    shipping: shipping.map(((area, is_air)) => ShippingRow {
+      zone: area.zone(),
+      service: if is_air { "air" } else { "ground" },
+      max_grams: 1000,
+      price: 5,
+    }),
+    tax: tax.map(area => TaxRow { zone: area.zone(), rate: 0.1 }),
+  }
+
+  rows = (shipping.map(row => row.0) + tax).filter(area => area.is_abroad == to.is_abroad)
+  hides_region = to.region.meant == "" and rows.any(area => area.region.meant != "")
+  hides_code = to.postal_code.meant == "" and rows.any(area => area.postal_code.meant != "")
+
+  var order = sample_order()
+  order.parcels["unpacked"].address = from.address()
+  refusal = drafted([redirect(to.address())], order, tables).refusals()[0]
+  expect (refusal == :incomplete_address)
+    == (to.meant() != from.meant() and (hides_region or hides_code))
 }
