@@ -8,7 +8,6 @@ SPEC.md is silent on these. Each has the answer that the library gives today.
 - **Can a hold be released in part?** The library assumes so. That keeps the cover exact without asking the card again for an order that got cheaper.
 - **Is the tax on something free kept once it's removed?** An order may come with tax on a gift, or on free shipping. That tax is dropped with the item, or when the parcel is emptied or moved. It stays whole if only the gift's quantity changes. The alternative is to share it out by unit.
 - **Should a request's edits be judged together?** Each is judged alone. So two removals are both refused if only the pair would fit the funding of an order with no card, which then can't be revised, or would empty a parcel whose service has left the tables. Judging the end result would accept them.
-- **Must a new address have a region and a postal code?** No, since some countries have none. So leaving them out gets the whole country's rates, which may be lower. The alternative is to refuse that where the tables have narrower zones.
 - **Does a shipping promotion outlast an edit?** Not if the tables lack it, and the shipping is repriced. Even adding four digits to a ZIP code does that. The alternative is to keep the confirmed charge while the same row applies.
 - **Can a revision that's kept as JSON be altered?** The library assumes not. If a request in it is cut to 0.01, approving that still releases the old hold. The alternative is to sign it, or to keep the input and plan again, as the command does.
 
@@ -31,6 +30,7 @@ SPEC.md is silent on these. Each has the answer that the library gives today.
 - Shipping is repriced only if a parcel's destination, weight or value of goods differs from what was confirmed. So removing an item can lose free shipping.
 - A tax is worked out again only if its amount or destination differs, or what it was on is removed. It's rounded for each line, with half a cent going up. Shipping is taxed under the category `shipping`.
 - A destination is a country, region and postal code, without regard to case, width, spaces, dashes or invisible characters. A new name, street or city alone costs nothing.
+- A new address is `incomplete_address` if it has no region while any shipping or tax row for its country names one, or no postal code while any such row has a postal prefix. A code of only spaces, dashes or invisible characters is missing, in an address or a row. An address whose destination is the confirmed one is exempt from this, but still needs a name, a street, a city and a country.
 - The narrowest zone in a table wins: the longest postal prefix, then a named region, then the country. Within it, shipping takes the lightest bracket that fits, and tax prefers a row that names the category. The first row wins a tie.
 - An edit is refused if the tables have no row for it. A place with no tax needs a row with a rate of 0. An amount of 0 needs no tax row, and an empty parcel needs no shipping row.
 - What's missing is paid from gift card balances first, up to the amount by which the revised total exceeds the supplied order's. The card covers the rest. With no card, balances cover anything that's missing, and an edit that they can't cover is refused.

@@ -49,7 +49,7 @@ A plan is right for the order as it was supplied, so the retailer has to:
 - give each attempt a new `request.id`. With a step's action and id, that makes an idempotency key. The order's holds and charges can't already have that id, or that id with `-fallback` added.
 - find out what became of a request that timed out, and not call it declined. A revision can be kept as JSON meanwhile.
 - keep `ships_by` and the gift cards' balances up to date.
-- check that a new address exists and has its region and postal code, and write its country and region in the codes that the tables use.
+- check that a new address exists, and write its country and region in the codes that the tables use.
 
 ## What's proved
 
@@ -59,6 +59,7 @@ A plan is right for the order as it was supplied, so the retailer has to:
 - Each edit is refused for the first reason that holds against it, given the earlier accepted edits. If none holds, it's accepted.
 - Each parcel's address, and each item's size and quantity, are the last that were accepted for it, or else the confirmed ones. Each size costs and weighs what it did in the supplied order. No parcel or item is added or dropped, and no status or service changes.
 - A shipped parcel is unchanged, and so are a packed parcel's items, apart from their tax.
+- A parcel isn't moved to an address that leaves out a region or a postal code that its country's rates go by.
 - Nobody is told that the quantity that they were confirmed is too many.
 - A parcel that no accepted edit names is unchanged. An item that none names keeps its size, quantity and price, and keeps its tax unless it goes to another destination.
 

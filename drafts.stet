@@ -158,7 +158,7 @@ spec fn is_fair(
   opaque
   parcel = order.parcels.get(change.parcel_id()) else return refusal == :no_such_parcel
   was = confirmed.parcels.get(change.parcel_id()) else return false
-  if objection(parcel, change, was) is some(reason) { return refusal == reason }
+  if objection(parcel, change, was, tables) is some(reason) { return refusal == reason }
 
   any edited: Parcel {
     is_made(change, parcel, edited)
@@ -233,7 +233,7 @@ fn make_edit(edit order: Order, change: Edit, confirmed: Order, tables: Rates, t
     goods_are_part_of_cost(confirmed, id)
   }
 
-  edited = edits.applied(parcel, change, was)
+  edited = edits.applied(parcel, change, was, tables)
   var candidate = copy order
   total = {
     priced = pricing.repriced(edited, was, tables)

@@ -4,6 +4,7 @@ pub module
 
 import json { Json }
 import ./orders { Address, Line, Offer, Parcel, Status }
+import ./rates { Place, Rates, destination_of }
 
 pub data NewSize { parcel: Text, line: Text, to: Text }
 pub data NewQuantity { parcel: Text, line: Text, to: u32 }
@@ -23,7 +24,7 @@ pub table Refusal    | message: Str {
   packed             | "the parcel is already packed"
   size_not_offered   | "that size isn't offered"
   over_max_quantity  | "that's more than can be ordered"
-  incomplete_address | "an address needs a name, a street, a city and a country"
+  incomplete_address | "the address lacks a name, street, city, region, postal code or country"
   no_shipping_rate   | "the parcel can't be shipped to that address at that weight"
   no_tax_rate        | "there's no tax rate for that address"
   too_large          | "the order would be too large"
@@ -80,7 +81,7 @@ pub spec fn Edit.names_line(self, line_id: Text) -> Bool {
 }
 
 // Why the parcel doesn't allow the edit, or none if it does.
-pub spec fn objection(parcel: Parcel, change: Edit, confirmed: Parcel) -> Refusal? {
+pub spec fn objection(parcel: Parcel, change: Edit, confirmed: Parcel, tables: Rates) -> Refusal? {
   if parcel.status == :shipped { return :shipped }
   if parcel.status == :packed and change is not :address(_) { return :packed }
 
@@ -98,7 +99,9 @@ pub spec fn objection(parcel: Parcel, change: Edit, confirmed: Parcel) -> Refusa
     :address(NewAddress { to, .. }) => {
       has_blank =
         to.name.is_blank() or to.street.is_blank() or to.city.is_blank() or to.country.is_blank()
-      if has_blank { :incomplete_address } else { none }
+      is_vague_move = destination_of(to) != destination_of(confirmed.address)
+        and destination_of(to).is_too_vague(tables)
+      if has_blank or is_vague_move { :incomplete_address } else { none }
     }
   }
 }
@@ -130,9 +133,10 @@ spec fn is_resized(was: Line, line: Line, size: Text) -> Bool {
 }
 
 // Returns the parcel with the edit made. Its shipping and taxes are still the old ones.
-internal fn applied(take parcel: Parcel, change: Edit, confirmed: Parcel) -> Parcel fails Refusal {
+internal fn applied(take parcel: Parcel, change: Edit, confirmed: Parcel, tables: Rates) -> Parcel
+    fails Refusal {
   proved require every id, _ in parcel.lines { confirmed.lines.has(id) }
-  claim if objection(old parcel, change, confirmed) is some(reason) {
+  claim if objection(old parcel, change, confirmed, tables) is some(reason) {
     fails reason
   } else {
     succeeds
@@ -162,7 +166,7 @@ internal fn applied(take parcel: Parcel, change: Edit, confirmed: Parcel) -> Par
       set_quantity(edit line, new.to, was.quantity)
     }
     :address(new) => {
-      if not is_complete(new.to) { fail :incomplete_address }
+      if not is_complete(new.to, confirmed.address, tables) { fail :incomplete_address }
       parcel.address = new.to
     }
   }
@@ -189,7 +193,10 @@ fn set_quantity(edit line: Line, quantity: u32, confirmed_quantity: u32) fails R
   line.quantity = quantity
 }
 
-// Some countries have no regions or postal codes.
-fn is_complete(address: Address) -> Bool {
+// Some countries have no regions or postal codes, so the tables say which are needed. The confirmed
+// destination needs neither, so that a name can still be corrected.
+fn is_complete(address: Address, confirmed: Address, tables: Rates) -> Bool {
+  place = Place(address)
   [address.name, address.street, address.city, address.country].all(part => not part.is_blank())
+    and (place == Place(confirmed) or not tables.need_more_than(place))
 }

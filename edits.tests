@@ -1,8 +1,10 @@
-import ./samples { address_in, recount, redirect, resize, sample_parcel }
+import ./samples { address_in, recount, redirect, resize, sample_parcel, sample_rates }
 
 fn unpacked() -> Parcel { sample_parcel(:unpacked) }
 
-fn edited(parcel: Parcel, change: Edit) -> Parcel { applied(parcel, change, confirmed: parcel) }
+fn edited(parcel: Parcel, change: Edit) -> Parcel {
+  applied(parcel, change, parcel, sample_rates())
+}
 
 test "the packing status says which edits are still possible" {
   expect possible(unpacked()) == [:size, :quantity, :address]

@@ -82,6 +82,22 @@ fn Zone.narrowness(self) -> (Int, Bool) {
   (normalized(@postal_prefix).size, not normalized(@region).is_empty())
 }
 
+// Whether the place leaves out its region or its postal code, and a row for its country goes by
+// that. It would otherwise get a wider zone's rates.
+internal fn Rates.need_more_than(self, place: Place) -> Bool {
+  claim result == place.destination().is_too_vague(self)
+
+  if not place.region.is_empty() and not place.postal_code.is_empty() { return false }
+  @shipping.any(row => row.zone.needs_more_than(place))
+    or @tax.any(row => row.zone.needs_more_than(place))
+}
+
+fn Zone.needs_more_than(self, place: Place) -> Bool {
+  lacks_region = place.region.is_empty() and not normalized(@region).is_empty()
+  lacks_code = place.postal_code.is_empty() and not normalized(@postal_prefix).is_empty()
+  (lacks_region or lacks_code) and normalized(@country) == place.country
+}
+
 // Returns none if the service doesn't carry that weight to that place.
 pub fn Rates.shipping_for(self, place: Place, service: Str, grams: u32, goods: Money) -> Money? {
   claim result == @listed_shipping(place.destination(), service, grams, goods)
@@ -184,6 +200,18 @@ spec fn Destination.is_in(self, zone: Zone) -> Bool {
   spelling(zone.country) == @country
     and (spelling(zone.region).size == 0 or spelling(zone.region) == @region)
     and spelling(zone.postal_prefix).is_prefix_of(@postal_code)
+}
+
+pub spec fn Destination.is_too_vague(self, tables: Rates) -> Bool {
+  opaque
+  any row in tables.shipping { @lacks_part_of(row.zone) }
+    or any row in tables.tax { @lacks_part_of(row.zone) }
+}
+
+spec fn Destination.lacks_part_of(self, zone: Zone) -> Bool {
+  spelling(zone.country) == @country
+    and ((@region.size == 0 and spelling(zone.region).size > 0)
+      or (@postal_code.size == 0 and spelling(zone.postal_prefix).size > 0))
 }
 
 // A longer postal prefix ranks higher, and then a zone that names its region.
