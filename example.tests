@@ -230,3 +230,18 @@ test "a name can be corrected on an address that was confirmed with no codes, bu
   expect revision.revised.order.parcels["B"].address.name == "Anne Lee"
   expect revision.revised.total == 64.13
 }
+
+test "completing a ZIP code keeps free shipping, unless the contents change too" {
+  var input = readdressed("CA", "95616-1234")
+  input.order.parcels["B"].shipping = 0
+  input.order.funding.holds[0].amount = 43.30
+  completed = input.revised()
+  expect completed.verdicts[0].refusal is none
+  expect completed.revised.order.parcels["B"].shipping == 0 and completed.revised.total == 59.13
+  expect completed.requests.is_empty() and completed.reversals.is_empty()
+
+  input.request.edits.push(recount("shirt", 3, "B"))
+  larger = input.revised()
+  expect larger.revised.order.parcels["B"].shipping == 5 and larger.revised.total == 85.78
+  expect larger.requests == [hold("edit-1", 26.65)]
+}
