@@ -99,3 +99,53 @@ test "a place that only taxes shipping can't price the items" {
 
   expect after([redirect(address_in("", "01000", "MX"))], tables) fails Refusal.no_tax_rate
 }
+
+table Town   | region: Str | postal_code: Str {
+  davis      | "CA"        | "95616"
+  davis_east | "CA"        | "95616-1234"
+  fresno     | "CA"        | "93650"
+  albany     | "NY"        | "12207"
+}
+
+table Reach | region: Str | postal_prefix: Str {
+  country   | ""          | ""
+  state     | "CA"        | ""
+  town      | ""          | "956"
+  street    | "CA"        | "956161"
+}
+
+// Each row's price is its position, so the tables' price shows which row applies.
+test "a move keeps the confirmed shipping just when the same row applies" (
+  rows: [(Reach, Bool); 4],
+  from: Town,
+  to: Town,
+  adds_mug: Bool,
+) {
+  var tables = Rates { ..sample_rates(), shipping: [] }
+  for at, (reach, is_heavy) in rows {
+    tables.shipping.push(rates.ShippingRow {
+      zone: rates.Zone { country: "US", region: reach.region, postal_prefix: reach.postal_prefix },
+      service: "ground",
+      max_grams: if is_heavy { 5000 } else { 800 },
+      price: Money.of(Amount.units(at)) else panic("it's small"),
+    })
+  }
+
+  var confirmed = sample_parcel(:unpacked)
+  confirmed.address = address_in(from.region, from.postal_code)
+  confirmed.shipping = 7
+
+  var moved = Parcel { ..confirmed, address: address_in(to.region, to.postal_code) }
+  if adds_mug { moved.lines["mug"].quantity = 2 }
+
+  grams: u32 = if adds_mug { 1000 } else { 700 }
+  before = tables.shipping_for(Place(confirmed.address), "ground", grams, 50)
+  listed = tables.shipping_for(Place(moved.address), "ground", grams, 50)
+  if not adds_mug and (from == to or (listed is not none and listed == before)) {
+    expect repriced(moved, confirmed, tables).shipping == 7
+  } else if listed is some(price) {
+    expect repriced(moved, confirmed, tables).shipping == price
+  } else {
+    expect repriced(moved, confirmed, tables) fails Refusal.no_shipping_rate
+  }
+}
