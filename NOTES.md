@@ -8,7 +8,6 @@ SPEC.md is silent on these. Each has the answer that the library gives today.
 - **Can a hold be released in part?** The library assumes so. That keeps the cover exact without asking the card again for an order that got cheaper.
 - **Is the tax on something free kept once it's removed?** An order may come with tax on a gift, or on free shipping. That tax is dropped with the item, or when the parcel is emptied or moved. It stays whole if only the gift's quantity changes. The alternative is to share it out by unit.
 - **Should a request's edits be judged together?** Each is judged alone. So two removals are both refused if only the pair would fit the funding of an order with no card, which then can't be revised, or would empty a parcel whose service has left the tables. Judging the end result would accept them.
-- **Does a shipping promotion outlast an edit?** Not if the tables lack it, and the shipping is repriced. Even adding four digits to a ZIP code does that. The alternative is to keep the confirmed charge while the same row applies.
 - **Can a revision that's kept as JSON be altered?** The library assumes not. If a request in it is cut to 0.01, approving that still releases the old hold. The alternative is to sign it, or to keep the input and plan again, as the command does.
 
 ## Rules that must always hold
@@ -28,6 +27,7 @@ SPEC.md is silent on these. Each has the answer that the library gives today.
 - Edits are decided in the order given, each against the order as the earlier accepted ones left it.
 - A quantity of 0 removes an item, which stays listed and can be put back. `max_quantity` only limits going above the quantity in the order that's supplied.
 - Shipping is repriced only if a parcel's destination, weight or value of goods differs from what was confirmed. So removing an item can lose free shipping.
+- A parcel whose weight and value of goods are as confirmed keeps its confirmed shipping charge, even if the tables' price is lower, whenever one and the same row applies to both destinations. Its taxes still follow the new one. No row applies to an empty parcel, which ships free once it's moved, and is repriced once something is put back.
 - A tax is worked out again only if its amount or destination differs, or what it was on is removed. It's rounded for each line, with half a cent going up. Shipping is taxed under the category `shipping`.
 - A destination is a country, region and postal code, without regard to case, width, spaces, dashes or invisible characters. A new name, street or city alone costs nothing.
 - A new address is `incomplete_address` if it has no region while any shipping or tax row for its country names one, or no postal code while any such row has a postal prefix. A code of only spaces, dashes or invisible characters is missing, in an address or a row. An address whose destination is the confirmed one is exempt from this, but still needs a name, a street, a city and a country.

@@ -65,6 +65,7 @@ A plan is right for the order as it was supplied, so the retailer has to:
 
 **Prices**
 - Each shipping charge and tax is the confirmed one or the tables' one, by the rules in [NOTES.md](NOTES.md). That covers which row applies, ties, free shipping and rounding.
+- A parcel whose weight and value of goods are as confirmed keeps its shipping charge wherever it's moved, so long as the same row applies.
 - Nobody pays for an item whose quantity they set to 0, or to ship a parcel that they emptied.
 
 **Payments**

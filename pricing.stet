@@ -26,9 +26,22 @@ fn load_of(parcel: Parcel) -> Load? {
   load
 }
 
-fn shipping_for(load: Load?, place: Place, service: Str, tables: Rates) -> Money? {
-  Load { grams, goods } = load else return 0
-  tables.shipping_for(place, service, try u32.of(grams), goods)
+// The confirmed charge may be a promotion that the tables lack, so the same load keeps it for as
+// long as the same row applies. Returns none if no row does.
+fn shipping_for(edited: Parcel, load: Load?, confirmed: Parcel, tables: Rates) -> Money? {
+  from = Place(confirmed.address)
+  to = Place(edited.address)
+  has_same_load = load == load_of(confirmed)
+  if has_same_load and to == from { return confirmed.shipping }
+
+  carried = load else return 0
+  grams = try u32.of(carried.grams)
+  row = try tables.shipping_row(to, edited.service, grams)
+  if has_same_load and tables.shipping_row(from, edited.service, grams) == row {
+    confirmed.shipping
+  } else {
+    row.price_for(carried.goods)
+  }
 }
 
 // Both parcels have that line, and it differs in nothing but its tax, or else neither has it.
@@ -61,11 +74,7 @@ pub fn repriced(edited: Parcel, confirmed: Parcel, tables: Rates) -> Parcel {
   has_moved = place != Place(confirmed.address)
 
   load = load_of(edited)
-  parcel.shipping = if has_moved or load != load_of(confirmed) {
-    shipping_for(load, place, edited.service, tables) else fail Refusal.no_shipping_rate
-  } else {
-    confirmed.shipping
-  }
+  parcel.shipping = shipping_for(edited, load, confirmed, tables) else fail Refusal.no_shipping_rate
 
   taxes = tables.taxes_at(place)
 
@@ -135,12 +144,19 @@ spec fn stays_put(parcel: Parcel, confirmed: Parcel) -> Bool {
   destination_of(parcel.address) == destination_of(confirmed.address)
 }
 
+spec fn has_same_row(parcel: Parcel, confirmed: Parcel, tables: Rates) -> Bool {
+  row = tables.listed_row(destination_of(parcel.address), parcel.service, parcel.grams())
+  row is not none
+    and row == tables.listed_row(destination_of(confirmed.address), parcel.service, parcel.grams())
+}
+
 spec fn shipping_due(parcel: Parcel, confirmed: Parcel, tables: Rates) -> Money? {
   has_same_load = parcel.is_empty() == confirmed.is_empty()
     and parcel.grams() == confirmed.grams()
     and parcel.goods() == confirmed.goods()
   if stays_put(parcel, confirmed) and has_same_load { return confirmed.shipping }
   if parcel.is_empty() { return 0 }
+  if has_same_load and has_same_row(parcel, confirmed, tables) { return confirmed.shipping }
   tables.listed_shipping(
     destination_of(parcel.address),
     parcel.service,

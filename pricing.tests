@@ -75,6 +75,10 @@ test "another postal code in the same region is a move" {
   expect charges(repriced(moved, confirmed, sample_rates())) == [3.55, 0.89, 5, 0.44]
 }
 
+test "a move that keeps the confirmed shipping taxes it at the new place" {
+  expect charges(after([redirect(address_in("NY", "12207"))], raised_rates())) == [8, 2, 5, 1]
+}
+
 test "a dearer size of the same weight can reach free shipping" {
   var confirmed = sample_parcel(:unpacked)
   confirmed.lines["mug"].unit_grams = 2000

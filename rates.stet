@@ -102,6 +102,18 @@ fn Zone.needs_more_than(self, place: Place) -> Bool {
 pub fn Rates.shipping_for(self, place: Place, service: Str, grams: u32, goods: Money) -> Money? {
   claim result == @listed_shipping(place.destination(), service, grams, goods)
 
+  row = try @shipping_row(place, service, grams)
+  row.price_for(goods)
+}
+
+internal fn ShippingRow.price_for(self, goods: Money) -> Money {
+  if @free_from is some(threshold) and goods >= threshold { 0 } else { @price }
+}
+
+// The one row that applies to a parcel, if any does.
+internal fn Rates.shipping_row(self, place: Place, service: Str, grams: u32) -> ShippingRow? {
+  claim result == @listed_row(place.destination(), service, grams)
+
   var rows = @shipping.filter(row => row.service == service and row.zone.includes(place))
 
   // The zone is chosen before the weight, or a parcel that's too heavy for an island's rows would
@@ -119,7 +131,7 @@ pub fn Rates.shipping_for(self, place: Place, service: Str, grams: u32, goods: M
     rows,
     bracket,
   )
-  if bracket.free_from is some(threshold) and goods >= threshold { 0 } else { bracket.price }
+  bracket
 }
 
 // The tax rows for one place. A table can have a row for each postal code, so this saves searching
@@ -226,9 +238,13 @@ pub spec fn Rates.listed_shipping(
   grams: Int,
   goods: Amount,
 ) -> Money? {
-  opaque
-  row = try @shipping.first_where(row => row.is_bracket(@shipping, to, service, grams))
+  row = try @listed_row(to, service, grams)
   if row.free_from is some(least) and least <= goods { 0 } else { row.price }
+}
+
+pub spec fn Rates.listed_row(self, to: Destination, service: Str, grams: Int) -> ShippingRow? {
+  opaque
+  @shipping.first_where(row => row.is_bracket(@shipping, to, service, grams))
 }
 
 // The row can carry the parcel. No rival has a narrower zone, or as narrow a one and a closer fit.

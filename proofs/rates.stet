@@ -1,6 +1,6 @@
 part of rates
 
-// What `shipping_for` finds by narrowing the rows down is the table's first bracket.
+// What `shipping_row` finds by narrowing the rows down is the table's first bracket.
 proof fn lightest_is_first_bracket(
   all: [ShippingRow],
   to: Destination,
