@@ -1,14 +1,10 @@
 # Notes
 
 ## Open questions
-SPEC.md is silent on these. Each has the answer that the library gives today.
+Each has the answer that the library gives today.
 
-- **What does another size, or one more unit, cost?** The spec lists no catalog. So each line of the order carries the other sizes on offer, with their prices. More units cost the line's confirmed price, and the retailer can protect stock or a sale price with `max_quantity`.
-- **What if even a new hold wouldn't last that long,** as for a preorder? The card is charged now, since nothing else keeps the order covered.
-- **Can a hold be released in part?** The library assumes so. That keeps the cover exact without asking the card again for an order that got cheaper.
-- **Is the tax on something free kept once it's removed?** An order may come with tax on a gift, or on free shipping. That tax is dropped with the item, or when the parcel is emptied or moved. It stays whole if only the gift's quantity changes. The alternative is to share it out by unit.
-- **Should a request's edits be judged together?** Each is judged alone. So two removals are both refused if only the pair would fit the funding of an order with no card, which then can't be revised, or would empty a parcel whose service has left the tables. Judging the end result would accept them.
-- **Can a revision that's kept as JSON be altered?** The library assumes not. If a request in it is cut to 0.01, approving that still releases the old hold. The alternative is to sign it, or to keep the input and plan again, as the command does.
+- **Is a wrong or partial code incomplete?** No, only a missing one is. A postal code of `1` or a region of `XX` matches no narrow row, and so gets the whole country's rates, which may be lower. The tables can't tell that from a real place with no row of its own, so the retailer has to check that an address exists.
+- **Does a shipping row apply to an empty parcel?** No. So one that was confirmed empty with a shipping charge loses that when it's moved, and one that was confirmed empty and free is repriced once even a free, weightless item is put back. The alternative is to keep the confirmed charge, since the weight and value are the same.
 
 ## Rules that must always hold
 1. A parcel that has shipped is never altered.
@@ -25,22 +21,27 @@ SPEC.md is silent on these. Each has the answer that the library gives today.
 
 ## Other rules
 - Edits are decided in the order given, each against the order as the earlier accepted ones left it.
+- Each edit is judged alone. So two removals are both refused if only the pair would fit the funding of an order with no card, or would empty a parcel whose service has left the tables.
+- Each line carries the other sizes on offer, with their prices. More units cost the line's confirmed price, and the retailer can protect stock or a sale price with `max_quantity`.
 - A quantity of 0 removes an item, which stays listed and can be put back. `max_quantity` only limits going above the quantity in the order that's supplied.
 - Shipping is repriced only if a parcel's destination, weight or value of goods differs from what was confirmed. So removing an item can lose free shipping.
-- A parcel whose weight and value of goods are as confirmed keeps its confirmed shipping charge, even if the tables' price is lower, whenever one and the same row applies to both destinations. Its taxes still follow the new one. No row applies to an empty parcel, which ships free once it's moved, and is repriced once something is put back.
+- A parcel whose weight and value of goods are as confirmed keeps its confirmed shipping charge, even if the tables' price is lower, whenever one and the same row applies to both destinations. Its taxes still follow the new one.
 - A tax is worked out again only if its amount or destination differs, or what it was on is removed. It's rounded for each line, with half a cent going up. Shipping is taxed under the category `shipping`.
+- The tax on a free gift, or on free shipping, is dropped with the item, or when the parcel is emptied or moved. It stays whole if only the gift's quantity changes.
 - A destination is a country, region and postal code, without regard to case, width, spaces, dashes or invisible characters. A new name, street or city alone costs nothing.
 - A new address is `incomplete_address` if it has no region while any shipping or tax row for its country names one, or no postal code while any such row has a postal prefix. A code of only spaces, dashes or invisible characters is missing, in an address or a row. An address whose destination is the confirmed one is exempt from this, but still needs a name, a street, a city and a country.
 - The narrowest zone in a table wins: the longest postal prefix, then a named region, then the country. Within it, shipping takes the lightest bracket that fits, and tax prefers a row that names the category. The first row wins a tie.
 - An edit is refused if the tables have no row for it. A place with no tax needs a row with a rate of 0. An amount of 0 needs no tax row, and an empty parcel needs no shipping row.
 - What's missing is paid from gift card balances first, up to the amount by which the revised total exceeds the supplied order's. The card covers the rest. With no card, balances cover anything that's missing, and an edit that they can't cover is refused.
-- A cheaper order releases holds first, then refunds card charges, and refunds gift cards last.
+- A cheaper order releases holds first, then refunds card charges, and refunds gift cards last. A hold can be released in part.
 - A hold only counts if it lasts past the time that the order ships, which a confirmation gives as `cover_until`. That's `ships_by`, or 24 hours after `now` if `now` is at or after `ships_by`. The order's `ships_by` stays as supplied.
 - A hold that expires sooner is replaced, even if the edits cost nothing or are all refused. If that's declined, the original order stands even where the edits made it cheaper, since no edit is accepted without cover.
+- If even a new hold wouldn't last that long, as for a preorder, the card is charged now.
 - A hold is no longer valid at the moment that it expires. One that's already expired is dropped, with no release.
 - After a decline, an original order that's uncovered and has a card asks it once for just the uncovered amount, unless the card has just declined that amount or less. If that's declined or can't be asked, the funding stays as it was supplied. A fallback never spends a gift card's balance.
 - An original order that needs no payment gives back any excess, as a request with no edits would.
 - A fallback gives back what the edits took first, and then the rest. A gift card that's owed both gets one refund for the sum.
 - An order that has a hold or a charge with the fallback's id is turned away, even if no fallback would be needed.
 - A fallback's text leaves out a hold that won't last until the order ships, and shows what's uncovered as "Still to pay".
+- A revision that's kept as JSON is trusted. If a request in it is cut to 0.01, approving that still releases the old hold.
 - An order has one currency, with two decimal places.
