@@ -50,7 +50,7 @@ pub type Revision {
   claim every step in @requests {
     step.action != :hold_card or every hold in @fallback.order.funding.holds { hold.id != step.id }
   }
-  // The fallback asks at most once, and the same goes for its hold.
+  // The fallback asks at most once, and its hold can't be mistaken for an old one either.
   claim if @fallback_plan is some(plan) {
     plan.requests.size <= 1 and every step in plan.requests {
       step.action != :hold_card

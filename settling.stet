@@ -74,7 +74,7 @@ fn after_decline(revision: Revision, at: Size, later: [Answer]) -> Next fails To
   :fall_back(Outcome { confirmation: revision.fallback, reversals: undone })
 }
 
-// The plan for the fallback, unless it would ask the card for as much as that has just declined.
+// The plan for the fallback, unless it would ask the card for as much as it has just declined.
 fn plan_after(revision: Revision, at: Size) -> read Plan? {
   require at < revision.requests.size
 
