@@ -42,3 +42,10 @@ assert all(verdict["refusal"] is None for verdict in plan["verdicts"])
 assert plan["revised"]["total"] == new_total
 assert plan["requests"] == [{"action": "hold_card", "id": "new", "amount": new_total}]
 assert plan["reversals"] == [{"action": "release_hold", "id": "old", "amount": total}]
+
+command = [os.environ["PROGRAM"], "next", "-", "declined", "approved"]
+outcome = json.loads(subprocess.check_output(command, input=json.dumps(document).encode()), parse_float=Decimal)
+confirmation = outcome["confirmation"]
+assert outcome["next"] == "fall_back" and confirmation["total"] == total and confirmation["uncovered"] == 0
+assert [(hold["id"], hold["amount"]) for hold in confirmation["order"]["funding"]["holds"]] == [("new-fallback", total)]
+assert outcome["reversals"] == plan["reversals"]
