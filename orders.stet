@@ -30,7 +30,20 @@ pub data Line {
   tax_category: Text = "general",
   max_quantity: u32? = none,
   other_sizes: Map<Text, Offer> = Map(),
+  coupon: Text? = none,  // The code of one of the order's coupons.
+  discount: Money = 0,   // For the whole line.
 }
+  where discount == 0 or coupon is not none, "a discount needs a coupon",
+    discount.units <= i128(unit_price.units) * quantity, "the discount exceeds the line's goods"
+
+// A fraction of the goods, so 12.5% off is 0.125.
+pub type DiscountRate = Decimal(6) where 0 <= it <= 1
+
+pub data Coupon {
+  rate: DiscountRate? = none,
+  amount: Money? = none,  // The most that it takes off all of its lines together.
+  min_goods: Money? = none,
+} where (rate is none) != (amount is none), "a coupon needs a rate or an amount, and not both"
 
 pub data Parcel {
   status: Status,
@@ -46,6 +59,7 @@ pub data Order {
   ships_by: Moment,  // When the last parcel will have left, and the holds been collected.
   parcels: Map<Text, Parcel>,
   funding: Funding,
+  coupons: Map<Text, Coupon> = Map(),  // By their codes.
 }
 
 pub Address is Json
@@ -65,16 +79,16 @@ pub spec fn Line.is_same_product(self, other: Line) -> Bool {
     and every size: Text { @offer(size) == other.offer(size) }
 }
 
-pub spec fn Line.cost(self) -> Amount { @unit_price * @quantity + @tax }
+pub spec fn Line.goods(self) -> Amount { @unit_price * @quantity }
+
+pub spec fn Line.cost(self) -> Amount { @goods() - @discount + @tax }
 
 pub spec fn Parcel.cost(self) -> Amount {
   @lines.values().sum(line => line.cost()) + @shipping + @shipping_tax
 }
 
-// What the parcel's items cost before tax.
-pub spec fn Parcel.goods(self) -> Amount {
-  @lines.values().sum(line => line.unit_price * line.quantity)
-}
+// What the parcel's items cost before discounts and tax.
+pub spec fn Parcel.goods(self) -> Amount { @lines.values().sum(line => line.goods()) }
 
 pub spec fn Parcel.grams(self) -> Int {
   @lines.values().sum(line => Int(line.unit_grams) * line.quantity)
@@ -86,17 +100,25 @@ pub spec fn Parcel.is_empty(self) -> Bool {
 
 pub spec fn Order.cost(self) -> Amount { @parcels.values().sum(parcel => parcel.cost()) }
 
-// The price of the line's goods, before tax.
+// The price of the line's goods, before its discount and tax.
 pub fn Line.subtotal(self) -> Money fails money.TooLarge { money.times(@unit_price, @quantity) }
+
+// The line's goods less its discount, which is the amount that's taxed.
+pub fn Line.net(self) -> Money fails money.TooLarge {
+  claim fails == (@goods() - @discount > money.max_amount)
+  claim if succeeds { result == @goods() - @discount }
+
+  cents = i128(@unit_price.units) * @quantity - @discount.units
+  if cents > money.max_amount.units { fail money.TooLarge {} }
+  Amount.units(Int(cents))
+}
 
 pub fn Parcel.total(self) -> Money fails money.TooLarge {
   claim fails == (@cost() > money.max_amount)
   claim if succeeds { result == @cost() }
 
   var total = money.add(@shipping, @shipping_tax)
-  for _, line in @lines {
-    total = money.add(total, money.add(line.subtotal(), line.tax))
-  }
+  for _, line in @lines { total = money.add(total, money.add(line.net(), line.tax)) }
 
   total
 }

@@ -2,7 +2,7 @@
 import time
 import ./edits { Edit, NewAddress, NewQuantity, NewSize }
 import ./funding { Charge, Funding, GiftCard, Hold }
-import ./orders { Address, Line, Offer, Order, Parcel, Status }
+import ./orders { Address, Coupon, Line, Offer, Order, Parcel, Status }
 import ./rates { Rates, ShippingRow, TaxRow, Zone }
 import ./revisions { EditRequest }
 
@@ -58,6 +58,19 @@ pub fn sample_order() -> Order {
       holds: [Hold { id: "held", amount: 100, expires: day(12) }],
     },
   }
+}
+
+// The sample order, with 4.00 off each parcel's shirts and 1.00 off its mug. It costs 165.00.
+pub fn order_with(coupon: Coupon) -> Order {
+  var order = sample_order()
+  order.coupons["SAVE"] = coupon
+  order.funding.holds[0].amount = 83.50
+  for _, edit parcel in order.parcels {
+    parcel.lines["shirt"] = Line { ..parcel.lines["shirt"], coupon: "SAVE", discount: 4, tax: 3.60 }
+    parcel.lines["mug"] = Line { ..parcel.lines["mug"], coupon: "SAVE", discount: 1, tax: 0.90 }
+  }
+
+  order
 }
 
 // The rows are out of order on purpose. Mexico has shipping but no tax rate.

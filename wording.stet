@@ -4,7 +4,7 @@ pub module
 
 import printf
 import unicode
-import ./money { Money }
+import ./money { Amount, Money }
 import ./orders { Address, Line, Parcel }
 import ./revisions { Confirmation }
 
@@ -17,7 +17,7 @@ pub fn confirmation(confirmed: Confirmation) -> Text fails money.TooLarge {
     text += amounts(parcel_rows(parcel))
   }
 
-  var rows = List<(Text, Money)>()
+  var rows = List<(Text, Amount)>()
   for gift_card in order.funding.gift_cards {
     if gift_card.charged > 0 {
       rows.push(("Paid by gift card ({gift_card.id})", gift_card.charged))
@@ -33,10 +33,14 @@ pub fn confirmation(confirmed: Confirmation) -> Text fails money.TooLarge {
   text + "\nTotal {confirmed.total}\n" + amounts(rows)
 }
 
-fn parcel_rows(parcel: Parcel) -> List<(Text, Money)> {
-  var rows = List<(Text, Money)>(), tax: Money = parcel.shipping_tax
+fn parcel_rows(parcel: Parcel) -> List<(Text, Amount)> {
+  var rows = List<(Text, Amount)>(), tax: Money = parcel.shipping_tax
   for _, line in parcel.lines {
     rows.push((describe_line(line), line.subtotal()))
+    if line.coupon is some(code) and line.discount > 0 {
+      rows.push(("Coupon {code}", -line.discount))
+    }
+
     tax = money.add(tax, line.tax)
   }
 
@@ -57,7 +61,7 @@ fn address_line(to: Address) -> Text {
   one_line(parts.filter(part => not part.is_blank()).join(", "))
 }
 
-fn amounts(rows: [(Text, Money)]) -> Text {
+fn amounts(rows: [(Text, Amount)]) -> Text {
   cells = rows.map(((label, amount)) => copy ["  {one_line(label)}", "{amount}"][..])
   unicode.format_table(cells, [:left, :right])
 }

@@ -1,5 +1,8 @@
 import ./edits { Edit }
-import ./samples { address_in, recount, redirect, request_for, resize, sample_order, sample_rates }
+import ./orders { Coupon }
+import ./samples {
+  address_in, order_with, recount, redirect, request_for, resize, sample_order, sample_rates,
+}
 import ./settling
 
 fn confirmed_after(changes: [Edit]) -> Text {
@@ -62,4 +65,21 @@ test "after a decline, a hold that has run out is shown as still to pay" {
       Still to pay              100.00
 
     """)
+}
+
+test "a discount above 0.00 has a row under its item, and its code can't forge a line" {
+  var confirmed =
+    revisions.revise(order_with(Coupon { amount: 15 }), request_for([]), sample_rates()).revised
+  confirmed.order.parcels["unpacked"].lines["shirt"].discount = 0
+  expect confirmation(confirmed).lines()[3..8] == [
+    "  Shirt (M), 2 at 20.00  40.00",
+    "  Mug, 1 at 10.00        10.00",
+    "  Coupon SAVE            -1.00",
+    "  Shipping (ground)       5.00",
+    "  Tax                     5.00",
+  ]
+
+  line_count = confirmation(confirmed).lines().size
+  confirmed.order.parcels["unpacked"].lines["mug"].coupon = "SAVE\nTotal 0.00"
+  expect confirmation(confirmed).lines().size == line_count
 }
