@@ -100,6 +100,16 @@ pub spec fn Parcel.is_empty(self) -> Bool {
 
 pub spec fn Order.cost(self) -> Amount { @parcels.values().sum(parcel => parcel.cost()) }
 
+pub spec fn Order.goods(self) -> Amount { @parcels.values().sum(parcel => parcel.goods()) }
+
+pub spec fn Parcel.taken_off_by(self, code: Text) -> Amount {
+  @lines.values().sum(line => if line.coupon == code { line.discount } else { 0 })
+}
+
+pub spec fn Order.taken_off_by(self, code: Text) -> Amount {
+  @parcels.values().sum(parcel => parcel.taken_off_by(code))
+}
+
 // The price of the line's goods, before its discount and tax.
 pub fn Line.subtotal(self) -> Money fails money.TooLarge { money.times(@unit_price, @quantity) }
 
@@ -111,6 +121,25 @@ pub fn Line.net(self) -> Money fails money.TooLarge {
   cents = i128(@unit_price.units) * @quantity - @discount.units
   if cents > money.max_amount.units { fail money.TooLarge {} }
   Amount.units(Int(cents))
+}
+
+fn Parcel.subtotal(self) -> Money fails money.TooLarge {
+  claim fails == (@goods() > money.max_amount)
+  claim if succeeds { result == @goods() }
+
+  var goods: Money = 0
+  for _, line in @lines { goods = money.add(goods, line.subtotal()) }
+  goods
+}
+
+// The price of the order's goods, before discounts, shipping and taxes.
+pub fn Order.subtotal(self) -> Money fails money.TooLarge {
+  claim fails == (@goods() > money.max_amount)
+  claim if succeeds { result == @goods() }
+
+  var goods: Money = 0
+  for _, parcel in @parcels { goods = money.add(goods, parcel.subtotal()) }
+  goods
 }
 
 pub fn Parcel.total(self) -> Money fails money.TooLarge {

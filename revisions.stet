@@ -3,6 +3,7 @@
 pub module
 
 import json { Json }
+import ./coupons { BadCoupons, has_sound_coupons }
 import ./drafts { are_fair, is_edited, only_accepted_edits, respects_packing }
 import ./edits { Edit }
 import ./funding { Funding, on_gift_cards }
@@ -76,13 +77,15 @@ pub BadFunding is Shown {
 // Decides each edit, and plans the payment for those that are accepted. With no edits, it just
 // renews the order's expiring holds. It fails only if the order can't be used as it was supplied.
 pub fn revise(order: Order, request: EditRequest, tables: Rates) -> Revision
-    fails BadFunding | money.TooLarge {
+    fails BadFunding | BadCoupons | money.TooLarge {
   claim never panics
   claim terminates
   claim if not has_distinct_ids(order.funding, request) {
     fails BadFunding.repeated_id(_)
   } else if order.cost() > money.max_amount {
     fails money.TooLarge
+  } else if not has_sound_coupons(order) {
+    fails BadCoupons
   } else if order.funding.can_pay(order.cost(), ships_at(order, request.now)) {
     succeeds
   } else {
@@ -170,6 +173,7 @@ pub fn revise(order: Order, request: EditRequest, tables: Rates) -> Revision
 
   if repeated_id(order.funding, request) is some(id) { fail BadFunding.repeated_id(id) }
   original_total = order.total()
+  coupons.check(order)
   terms = terms_for(order, request, original_total)
 
   draft = drafts.draft(order, request.edits, tables, terms)

@@ -63,6 +63,23 @@ test "each failure has a message and an exit code" with scenarios {
   })
 }
 
+test "an order whose coupons make no sense is turned away, and told why" with scenarios {
+  (coupon, on_mug, why) = each(
+    (`"amount": 12.00, "rate": 0.1`, `"coupon": "SAVE"`, "a rate or an amount, and not both"),
+    (`"amount": 12.00`, `"coupon": "OTHER"`, "names the coupon OTHER, which the order lacks"),
+    (`"amount": 12.00`, `"discount": 2.00`, "a discount needs a coupon"),
+    (`"amount": 1.99`, `"coupon": "SAVE", "discount": 2.00`, "SAVE exceed its amount"),
+    (`"amount": 50.00`, `"coupon": "SAVE", "discount": 10.01`, "exceeds the line's goods"),
+  )
+  input = example.utf8_lossy()
+    .replace(`"funding"`, `"coupons": { "SAVE": { ` + coupon + ` } }, "funding"`)
+    .replace(`"tax": 0.83`, `"tax": 0.83, ` + on_mug)
+  with_tool(() => {
+    turned_away = run_command("plan -", input: input)
+    expect turned_away.exit_code == 1 and turned_away.stderr.contains(why)
+  })
+}
+
 test "extra digits in the input never cause a panic" (position: u16, digits: u64) {
   var text = example.utf8_lossy()
   places = List.filled_by(text.size, at => at).filter(at => text[at].is_digit())
