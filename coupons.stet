@@ -2,8 +2,9 @@
 
 pub module
 
-import ./money { Money, max_amount }
-import ./orders { Order }
+import ./edits { Edit }
+import ./money { Amount, Money, max_amount }
+import ./orders { Order, Parcel }
 
 pub type BadCoupons = not_listed(Text) | over_amount(Text) | goods_too_large
 
@@ -53,4 +54,77 @@ internal fn check(order: Order) fails BadCoupons {
       taken_off[code] = sum
     }
   }
+}
+
+// Works out the discounts after an edit that's just been applied. Returns the parcels whose
+// discounts that may have changed, which still have their old shipping and taxes.
+internal fn adjust(edit order: Order, change: Edit, confirmed: Order) -> Set<Text> {
+  if order.coupons.is_empty() { return Set() }
+
+  // Discounts can keep the total within the limit when the goods aren't.
+  _ = order.subtotal()
+
+  line_id = change.line_id() else return Set()
+  was = confirmed.parcels[change.parcel_id()].lines[line_id]
+  edit line = order.parcels[change.parcel_id()].lines[line_id]
+  code = line.coupon else return Set()
+  if line.subtotal() == was.subtotal() { line.discount = was.discount }
+  discount_changed_lines(edit order, code, confirmed)
+}
+
+// A line whose goods differ from the supplied order's.
+data ChangedLine { parcel: Text, id: Text, goods: Money }
+
+fn discount_changed_lines(edit order: Order, code: Text, confirmed: Order) -> Set<Text> {
+  changed = changed_lines(order, code, confirmed)
+  for line in changed { order.parcels[line.parcel].lines[line.id].discount = 0 }
+
+  coupon = order.coupons[code]
+  goods = changed.map(line => line.goods)
+  discounts = if coupon.rate is some(rate) {
+    goods.map(price => price.mul(rate, :half_up) else panic("a rate is at most 1"))
+  } else {
+    amount = coupon.amount else panic("a coupon with no rate has an amount")
+    shares(amount - discount_under(order, code), goods)
+  }
+
+  for at, line in changed {
+    order.parcels[line.parcel].lines[line.id].discount = discounts[at]
+  }
+
+  Set.of(changed.map(line => line.parcel))
+}
+
+// Those that name the coupon, as they come in the order.
+fn changed_lines(order: Order, code: Text, confirmed: Order) -> List<ChangedLine> {
+  var changed = List<ChangedLine>()
+  for parcel_id, parcel in order.parcels {
+    for id, line in parcel.lines {
+      if line.coupon != code { continue }
+      goods = line.subtotal()
+      if goods != confirmed.parcels[parcel_id].lines[id].subtotal() {
+        changed.push(ChangedLine { parcel: parcel_id, id, goods })
+      }
+    }
+  }
+
+  changed
+}
+
+// Shares out as much of the amount as the goods can take, in proportion to them. The spare cents go
+// to the largest remainders, and to the earlier of two that tie.
+fn shares(amount: Money, goods: [Money]) -> List<Amount> {
+  shared: Amount = min(amount, goods.sum())
+  shared.split_by_weights(goods.map(price => price.units)) else goods.map(_ => Amount.units(0))
+}
+
+fn discount_under(order: Order, code: Text) -> Money {
+  var discount: Money = 0
+  for _, parcel in order.parcels {
+    for _, line in parcel.lines {
+      if line.coupon == code { discount = money.add(discount, line.discount) }
+    }
+  }
+
+  discount
 }

@@ -1,10 +1,10 @@
 // Variations on examples/order.json, with socks added and a coupon on all three lines.
 import json { Json }
-import ./edits { Edit }
 import ./orders { Coupon, Line }
+import ./payments { Request, Reversal }
 import ./rates { Rates }
 import ./revisions { EditRequest, Revision }
-import ./samples { day }
+import ./samples { day, recount, resize }
 import ./wording
 
 const example_json: [u8] = embed "examples/order.json"
@@ -41,6 +41,20 @@ fn Input.after(self, changes: [Edit]) -> Revision {
   revisions.revise(@order, EditRequest { ..@request, edits: changes }, @rates)
 }
 
+fn shirts(to: u32) -> Edit { recount("shirt", to, "B") }
+fn socks(to: u32) -> Edit { recount("socks", to, "B") }
+
+// The mug, the shirts and the socks.
+fn lines_of(revision: Revision) -> List<Line> {
+  revision.revised.order.parcels.values().flat_map(parcel => parcel.lines.values())
+}
+
+fn discounts_of(revision: Revision) -> List<Money> { lines_of(revision).map(line => line.discount) }
+fn taxes_of(revision: Revision) -> List<Money> { lines_of(revision).map(line => line.tax) }
+
+fn hold(amount: Money, id: Str = "edit-1") -> Request { Request { action: :hold_card, id, amount } }
+fn release(amount: Money) -> Reversal { Reversal { action: :release_hold, id: "hold-1", amount } }
+
 test "with no edits there are no steps, and the text shows each discount" {
   revision = with_coupon().after([])
   expect revision.revised.total == 61.96 and revision.revised.order == with_coupon().order
@@ -72,4 +86,89 @@ test "an order is turned away if its goods exceed the limit, however little it c
   expect input.after([]).revised.total == 53.96
   input.order.parcels["A"].lines["mug"].unit_price += 0.01
   expect input.after([]) fails BadCoupons.goods_too_large
+}
+
+test "an edit that takes the goods over the limit is refused, though it costs nothing" {
+  revision = at_the_limit().after([socks(3), shirts(1), socks(6), socks(7)])
+  expect revision.verdicts.map(verdict => verdict.refusal) == [:too_large, none, none, :too_large]
+}
+
+test "a move keeps every discount, and taxes what's left" {
+  input = with_coupon()
+  moved = input.after([input.request.edits[2]])
+  expect discounts_of(moved) == [2, 8, 2] and taxes_of(moved) == [0.66, 2.84, 0.71]
+  expect moved.revised.order.parcels["B"].shipping_tax == 0.44
+  expect moved.revised.total == 62.65 and moved.requests == [hold(0.69)]
+}
+
+test "an amount doesn't grow with the quantity, and free shipping goes by what's left" {
+  five = with_coupon().after([shirts(5)])
+  expect discounts_of(five) == [2, 8, 2] and taxes_of(five) == [0.66, 7.59, 0.66]
+  expect five.revised.order.parcels["B"].shipping == 0 and five.revised.total == 121.91
+
+  larger = with_coupon().after([resize("XL", "B"), shirts(4)])
+  expect larger.revised.order.parcels["B"].shipping == 9 and larger.revised.total == 126.58
+}
+
+test "changed lines share what the others leave, in proportion to their goods" {
+  revision = with_coupon().after([shirts(3), socks(1)])
+  expect discounts_of(revision) == [2, 9.23, 0.77] and taxes_of(revision) == [0.66, 4.19, 0.35]
+  expect revision.revised.total == 78.20
+}
+
+test "a spare cent goes to the earlier line, and not to the earlier edit" {
+  revision = with_coupon(Coupon { ..save, amount: 12.01 }).after([socks(4), shirts(1)])
+  expect discounts_of(revision) == [2, 5.01, 5] and revision.revised.total == 51.13
+}
+
+test "a share stops at the line's goods" {
+  revision = with_coupon(Coupon { amount: 50 }).after([shirts(1)])
+  expect discounts_of(revision) == [2, 20, 2] and taxes_of(revision) == [0.66, 0, 0.66]
+  expect revision.revised.total == 27.32
+}
+
+test "a removed item's share stays unused until a later revision can use it" {
+  var input = with_coupon()
+  removed = input.after([socks(0)])
+  expect discounts_of(removed) == [2, 8, 0]
+  expect removed.revised.total == 53.30 and removed.reversals == [release(8.66)]
+
+  input.order = removed.revised.order
+  input.request.id = "edit-2"
+  put_back = input.after([socks(2)])
+  expect discounts_of(put_back) == [2, 8, 2]
+  expect put_back.revised.total == 61.96 and put_back.requests == [hold(8.66, "edit-2")]
+}
+
+test "a rate only reaches a line for as long as it's changed" {
+  input = with_coupon(Coupon { rate: 0.125, min_goods: 45 })
+  more = input.after([socks(3)])
+  expect discounts_of(more) == [2, 8, 1.88] and taxes_of(more) == [0.66, 2.64, 1.08]
+  expect more.revised.total == 67.50
+
+  undone = input.after([socks(3), socks(2)])
+  expect undone.revised.order == input.order
+  expect undone.requests.is_empty() and undone.reversals.is_empty()
+}
+
+test "a share that moves to another parcel changes the first one's tax and shipping" {
+  var input = with_coupon(Coupon { amount: 13 })
+  input.order.parcels["A"].status = :unpacked
+  expect input.after([shirts(5)]).revised.order.parcels["B"].shipping == 9
+
+  both = input.after([shirts(5), recount("mug", 5, "A")])
+  expect discounts_of(both) == [3.67, 7.33, 2] and taxes_of(both) == [3.82, 7.65, 0.66]
+  expect both.revised.order.parcels["B"].shipping == 0
+}
+
+test "a line keeps its confirmed tax if its discount grows by as much as its goods" {
+  var input = with_coupon(Coupon { amount: 17 })
+  input.rates.tax[0].rate = 0.5
+  revision = input.after([socks(3)])
+  expect discounts_of(revision) == [2, 8, 7] and revision.revised.total == 61.96
+}
+
+test "the largest amounts are shared to the cent" {
+  expect shares(max_amount - 0.02, [3_333_333_333_333.33, 0, 6_666_666_666_666.66])
+    == [3_333_333_333_333.32, 0, 6_666_666_666_666.65]
 }

@@ -2,6 +2,7 @@
 part proofs/drafts
 
 import json { Json }
+import ./coupons
 import ./edits { Edit, Refusal, is_made, objection }
 import ./funding { Funding }
 import ./money { Amount, max_amount }
@@ -235,11 +236,17 @@ fn make_edit(edit order: Order, change: Edit, confirmed: Order, tables: Rates, t
 
   edited = edits.applied(parcel, change, was, tables)
   var candidate = copy order
+  candidate.parcels[id] = edited
   total = {
-    priced = pricing.repriced(edited, was, tables)
-    spec cost = order.cost() - parcel.cost() + priced.cost()
-    candidate.parcels[id] = priced
-    prove candidate.cost() == cost
+    rediscounted = coupons.adjust(edit candidate, change, confirmed)
+
+    // The edit's own parcel goes first, since a missing shipping row comes before a missing tax
+    // row.
+    reprice(edit candidate, id, confirmed, tables)
+    for other in rediscounted {
+      if other != id { reprice(edit candidate, other, confirmed, tables) }
+    }
+
     candidate.total()
   } catch money.TooLarge(_) {
     fail :too_large
@@ -247,4 +254,8 @@ fn make_edit(edit order: Order, change: Edit, confirmed: Order, tables: Rates, t
 
   if payments.plan(order.funding, total, terms) is none { fail :needs_card }
   order = candidate
+}
+
+fn reprice(edit order: Order, id: Str, confirmed: Order, tables: Rates) {
+  order.parcels[id] = pricing.repriced(order.parcels[id], confirmed.parcels[id], tables)
 }

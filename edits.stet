@@ -72,6 +72,14 @@ pub fn Edit.parcel_id(self) -> Str {
   }
 }
 
+internal fn Edit.line_id(self) -> Str? {
+  match self {
+    :size(new) => new.line
+    :quantity(new) => new.line
+    :address(_) => none
+  }
+}
+
 pub spec fn Edit.names_line(self, line_id: Text) -> Bool {
   match self {
     :size(new) => new.line == line_id
@@ -106,7 +114,8 @@ pub spec fn objection(parcel: Parcel, change: Edit, confirmed: Parcel, tables: R
   }
 }
 
-// `after` has what the edit asks for, and differs from `before` in nothing else.
+// `after` has what the edit asks for, with no discount yet on a line that it names, and differs
+// from `before` in nothing else.
 pub spec fn is_made(change: Edit, before: Parcel, after: Parcel) -> Bool {
   address = if change is :address(new) { new.to } else { before.address }
   identical(after, Parcel { ..before, address, lines: after.lines })
@@ -115,7 +124,8 @@ pub spec fn is_made(change: Edit, before: Parcel, after: Parcel) -> Bool {
     and every id, was in before.lines {
       after.lines.get(id) is some(line) and match change {
         :size(new) if new.line == id => is_resized(was, line, new.to)
-        :quantity(new) if new.line == id => identical(line, Line { ..was, quantity: new.to })
+        :quantity(new) if new.line == id =>
+          identical(line, Line { ..was, quantity: new.to, discount: 0 })
         else => identical(line, was)
       }
     }
@@ -129,10 +139,12 @@ spec fn is_resized(was: Line, line: Line, size: Text) -> Bool {
     unit_price: line.unit_price,
     unit_grams: line.unit_grams,
     other_sizes: line.other_sizes,
+    discount: 0,
   })
 }
 
-// Returns the parcel with the edit made. Its shipping and taxes are still the old ones.
+// Returns the parcel with the edit made. Its shipping and taxes are still the old ones, and a line
+// that the edit names has no discount yet, since the old one could exceed its goods.
 internal fn applied(take parcel: Parcel, change: Edit, confirmed: Parcel, tables: Rates) -> Parcel
     fails Refusal {
   proved require every id, _ in parcel.lines { confirmed.lines.has(id) }
@@ -158,11 +170,13 @@ internal fn applied(take parcel: Parcel, change: Edit, confirmed: Parcel, tables
   match change {
     :size(new) => {
       edit line = parcel.lines.get(new.line) else fail :no_such_line
+      line.discount = 0
       set_size(edit line, new.to)
     }
     :quantity(new) => {
       edit line = parcel.lines.get(new.line) else fail :no_such_line
       was = confirmed.lines.get(new.line) else panic("no edit adds a line")
+      line.discount = 0
       set_quantity(edit line, new.to, was.quantity)
     }
     :address(new) => {

@@ -90,6 +90,10 @@ pub spec fn Parcel.cost(self) -> Amount {
 // What the parcel's items cost before discounts and tax.
 pub spec fn Parcel.goods(self) -> Amount { @lines.values().sum(line => line.goods()) }
 
+pub spec fn Parcel.net_goods(self) -> Amount {
+  @lines.values().sum(line => line.goods() - line.discount)
+}
+
 pub spec fn Parcel.grams(self) -> Int {
   @lines.values().sum(line => Int(line.unit_grams) * line.quantity)
 }
@@ -130,6 +134,15 @@ fn Parcel.subtotal(self) -> Money fails money.TooLarge {
   var goods: Money = 0
   for _, line in @lines { goods = money.add(goods, line.subtotal()) }
   goods
+}
+
+internal fn Parcel.net(self) -> Money fails money.TooLarge {
+  claim fails == (@net_goods() > money.max_amount)
+  claim if succeeds { result == @net_goods() }
+
+  var net: Money = 0
+  for _, line in @lines { net = money.add(net, line.net()) }
+  net
 }
 
 // The price of the order's goods, before discounts, shipping and taxes.

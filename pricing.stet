@@ -4,7 +4,7 @@ import ./money { Amount, Money }
 import ./orders { Line, Parcel }
 import ./rates { Place, Rates, destination_of }
 
-// What a parcel's shipping depends on, apart from where it's going.
+// A parcel that stays put is only shipped at a new price if this changes.
 data Load { grams: i128, goods: Money }
 
 // Returns none if there's nothing in the parcel.
@@ -40,7 +40,7 @@ fn shipping_for(edited: Parcel, load: Load?, confirmed: Parcel, tables: Rates) -
   if has_same_load and tables.shipping_row(from, edited.service, grams) == row {
     confirmed.shipping
   } else {
-    row.price_for(carried.goods)
+    row.price_for(edited.net())
   }
 }
 
@@ -97,10 +97,10 @@ pub fn repriced(edited: Parcel, confirmed: Parcel, tables: Rates) -> Parcel {
     }
 
     was = confirmed.lines.get(id) else panic("no edit adds a line")
-    subtotal = line.subtotal()
+    net = line.net()
     is_removed = line.quantity == 0 and was.quantity > 0
-    parcel.lines[id].tax = if has_moved or is_removed or subtotal != was.subtotal() {
-      taxes.tax_on(subtotal, place, line.tax_category) else fail Refusal.no_tax_rate
+    parcel.lines[id].tax = if has_moved or is_removed or net != was.net() {
+      taxes.tax_on(net, place, line.tax_category) else fail Refusal.no_tax_rate
     } else {
       was.tax
     }
@@ -161,7 +161,7 @@ spec fn shipping_due(parcel: Parcel, confirmed: Parcel, tables: Rates) -> Money?
     destination_of(parcel.address),
     parcel.service,
     parcel.grams(),
-    parcel.goods(),
+    parcel.net_goods(),
   )
 }
 
@@ -184,7 +184,7 @@ spec fn line_tax_due(parcel: Parcel, id: Text, confirmed: Parcel, tables: Rates)
   was = try confirmed.lines.get(id)
   if line.quantity == 0 and was.quantity > 0 { return 0 }
 
-  goods = line.unit_price * line.quantity
-  if stays_put(parcel, confirmed) and goods == was.unit_price * was.quantity { return was.tax }
-  tables.listed_tax(goods, destination_of(parcel.address), line.tax_category)
+  net = line.goods() - line.discount
+  if stays_put(parcel, confirmed) and net == was.goods() - was.discount { return was.tax }
+  tables.listed_tax(net, destination_of(parcel.address), line.tax_category)
 }

@@ -17,7 +17,7 @@ pub data ShippingRow {
   service: Text,
   max_grams: u32,
   price: Money,
-  free_from: Money? = none,  // A parcel whose goods cost at least this much ships free.
+  free_from: Money? = none,  // A parcel whose goods, less discounts, reach this ships free.
 }
 
 // A fraction of the price, so 8.25% is 0.0825.
