@@ -2,9 +2,9 @@
 
 pub module
 
-import ./edits { Edit }
+import ./edits { Edit, Refusal }
 import ./money { Amount, Money, max_amount }
-import ./orders { Order, Parcel }
+import ./orders { Line, Order, Parcel }
 
 pub type BadCoupons = not_listed(Text) | over_amount(Text) | goods_too_large
 
@@ -65,11 +65,37 @@ internal fn adjust(edit order: Order, change: Edit, confirmed: Order) -> Set<Tex
   _ = order.subtotal()
 
   line_id = change.line_id() else return Set()
+  code = order.parcels[change.parcel_id()].lines[line_id].coupon else return Set()
+  if is_below_minimum(order, code, confirmed) {
+    if not change.may_drop_coupon() { fail Refusal.below_minimum }
+    return give_up(edit order, code)
+  }
+
   was = confirmed.parcels[change.parcel_id()].lines[line_id]
   edit line = order.parcels[change.parcel_id()].lines[line_id]
-  code = line.coupon else return Set()
   if line.subtotal() == was.subtotal() { line.discount = was.discount }
   discount_changed_lines(edit order, code, confirmed)
+}
+
+fn is_below_minimum(order: Order, code: Text, confirmed: Order) -> Bool {
+  least = order.coupons[code].min_goods else return false
+  goods_under(order, code) < min(least, goods_under(confirmed, code))
+}
+
+// Takes the coupon off each line that hasn't shipped, and returns their parcels.
+fn give_up(edit order: Order, code: Text) -> Set<Text> {
+  var touched = Set<Text>()
+  for id, edit parcel in order.parcels {
+    if parcel.status == :shipped { continue }
+    for _, edit line in parcel.lines {
+      if line.coupon == code {
+        line = Line { ..line, coupon: none, discount: 0 }
+        touched.add(id)
+      }
+    }
+  }
+
+  touched
 }
 
 // A line whose goods differ from the supplied order's.
@@ -116,6 +142,17 @@ fn changed_lines(order: Order, code: Text, confirmed: Order) -> List<ChangedLine
 fn shares(amount: Money, goods: [Money]) -> List<Amount> {
   shared: Amount = min(amount, goods.sum())
   shared.split_by_weights(goods.map(price => price.units)) else goods.map(_ => Amount.units(0))
+}
+
+fn goods_under(order: Order, code: Text) -> Money {
+  var goods: Money = 0
+  for _, parcel in order.parcels {
+    for _, line in parcel.lines {
+      if line.coupon == code { goods = money.add(goods, line.subtotal()) }
+    }
+  }
+
+  goods
 }
 
 fn discount_under(order: Order, code: Text) -> Money {

@@ -1,10 +1,11 @@
 // Variations on examples/order.json, with socks added and a coupon on all three lines.
 import json { Json }
-import ./orders { Coupon, Line }
+import ./orders { Coupon }
 import ./payments { Request, Reversal }
 import ./rates { Rates }
 import ./revisions { EditRequest, Revision }
 import ./samples { day, recount, resize }
+import ./settling
 import ./wording
 
 const example_json: [u8] = embed "examples/order.json"
@@ -41,8 +42,8 @@ fn Input.after(self, changes: [Edit]) -> Revision {
   revisions.revise(@order, EditRequest { ..@request, edits: changes }, @rates)
 }
 
-fn shirts(to: u32) -> Edit { recount("shirt", to, "B") }
-fn socks(to: u32) -> Edit { recount("socks", to, "B") }
+fn shirts(to: u32, drop_coupon: Bool = false) -> Edit { recount("shirt", to, "B", drop_coupon) }
+fn socks(to: u32, drop_coupon: Bool = false) -> Edit { recount("socks", to, "B", drop_coupon) }
 
 // The mug, the shirts and the socks.
 fn lines_of(revision: Revision) -> List<Line> {
@@ -51,6 +52,10 @@ fn lines_of(revision: Revision) -> List<Line> {
 
 fn discounts_of(revision: Revision) -> List<Money> { lines_of(revision).map(line => line.discount) }
 fn taxes_of(revision: Revision) -> List<Money> { lines_of(revision).map(line => line.tax) }
+
+fn refusals_of(revision: Revision) -> List<Refusal?> {
+  revision.verdicts.map(verdict => verdict.refusal)
+}
 
 fn hold(amount: Money, id: Str = "edit-1") -> Request { Request { action: :hold_card, id, amount } }
 fn release(amount: Money) -> Reversal { Reversal { action: :release_hold, id: "hold-1", amount } }
@@ -90,7 +95,7 @@ test "an order is turned away if its goods exceed the limit, however little it c
 
 test "an edit that takes the goods over the limit is refused, though it costs nothing" {
   revision = at_the_limit().after([socks(3), shirts(1), socks(6), socks(7)])
-  expect revision.verdicts.map(verdict => verdict.refusal) == [:too_large, none, none, :too_large]
+  expect refusals_of(revision) == [:too_large, none, none, :too_large]
 }
 
 test "a move keeps every discount, and taxes what's left" {
@@ -171,4 +176,76 @@ test "a line keeps its confirmed tax if its discount grows by as much as its goo
 test "the largest amounts are shared to the cent" {
   expect shares(max_amount - 0.02, [3_333_333_333_333.33, 0, 6_666_666_666_666.66])
     == [3_333_333_333_333.32, 0, 6_666_666_666_666.65]
+}
+
+test "an edit that leaves a coupon below its minimum is refused" {
+  revision = with_coupon().after([shirts(1)])
+  expect refusals_of(revision) == [:below_minimum] and revision.revised.order == with_coupon().order
+  expect revision.requests.is_empty() and revision.reversals.is_empty()
+}
+
+test "the shopper can give the coupon up instead, except on what has shipped" {
+  revision = with_coupon().after([shirts(1, drop_coupon: true)])
+  expect lines_of(revision).map(line => line.coupon) == ["SAVE", none, none]
+  expect discounts_of(revision) == [2, 0, 0] and taxes_of(revision) == [0.66, 1.65, 0.83]
+  expect revision.revised.order.parcels["A"] == with_coupon().order.parcels["A"]
+  expect revision.revised.order.coupons["SAVE"] == save
+  expect revision.revised.total == 51.14 and revision.reversals == [release(10.82)]
+}
+
+test "at the minimum itself the coupon stays, with or without the flag" {
+  revision = with_coupon(Coupon { ..save, min_goods: 40 }).after([shirts(1, each(false, true))])
+  expect discounts_of(revision) == [2, 8, 2] and revision.revised.total == 40.31
+}
+
+// The coupon's goods are just at its minimum.
+fn with_nothing_to_spare() -> Input { with_coupon(Coupon { ..save, min_goods: 60 }) }
+
+test "giving a coupon up can cost more, and a decline brings it back" {
+  input = with_nothing_to_spare()
+  revision = input.after([socks(1, drop_coupon: true)])
+  expect revision.revised.total == 67.37 and revision.requests == [hold(5.41)]
+
+  :fall_back(outcome) = settling.next(revision, [:declined]) else panic("it was declined")
+  expect outcome.confirmation.order == input.order
+}
+
+test "a packed parcel that no edit names loses the coupon too, and keeps its shipping" {
+  var input = with_nothing_to_spare()
+  input.order.parcels["A"].status = :packed
+  revision = input.after([socks(1, drop_coupon: true)])
+  expect discounts_of(revision) == [0, 0, 0] and taxes_of(revision)[0] == 0.83
+  expect revision.revised.total == 69.54
+
+  input.rates.shipping[0].price = 7
+  expect input.after([socks(1, drop_coupon: true)]).revised.order.parcels["A"].shipping == 5
+}
+
+test "the coupon stays if its loss can't be paid for" {
+  var input = with_nothing_to_spare()
+  input.order.funding.card = none
+  revision = input.after([socks(1, drop_coupon: true)])
+  expect refusals_of(revision) == [:needs_card] and revision.revised.order == input.order
+}
+
+test "the minimum comes after the line's reasons and before the tables', which keep their order" {
+  var input = with_nothing_to_spare()
+  input.order.parcels["A"].status = :packed
+  input.order.parcels["A"].address.region = "TX"
+  changes = [recount("mug", 0, "A"), socks(1), socks(1, drop_coupon: true)]
+  expect refusals_of(input.after(changes)) == [:packed, :below_minimum, :no_tax_rate]
+  expect input.after(changes).revised.order == input.order
+
+  input.rates.shipping = []
+  expect refusals_of(input.after(changes)) == [:packed, :below_minimum, :no_shipping_rate]
+}
+
+test "an order that was confirmed below the minimum can be edited, so long as it gets no lower" {
+  revision = with_coupon(Coupon { ..save, min_goods: 100 }).after([socks(4), socks(2), socks(1)])
+  expect refusals_of(revision) == [none, none, :below_minimum]
+}
+
+test "undoing the edit doesn't bring back a coupon that was given up" {
+  revision = with_coupon().after([shirts(1, drop_coupon: true), shirts(2)])
+  expect discounts_of(revision) == [2, 0, 0] and taxes_of(revision) == [0.66, 3.30, 0.83]
 }

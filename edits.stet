@@ -6,11 +6,15 @@ import json { Json }
 import ./orders { Address, Line, Offer, Parcel, Status }
 import ./rates { Place, Rates, destination_of }
 
-pub data NewSize { parcel: Text, line: Text, to: Text }
-pub data NewQuantity { parcel: Text, line: Text, to: u32 }
+// With `drop_coupon`, the shopper would rather give up the line's coupon than be `below_minimum`.
+pub data NewSize { parcel: Text, line: Text, to: Text, drop_coupon: Bool = false }
+pub data NewQuantity { parcel: Text, line: Text, to: u32, drop_coupon: Bool = false }
+
 pub data NewAddress { parcel: Text, to: Address }
 pub type Edit = size(NewSize) | quantity(NewQuantity) | address(NewAddress)
 
+pub NewSize is Json { omits_defaults = true }
+pub NewQuantity is Json { omits_defaults = true }
 pub Edit is Json { tag = :member("change") }
 
 pub type Kind = size | quantity | address
@@ -25,6 +29,7 @@ pub table Refusal    | message: Str {
   size_not_offered   | "that size isn't offered"
   over_max_quantity  | "that's more than can be ordered"
   incomplete_address | "the address lacks a name, street, city, region, postal code or country"
+  below_minimum      | "the coupon needs more goods than that"
   no_shipping_rate   | "the parcel can't be shipped to that address at that weight"
   no_tax_rate        | "there's no tax rate for that address"
   too_large          | "the order would be too large"
@@ -77,6 +82,14 @@ internal fn Edit.line_id(self) -> Str? {
     :size(new) => new.line
     :quantity(new) => new.line
     :address(_) => none
+  }
+}
+
+internal fn Edit.may_drop_coupon(self) -> Bool {
+  match self {
+    :size(new) => new.drop_coupon
+    :quantity(new) => new.drop_coupon
+    :address(_) => false
   }
 }
 

@@ -53,3 +53,13 @@ test "another quantity changes nothing else" {
   expected.lines["shirt"].quantity = quantity
   expect edited(unpacked(), recount("shirt", quantity)) == expected
 }
+
+test "an edit is written back as it came, with or without drop_coupon" {
+  start = each(
+    `{"change":"size","parcel":"B","line":"a","to":"M"`,
+    `{"change":"quantity","parcel":"B","line":"a","to":1`,
+  )
+  (end, may_drop) = each(("}", false), (`,"drop_coupon":true}`, true))
+  change = json.decode_strict<Edit>(start + end)
+  expect change.may_drop_coupon() == may_drop and json.encode(change) == start + end
+}

@@ -100,12 +100,12 @@ pub fn sample_rates() -> Rates {
   }
 }
 
-pub fn resize(to: Str, parcel: Str = "unpacked") -> Edit {
-  :size(NewSize { parcel, line: "shirt", to })
+pub fn resize(to: Str, parcel: Str = "unpacked", drop_coupon: Bool = false) -> Edit {
+  :size(NewSize { parcel, line: "shirt", to, drop_coupon })
 }
 
-pub fn recount(line: Str, to: u32, parcel: Str = "unpacked") -> Edit {
-  :quantity(NewQuantity { parcel, line, to })
+pub fn recount(line: Str, to: u32, parcel: Str = "unpacked", drop_coupon: Bool = false) -> Edit {
+  :quantity(NewQuantity { parcel, line, to, drop_coupon })
 }
 
 pub fn redirect(to: Address, parcel: Str = "unpacked") -> Edit {
