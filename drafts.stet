@@ -11,7 +11,7 @@ import ./payments { Terms }
 import ./pricing {
   charges_nothing_for_removed, differs_only_in_charges, is_priced, missing_rate, same_item,
 }
-import ./rates { Rates }
+import ./rates { Rates, TaxCache }
 
 // The refusal is none if the edit was accepted.
 pub data Verdict { change: Edit, refusal: Refusal? }
@@ -38,7 +38,7 @@ pub fn draft(confirmed: Order, changes: [Edit], tables: Rates, terms: Terms) -> 
     or confirmed.funding.can_pay(result.order.cost(), terms.cover_until)
   claim identical(result.order, Order { ..confirmed, parcels: result.order.parcels })
 
-  var order = copy confirmed, verdicts = List<Verdict>()
+  var order = copy confirmed, verdicts = List<Verdict>(), cache: TaxCache = Map()
   for change in changes {
     invariant is_edited(confirmed, order, verdicts, tables)
     invariant identical(order, Order { ..confirmed, parcels: order.parcels })
@@ -54,7 +54,10 @@ pub fn draft(confirmed: Order, changes: [Edit], tables: Rates, terms: Terms) -> 
 
     spec before = order
     var refusal: Refusal? = none
-    make_edit(edit order, change, confirmed, tables, terms) catch reason { refusal = reason }
+    make_edit(edit order, change, confirmed, tables, terms, edit cache) catch reason {
+      refusal = reason
+    }
+
     verdict = Verdict { change, refusal }
     proof one_more_verdict(confirmed, before, order, verdicts, verdict, tables)
     proof if confirmed.cost() <= max_amount {
@@ -205,8 +208,14 @@ spec fn asks_for_more(change: Edit, confirmed: Order) -> Bool {
     and new.to > line.quantity
 }
 
-fn make_edit(edit order: Order, change: Edit, confirmed: Order, tables: Rates, terms: Terms)
-    fails Refusal {
+fn make_edit(
+  edit order: Order,
+  change: Edit,
+  confirmed: Order,
+  tables: Rates,
+  terms: Terms,
+  edit cache: TaxCache,
+) fails Refusal {
   proved require has_nothing_new(order, confirmed)
   claim never panics
   claim if fails { identical(order, old order) }
@@ -242,9 +251,11 @@ fn make_edit(edit order: Order, change: Edit, confirmed: Order, tables: Rates, t
 
     // The edit's own parcel goes first, since a missing shipping row comes before a missing tax
     // row.
-    reprice(edit candidate, id, confirmed, tables)
+    reprice(edit candidate, id, confirmed, tables, edit cache)
     for other in rediscounted {
-      if other != id { reprice(edit candidate, other, confirmed, tables) }
+      if other != id {
+        reprice(edit candidate, other, confirmed, tables, edit cache)
+      }
     }
 
     candidate.total()
@@ -256,6 +267,6 @@ fn make_edit(edit order: Order, change: Edit, confirmed: Order, tables: Rates, t
   order = candidate
 }
 
-fn reprice(edit order: Order, id: Str, confirmed: Order, tables: Rates) {
-  order.parcels[id] = pricing.repriced(order.parcels[id], confirmed.parcels[id], tables)
+fn reprice(edit order: Order, id: Str, confirmed: Order, tables: Rates, edit cache: TaxCache) {
+  order.parcels[id] = pricing.repriced(order.parcels[id], confirmed.parcels[id], tables, edit cache)
 }

@@ -2,7 +2,7 @@
 import ./edits { Refusal }
 import ./money { Amount, Money }
 import ./orders { Line, Parcel }
-import ./rates { Place, Rates, destination_of }
+import ./rates { Place, Rates, TaxCache, destination_of }
 
 // A parcel that stays put is only shipped at a new price if this changes.
 data Load { grams: i128, goods: Money }
@@ -52,9 +52,11 @@ pub spec fn same_item(a: Parcel, b: Parcel, line_id: Text) -> Bool {
 
 // Each charge stays as it was confirmed unless something that it depends on has changed. So a new
 // table doesn't reach what the shopper left alone, and edits that cancel out cost nothing.
-pub fn repriced(edited: Parcel, confirmed: Parcel, tables: Rates) -> Parcel {
+pub fn repriced(edited: Parcel, confirmed: Parcel, tables: Rates, edit cache: TaxCache) -> Parcel {
+  proved require tables.agree_with(cache)
   proved require every id, _ in edited.lines { confirmed.lines.has(id) }
   claim never panics
+  claim tables.agree_with(cache)
   claim if succeeds { differs_only_in_charges(edited, result) }
   claim if succeeds { is_priced(result, confirmed, tables) }
   claim if succeeds { charges_nothing_for_removed(result, confirmed) }
@@ -76,7 +78,7 @@ pub fn repriced(edited: Parcel, confirmed: Parcel, tables: Rates) -> Parcel {
   load = load_of(edited)
   parcel.shipping = shipping_for(edited, load, confirmed, tables) else fail Refusal.no_shipping_rate
 
-  taxes = tables.taxes_at(place)
+  taxes = tables.cached_taxes_at(place, edit cache)
 
   // Something free may have been taxed, so taking it away can change its tax and not its price.
   is_emptied = load is none and load_of(confirmed) is not none

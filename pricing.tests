@@ -2,11 +2,16 @@ import ./edits { Edit }
 import ./orders { Address }
 import ./samples { address_in, recount, redirect, resize, sample_parcel, sample_rates }
 
+fn priced(edited: Parcel, confirmed: Parcel, tables: Rates) -> Parcel {
+  var cache: TaxCache = Map()
+  repriced(edited, confirmed, tables, edit cache)
+}
+
 fn after(changes: [Edit], tables: Rates = sample_rates()) -> Parcel {
   confirmed = sample_parcel(:unpacked)
   var parcel = sample_parcel(:unpacked)
   for change in changes {
-    parcel = repriced(edits.applied(parcel, change, confirmed, tables), confirmed, tables)
+    parcel = priced(edits.applied(parcel, change, confirmed, tables), confirmed, tables)
   }
 
   parcel
@@ -63,16 +68,16 @@ test "the tax on something free is only dropped once it's removed" {
 
   no_mug = edits.applied(confirmed, recount("mug", 0), confirmed, sample_rates())
   emptied = edits.applied(no_mug, recount("shirt", 0), confirmed, sample_rates())
-  expect charges(repriced(confirmed, confirmed, sample_rates())) == [4, 1, 0, 0.50]
-  expect charges(repriced(no_mug, confirmed, sample_rates())) == [4, 0, 5, 0.50]
-  expect repriced(emptied, confirmed, sample_rates()).total() == 0
+  expect charges(priced(confirmed, confirmed, sample_rates())) == [4, 1, 0, 0.50]
+  expect charges(priced(no_mug, confirmed, sample_rates())) == [4, 0, 5, 0.50]
+  expect priced(emptied, confirmed, sample_rates()).total() == 0
 }
 
 test "another postal code in the same region is a move" {
   var confirmed = sample_parcel(:unpacked)
   confirmed.address = address_in("NY", "12207")
   moved = edits.applied(confirmed, redirect(address_in("NY", "10001")), confirmed, sample_rates())
-  expect charges(repriced(moved, confirmed, sample_rates())) == [3.55, 0.89, 5, 0.44]
+  expect charges(priced(moved, confirmed, sample_rates())) == [3.55, 0.89, 5, 0.44]
 }
 
 test "a move that keeps the confirmed shipping taxes it at the new place" {
@@ -84,7 +89,7 @@ test "a dearer size of the same weight can reach free shipping" {
   confirmed.lines["mug"].unit_grams = 2000
   confirmed.lines["shirt"].other_sizes["L"].unit_price = 45
   dearer = edits.applied(confirmed, resize("L"), confirmed, sample_rates())
-  expect charges(repriced(dearer, confirmed, sample_rates())) == [9, 1, 0, 0]
+  expect charges(priced(dearer, confirmed, sample_rates())) == [9, 1, 0, 0]
 }
 
 test "shipping is taxed under its own category" {
@@ -146,10 +151,10 @@ test "a move keeps the confirmed shipping just when the same row applies" (
   before = tables.shipping_for(Place(confirmed.address), "ground", grams, 50)
   listed = tables.shipping_for(Place(moved.address), "ground", grams, 50)
   if not adds_mug and (from == to or (listed is not none and listed == before)) {
-    expect repriced(moved, confirmed, tables).shipping == 7
+    expect priced(moved, confirmed, tables).shipping == 7
   } else if listed is some(price) {
-    expect repriced(moved, confirmed, tables).shipping == price
+    expect priced(moved, confirmed, tables).shipping == price
   } else {
-    expect repriced(moved, confirmed, tables) fails Refusal.no_shipping_rate
+    expect priced(moved, confirmed, tables) fails Refusal.no_shipping_rate
   }
 }

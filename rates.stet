@@ -136,13 +136,8 @@ internal fn Rates.shipping_row(self, place: Place, service: Str, grams: u32) -> 
 
 // The tax rows for one place. A table can have a row for each postal code, so this saves searching
 // it all for each line of a parcel.
-internal fn Rates.taxes_at(self, place: Place) -> Rates {
-  claim every amount: Amount {
-    every category: Text {
-      result.listed_tax(amount, place.destination(), category)
-        == @listed_tax(amount, place.destination(), category)
-    }
-  }
+fn Rates.taxes_at(self, place: Place) -> Rates {
+  claim @tax_alike(result, place)
 
   local = Rates { shipping: [], tax: @tax.filter(row => row.zone.includes(place)) }
   prove every amount: Amount {
@@ -155,6 +150,33 @@ internal fn Rates.taxes_at(self, place: Place) -> Rates {
   }
 
   local
+}
+
+// The tax rows for each place that's been looked up. One coupon can have an edit reprice every
+// parcel, so this saves searching the table again for each of them.
+internal type TaxCache = Map<Place, Rates>
+
+internal fn Rates.cached_taxes_at(self, place: Place, edit cache: TaxCache) -> Rates {
+  proved require @agree_with(cache)
+  claim @agree_with(cache) and @tax_alike(result, place)
+
+  if cache.get(place) is some(known) { return known }
+  local = @taxes_at(place)
+  cache[place] = local
+  local
+}
+
+internal spec fn Rates.agree_with(self, cache: TaxCache) -> Bool {
+  every place, local in cache { @tax_alike(local, place) }
+}
+
+spec fn Rates.tax_alike(self, local: Rates, place: Place) -> Bool {
+  every amount: Amount {
+    every category: Text {
+      local.listed_tax(amount, place.destination(), category)
+        == @listed_tax(amount, place.destination(), category)
+    }
+  }
 }
 
 // Returns none if the table has no rate for that category in that place.

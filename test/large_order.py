@@ -2,6 +2,7 @@
 """Runs a far larger order than a shopper's through the built program, and checks it to the cent."""
 import json
 import os
+import resource
 import subprocess
 from decimal import Decimal
 
@@ -35,8 +36,14 @@ document = {
     },
 }
 
-output = subprocess.check_output([os.environ["PROGRAM"], "plan", "-"], input=json.dumps(document).encode())
-plan = json.loads(output, parse_float=Decimal)
+
+def timed_plan():
+    before = resource.getrusage(resource.RUSAGE_CHILDREN).ru_utime
+    output = subprocess.check_output([os.environ["PROGRAM"], "plan", "-"], input=json.dumps(document).encode())
+    return json.loads(output, parse_float=Decimal), resource.getrusage(resource.RUSAGE_CHILDREN).ru_utime - before
+
+
+plan, _ = timed_plan()
 new_total = total + PARCELS * EDITED_LINES * 11
 assert all(verdict["refusal"] is None for verdict in plan["verdicts"])
 assert plan["revised"]["total"] == new_total
@@ -49,3 +56,19 @@ confirmation = outcome["confirmation"]
 assert outcome["next"] == "fall_back" and confirmation["total"] == total and confirmation["uncovered"] == 0
 assert [(hold["id"], hold["amount"]) for hold in confirmation["order"]["funding"]["holds"]] == [("new-fallback", total)]
 assert outcome["reversals"] == plan["reversals"]
+
+# With one amount on every line, each edit moves the shares in all the parcels that were edited before it.
+line.update(coupon="SAVE", discount=1)
+document["order"]["coupons"] = {"SAVE": {"amount": PARCELS * (LINES + EDITED_LINES), "min_goods": 100}}
+for n in range(PARCELS):
+    document["order"]["parcels"][f"P{n}"] = {**parcel, "address": {**address, "postal_code": f"{n:05}"}}
+
+plan, seconds = timed_plan()
+assert all(verdict["refusal"] is None for verdict in plan["verdicts"])
+assert plan["revised"]["total"] == PARCELS * (EDITED_LINES * Decimal("19.80") + (LINES - EDITED_LINES) * 10 + 11)
+
+# The whole table mustn't be searched again for each of those parcels.
+del document["rates"]["tax"][PARCELS:]
+same_plan, seconds_with_few_rows = timed_plan()
+assert same_plan == plan
+assert seconds < 20 * seconds_with_few_rows, f"{seconds:.2f} s, and {seconds_with_few_rows:.2f} s with few tax rows"
