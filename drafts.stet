@@ -2,15 +2,15 @@
 part proofs/drafts
 
 import json { Json }
-import ./coupons
+import ./coupons {
+  comes_from, coupon_objection, coupon_of, has_due_discount, has_sound_coupons, is_adjusted,
+}
 import ./edits { Edit, Refusal, is_made, objection }
 import ./funding { Funding }
 import ./money { Amount, max_amount }
-import ./orders { Address, Order, Parcel }
+import ./orders { Address, Line, LineId, Order, Parcel }
 import ./payments { Terms }
-import ./pricing {
-  charges_nothing_for_removed, differs_only_in_charges, is_priced, missing_rate, same_item,
-}
+import ./pricing { charges_nothing_for_removed, differs_only_in_charges, is_priced, missing_rate }
 import ./rates { Rates, TaxCache }
 
 // The refusal is none if the edit was accepted.
@@ -25,6 +25,7 @@ pub Verdict is Json {
 pub data Draft { order: Order, verdicts: List<Verdict> }
 
 pub fn draft(confirmed: Order, changes: [Edit], tables: Rates, terms: Terms) -> Draft {
+  proved require has_sound_coupons(confirmed)
   claim result.verdicts.map(verdict => verdict.change) == changes
   claim only_accepted_edits(confirmed, result.order, result.verdicts)
   claim respects_packing(confirmed, result.order)
@@ -41,17 +42,19 @@ pub fn draft(confirmed: Order, changes: [Edit], tables: Rates, terms: Terms) -> 
   var order = copy confirmed, verdicts = List<Verdict>(), cache: TaxCache = Map()
   for change in changes {
     invariant is_edited(confirmed, order, verdicts, tables)
+    invariant only_accepted_edits(confirmed, order, verdicts) and respects_packing(confirmed, order)
     invariant identical(order, Order { ..confirmed, parcels: order.parcels })
     invariant if confirmed.cost() <= max_amount {
       are_fair(verdicts, confirmed, tables, terms.cover_until)
     }
 
     // The prover can find these three, but they make its search much shorter.
-    invariant has_nothing_new(order, confirmed)
+    invariant tables.agree_with(cache)
     invariant confirmed.cost() > max_amount or order.cost() <= max_amount
     invariant identical(order, confirmed)
       or confirmed.funding.can_pay(order.cost(), terms.cover_until)
 
+    proof edited_is_editable(confirmed, order, verdicts, tables)
     spec before = order
     var refusal: Refusal? = none
     make_edit(edit order, change, confirmed, tables, terms, edit cache) catch reason {
@@ -60,6 +63,7 @@ pub fn draft(confirmed: Order, changes: [Edit], tables: Rates, terms: Terms) -> 
 
     verdict = Verdict { change, refusal }
     proof one_more_verdict(confirmed, before, order, verdicts, verdict, tables)
+    proof one_more_left_alone(confirmed, before, order, verdicts, verdict, tables)
     proof if confirmed.cost() <= max_amount {
       one_more_fair(confirmed, before, verdicts, verdict, tables, terms.cover_until)
     }
@@ -70,19 +74,51 @@ pub fn draft(confirmed: Order, changes: [Edit], tables: Rates, terms: Terms) -> 
   Draft { order, verdicts }
 }
 
-// A parcel that no accepted edit names is as it was, and so is such a line, apart from its tax.
+// A parcel that no accepted edit names is as it was, unless one of its coupons was given up. So is
+// such a line, apart from its tax and what `keeps_discounts` allows.
 pub spec fn only_accepted_edits(before: Order, after: Order, verdicts: [Verdict]) -> Bool {
   after.parcels.size == before.parcels.size and every id, was in before.parcels {
     after.parcels.get(id) is some(parcel)
-      and (identical(parcel, was) or any verdict in verdicts { verdict.edited(id) })
+      and (identical(parcel, was) or any verdict in verdicts {
+        verdict.edited(id) or any _, line in was.lines { verdict.may_give_up(line, before) }
+      })
       and every line: Text {
-        same_item(was, parcel, line)
+        same_goods(was, parcel, line)
           or any verdict in verdicts { verdict.edited(id) and verdict.change.names_line(line) }
       }
   }
 }
 
-// Each parcel is what the accepted edits ask for, with the shipping and taxes that are due on that.
+// Both parcels have that line, and it differs at most in its tax, coupon and discount, or else
+// neither has it.
+spec fn same_goods(a: Parcel, b: Parcel, line_id: Text) -> Bool {
+  first = a.lines.get(line_id) else return not b.lines.has(line_id)
+  b.lines.get(line_id) is some(second) and is_same_choice(first, second)
+}
+
+spec fn is_same_choice(a: Line, b: Line) -> Bool {
+  identical(b.undiscounted(), Line { ..a.undiscounted(), tax: b.tax })
+}
+
+// Each line keeps its coupon, and has the discount that's due, which is the confirmed one if it
+// isn't changed. Or else it hasn't shipped, and the shopper agreed to give that coupon up.
+spec fn keeps_discounts(confirmed: Order, order: Order, verdicts: [Verdict]) -> Bool {
+  every at: LineId {
+    if confirmed.line(at) is some(was) {
+      order.line(at) is some(line)
+        and if line.coupon == was.coupon {
+          has_due_discount(line, was, confirmed.coupons)
+        } else {
+          line.coupon is none
+            and not confirmed.has_shipped(at.parcel)
+            and any verdict in verdicts { verdict.may_give_up(was, confirmed) }
+        }
+    }
+  }
+}
+
+// Each parcel is what the accepted edits ask for, with the discounts, shipping and taxes that are
+// due on that.
 pub spec fn is_edited(confirmed: Order, order: Order, verdicts: [Verdict], tables: Rates) -> Bool {
   every id: Text { order.parcels.has(id) == confirmed.parcels.has(id) }
     and every id, was in confirmed.parcels {
@@ -91,6 +127,9 @@ pub spec fn is_edited(confirmed: Order, order: Order, verdicts: [Verdict], table
         and is_priced(parcel, was, tables)
         and charges_nothing_for_removed(parcel, was)
     }
+    and keeps_discounts(confirmed, order, verdicts)
+    and identical(order.coupons, confirmed.coupons)
+    and has_sound_coupons(order)
 }
 
 // The address, and each item's size and quantity, are the last that were asked for and accepted.
@@ -164,21 +203,81 @@ spec fn is_fair(
   was = confirmed.parcels.get(change.parcel_id()) else return false
   if objection(parcel, change, was, tables) is some(reason) { return refusal == reason }
 
-  any edited: Parcel {
-    is_made(change, parcel, edited)
-      and if edited.goods() > max_amount {
-        refusal == :too_large
-      } else if missing_rate(edited, was, tables) is some(reason) {
+  any edited: Order {
+    is_applied(change, order, edited)
+      and if coupon_objection(edited, change, confirmed) is some(reason) {
         refusal == reason
       } else {
-        any priced: Parcel {
-          differs_only_in_charges(edited, priced)
-            and is_priced(priced, was, tables)
-            and refusal
-              == why_unpayable(order.cost() - parcel.cost() + priced.cost(), order.funding, until)
+        any adjusted: Order {
+          is_adjusted(edited, adjusted, change, confirmed)
+            and is_fair_on_price(refusal, adjusted, change.parcel_id(), confirmed, tables, until)
         }
       }
   }
+}
+
+// The edit is made to the parcel that it names, and all else is as it was.
+spec fn is_applied(change: Edit, before: Order, after: Order) -> Bool {
+  id = change.parcel_id()
+  identical(after, Order { ..before, parcels: after.parcels })
+    and after.parcels.size == before.parcels.size
+    and every other: Text {
+      other == id or identical(after.parcels.get(other), before.parcels.get(other))
+    }
+    and before.parcels.get(id) is some(parcel)
+    and after.parcels.get(id) is some(edited)
+    and is_made(change, parcel, edited)
+}
+
+// The reasons that are left are the edited parcel's, then any other's, and then the total's.
+spec fn is_fair_on_price(
+  refusal: Refusal?,
+  order: Order,
+  edited: Text,
+  confirmed: Order,
+  tables: Rates,
+  until: Moment,
+) -> Bool {
+  opaque
+  if why_unpriced(order, edited, confirmed, tables) is some(reason) { return refusal == reason }
+  (refusal is not none and any id: Text { why_unpriced(order, id, confirmed, tables) == refusal })
+    or any priced: Order {
+      is_repriced(order, priced, confirmed, tables)
+        and refusal == why_unpayable(priced.cost(), order.funding, until)
+    }
+}
+
+spec fn why_unpriced(order: Order, id: Text, confirmed: Order, tables: Rates) -> Refusal? {
+  parcel = try order.parcels.get(id)
+  was = try confirmed.parcels.get(id)
+  if parcel.goods() > max_amount { :too_large } else { missing_rate(parcel, was, tables) }
+}
+
+// Each parcel has the shipping and taxes that are due, and all else is as it was.
+spec fn is_repriced(before: Order, after: Order, confirmed: Order, tables: Rates) -> Bool {
+  identical(after, Order { ..before, parcels: after.parcels })
+    and after.parcels.size == before.parcels.size
+    and is_all_priced(after, confirmed, tables)
+    and every id: Text {
+      if before.parcels.get(id) is some(parcel) {
+        after.parcels.get(id) is some(priced) and differs_only_in_charges(parcel, priced)
+      } else {
+        not after.parcels.has(id)
+      }
+    }
+}
+
+spec fn is_all_priced(order: Order, confirmed: Order, tables: Rates) -> Bool {
+  every id: Text {
+    if order.parcels.get(id) is some(parcel) {
+      confirmed.parcels.get(id) is some(was) and has_due_charges(parcel, was, tables)
+    }
+  }
+}
+
+spec fn has_due_charges(parcel: Parcel, was: Parcel, tables: Rates) -> Bool {
+  opaque
+  is_priced(parcel, was, tables) and charges_nothing_for_removed(parcel, was)
 }
 
 spec fn why_unpayable(total: Amount, paid: Funding, until: Moment) -> Refusal? {
@@ -190,12 +289,21 @@ spec fn Verdict.edited(self, parcel_id: Text) -> Bool {
   @refusal is none and @change.parcel_id() == parcel_id
 }
 
+// It accepted an edit with `drop_coupon`, to a line that was confirmed with the same coupon as this
+// one.
+spec fn Verdict.may_give_up(self, line: Line, confirmed: Order) -> Bool {
+  @refusal is none
+    and @change.may_drop_coupon()
+    and line.coupon is not none
+    and line.coupon == coupon_of(@change, confirmed)
+}
+
 // Whatever was asked, a shipped parcel is as it was, and so are a packed parcel's items.
 pub spec fn respects_packing(before: Order, after: Order) -> Bool {
   every id, was in before.parcels {
     after.parcels.get(id) is some(parcel) and parcel.status == was.status and match was.status {
       :shipped => identical(parcel, was)
-      :packed => every line: Text { same_item(was, parcel, line) }
+      :packed => every line: Text { same_goods(was, parcel, line) }
       :unpacked => true
     }
   }
@@ -216,57 +324,134 @@ fn make_edit(
   terms: Terms,
   edit cache: TaxCache,
 ) fails Refusal {
-  proved require has_nothing_new(order, confirmed)
+  proved require is_editable(order, confirmed, tables), tables.agree_with(cache)
   claim never panics
+  claim tables.agree_with(cache)
   claim if fails { identical(order, old order) }
   claim if succeeds {
     order.cost() <= max_amount and order.funding.can_pay(order.cost(), terms.cover_until)
   }
 
-  claim if confirmed.cost() <= max_amount {
-    if fails reason {
-      is_fair(change, reason, old order, confirmed, tables, terms.cover_until)
-    } else {
-      is_fair(change, none, old order, confirmed, tables, terms.cover_until)
-    }
+  claim if fails reason {
+    is_fair(change, reason, old order, confirmed, tables, terms.cover_until)
+  } else {
+    is_fair(change, none, old order, confirmed, tables, terms.cover_until)
   }
 
   // Nobody is told that what they were confirmed is too many.
   claim if fails :over_max_quantity { asks_for_more(change, confirmed) }
   claim if succeeds { is_one_edit(change, old order, order, confirmed, tables) }
 
-  id = change.parcel_id()
-  parcel = order.parcels.get(id) else fail :no_such_parcel
-  was = confirmed.parcels.get(id) else panic("no edit adds a parcel")
+  var candidate = with_edit(order, change, confirmed, tables)
+  spec edited = candidate
+  proof can_be_adjusted(change, order, edited, confirmed, tables)
+  rediscounted = coupons.adjust(edit candidate, change, confirmed)
 
-  prove if confirmed.cost() <= max_amount { was.goods() <= max_amount } by {
-    goods_are_part_of_cost(confirmed, id)
-  }
+  spec adjusted = candidate
+  proof can_be_repriced(change, order, edited, adjusted, rediscounted, confirmed, tables)
+  reprice_all(edit candidate, change.parcel_id(), rediscounted, confirmed, tables, edit cache)
+  proof is_fair_on_total(
+    change, order, edited, adjusted, candidate, confirmed, tables, terms.cover_until,
+  )
 
-  edited = edits.applied(parcel, change, was, tables)
-  var candidate = copy order
-  candidate.parcels[id] = edited
-  total = {
-    rediscounted = coupons.adjust(edit candidate, change, confirmed)
-
-    // The edit's own parcel goes first, since a missing shipping row comes before a missing tax
-    // row.
-    reprice(edit candidate, id, confirmed, tables, edit cache)
-    for other in rediscounted {
-      if other != id {
-        reprice(edit candidate, other, confirmed, tables, edit cache)
-      }
-    }
-
-    candidate.total()
-  } catch money.TooLarge(_) {
-    fail :too_large
-  }
-
+  total = candidate.total() catch money.TooLarge(_) { fail :too_large }
   if payments.plan(order.funding, total, terms) is none { fail :needs_card }
+  proof makes_one_edit(change, order, edited, adjusted, candidate, confirmed, tables)
   order = candidate
 }
 
-fn reprice(edit order: Order, id: Str, confirmed: Order, tables: Rates, edit cache: TaxCache) {
-  order.parcels[id] = pricing.repriced(order.parcels[id], confirmed.parcels[id], tables, edit cache)
+fn with_edit(order: Order, change: Edit, confirmed: Order, tables: Rates) -> Order fails Refusal {
+  proved require has_nothing_new(order, confirmed)
+  claim never panics
+  claim if succeeds {
+    is_allowed(change, order, confirmed, tables) and is_applied(change, order, result)
+  }
+
+  claim if fails reason {
+    every until: Moment { is_fair(change, reason, order, confirmed, tables, until) }
+  }
+
+  claim if fails :over_max_quantity { asks_for_more(change, confirmed) }
+
+  id = change.parcel_id()
+  parcel = order.parcels.get(id) else fail :no_such_parcel
+  was = confirmed.parcels.get(id) else panic("no edit adds a parcel")
+  edited = edits.applied(parcel, change, was, tables)
+  var candidate = copy order
+  candidate.parcels[id] = edited
+  candidate
+}
+
+// The edited parcel goes first, since a missing shipping row comes before a missing tax row.
+fn reprice_all(
+  edit order: Order,
+  edited: Text,
+  others: Set<Text>,
+  confirmed: Order,
+  tables: Rates,
+  edit cache: TaxCache,
+) fails Refusal {
+  proved require is_priced_except(order, edited, others, confirmed, tables),
+    tables.agree_with(cache)
+  claim never panics
+  claim tables.agree_with(cache)
+  claim if fails reason {
+    reason != :over_max_quantity and every until: Moment {
+      is_fair_on_price(reason, old order, edited, confirmed, tables, until)
+    }
+  }
+
+  claim if succeeds {
+    why_unpriced(old order, edited, confirmed, tables) is none
+      and is_repriced(old order, order, confirmed, tables)
+  }
+
+  claim if succeeds {
+    every id: Text {
+      id == edited
+        or others.has(id)
+        or identical(order.parcels.get(id), (old order).parcels.get(id))
+    }
+  }
+
+  order.parcels[edited] = repriced(order, edited, confirmed, tables, edit cache)
+  for id in others {
+    invariant tables.agree_with(cache) and order.parcels.size == (old order).parcels.size
+    invariant every other: Text {
+      if other == edited or (others.has(other) and not _rest.has(other)) {
+        order.parcels.get(other) is some(priced)
+          and is_price_of(priced, old order, other, confirmed, tables)
+      } else {
+        identical(order.parcels.get(other), (old order).parcels.get(other))
+      }
+    }
+
+    if id == edited { continue }
+    prove why_unpriced(order, id, confirmed, tables)
+      == why_unpriced(old order, id, confirmed, tables)
+    order.parcels[id] = repriced(order, id, confirmed, tables, edit cache)
+  }
+}
+
+fn repriced(order: Order, id: Text, confirmed: Order, tables: Rates, edit cache: TaxCache) -> Parcel
+    fails Refusal {
+  proved require can_be_priced(order, id, confirmed), tables.agree_with(cache)
+  claim never panics
+  claim tables.agree_with(cache)
+  claim if why_unpriced(order, id, confirmed, tables) is some(reason) {
+    fails reason
+  } else {
+    succeeds
+  }
+
+  claim if succeeds { is_price_of(result, order, id, confirmed, tables) }
+
+  pricing.repriced(
+    order.parcels[id],
+    confirmed.parcels[id],
+    tables,
+    edit cache,
+  ) catch money.TooLarge(_) {
+    fail :too_large
+  }
 }

@@ -3,7 +3,7 @@
 pub module
 
 import json { Json }
-import ./orders { Address, Line, Offer, Parcel, Status }
+import ./orders { Address, Line, LineId, Offer, Parcel, Status }
 import ./rates { Place, Rates, destination_of }
 
 // With `drop_coupon`, the shopper would rather give up the line's coupon than be `below_minimum`.
@@ -77,15 +77,23 @@ pub fn Edit.parcel_id(self) -> Str {
   }
 }
 
-internal fn Edit.line_id(self) -> Str? {
+internal fn Edit.line_id(self) -> LineId? {
+  claim every at: LineId {
+    (result == at) == (at.parcel == @parcel_id() and @names_line(at.line))
+  }
+
   match self {
-    :size(new) => new.line
-    :quantity(new) => new.line
+    :size(new) => LineId { parcel: new.parcel, line: new.line }
+    :quantity(new) => LineId { parcel: new.parcel, line: new.line }
     :address(_) => none
   }
 }
 
 internal fn Edit.may_drop_coupon(self) -> Bool {
+  claim result
+    == (self is :size(NewSize { drop_coupon: true, .. })
+      | :quantity(NewQuantity { drop_coupon: true, .. }))
+
   match self {
     :size(new) => new.drop_coupon
     :quantity(new) => new.drop_coupon

@@ -62,6 +62,8 @@ pub data Order {
   coupons: Map<Text, Coupon> = Map(),  // By their codes.
 }
 
+pub data LineId { parcel: Text, line: Text }
+
 pub Address is Json
 pub Order is Json
 
@@ -77,6 +79,17 @@ pub spec fn Line.is_same_product(self, other: Line) -> Bool {
     and @tax_category == other.tax_category
     and @max_quantity == other.max_quantity
     and every size: Text { @offer(size) == other.offer(size) }
+}
+
+pub spec fn Line.undiscounted(self) -> Line { Line { ..self, coupon: none, discount: 0 } }
+
+pub spec fn Order.line(self, at: LineId) -> Line? {
+  parcel = try @parcels.get(at.parcel)
+  parcel.lines.get(at.line)
+}
+
+pub spec fn Order.has_shipped(self, parcel_id: Text) -> Bool {
+  @parcels.get(parcel_id) is some(parcel) and parcel.status == :shipped
 }
 
 pub spec fn Line.goods(self) -> Amount { @unit_price * @quantity }
@@ -105,6 +118,14 @@ pub spec fn Parcel.is_empty(self) -> Bool {
 pub spec fn Order.cost(self) -> Amount { @parcels.values().sum(parcel => parcel.cost()) }
 
 pub spec fn Order.goods(self) -> Amount { @parcels.values().sum(parcel => parcel.goods()) }
+
+pub spec fn Parcel.goods_under(self, code: Text) -> Amount {
+  @lines.values().sum(line => if line.coupon == code { line.goods() } else { 0 })
+}
+
+pub spec fn Order.goods_under(self, code: Text) -> Amount {
+  @parcels.values().sum(parcel => parcel.goods_under(code))
+}
 
 pub spec fn Parcel.taken_off_by(self, code: Text) -> Amount {
   @lines.values().sum(line => if line.coupon == code { line.discount } else { 0 })

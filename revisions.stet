@@ -8,7 +8,7 @@ import ./drafts { are_fair, is_edited, only_accepted_edits, respects_packing }
 import ./edits { Edit }
 import ./funding { Funding, on_gift_cards }
 import ./money { Money }
-import ./orders { Order }
+import ./orders { LineId, Order }
 import ./payments { Plan, Request, Reversal, Terms, adds_up, books_agree, covers, keeps_priorities }
 import ./rates { Rates }
 
@@ -107,6 +107,28 @@ pub fn revise(order: Order, request: EditRequest, tables: Rates) -> Revision
   claim if succeeds { respects_packing(order, result.revised.order) }
   claim if succeeds {
     only_accepted_edits(order, result.revised.order, result.verdicts)
+  }
+
+  // However often it's revised, no coupon takes off more than the amount that it first had.
+  claim if succeeds {
+    identical(result.revised.order.coupons, order.coupons)
+      and has_sound_coupons(result.revised.order)
+  }
+
+  // Nobody loses a discount on an item that has shipped, or on one that they didn't change without
+  // agreeing to.
+  claim if succeeds {
+    every at: LineId {
+      if order.line(at) is some(was) {
+        result.revised.order.line(at) is some(line)
+          and line.discount <= line.goods()
+          and (line.discount == was.discount
+            or (not order.has_shipped(at.parcel)
+              and (line.goods() != was.goods() or any verdict in result.verdicts {
+                verdict.refusal is none and verdict.change.may_drop_coupon()
+              })))
+      }
+    }
   }
 
   claim if succeeds {
