@@ -44,12 +44,14 @@ pub fn draft(confirmed: Order, changes: [Edit], tables: Rates, terms: Terms) -> 
     invariant is_edited(confirmed, order, verdicts, tables)
     invariant only_accepted_edits(confirmed, order, verdicts) and respects_packing(confirmed, order)
     invariant identical(order, Order { ..confirmed, parcels: order.parcels })
+    invariant tables.agree_with(cache)
+
+    // Each verdict so far was right when it was given.
     invariant if confirmed.cost() <= max_amount {
       are_fair(verdicts, confirmed, tables, terms.cover_until)
     }
 
-    // The prover can find these three, but they make its search much shorter.
-    invariant tables.agree_with(cache)
+    // The prover can find these two, but they make its search much shorter.
     invariant confirmed.cost() > max_amount or order.cost() <= max_amount
     invariant identical(order, confirmed)
       or confirmed.funding.can_pay(order.cost(), terms.cover_until)

@@ -227,8 +227,6 @@ proof fn is_fair_on_total(
     is_repriced(adjusted, after, confirmed, tables)
 
   claim is_fair(change, refusal, before, confirmed, tables, until)
-
-  prove is_fair_on_price(refusal, adjusted, change.parcel_id(), confirmed, tables, until)
 }
 
 proof fn makes_one_edit(
@@ -430,8 +428,6 @@ proof fn goods_are_part_of_cost(order: Order) {
   }
 
   claim order.goods() <= order.cost()
-
-  prove every _, parcel in order.parcels { parcel.goods() <= parcel.cost() }
 }
 
 spec fn has_nothing_new(order: Order, confirmed: Order) -> Bool {
