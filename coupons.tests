@@ -249,3 +249,10 @@ test "undoing the edit doesn't bring back a coupon that was given up" {
   revision = with_coupon().after([shirts(1, drop_coupon: true), shirts(2)])
   expect discounts_of(revision) == [2, 0, 0] and taxes_of(revision) == [0.66, 3.30, 0.83]
 }
+
+test "a removed item's share can go to another for good" {
+  var input = with_coupon()
+  input.order = input.after([socks(0), shirts(3)]).revised.order
+  input.request.id = "edit-2"
+  expect discounts_of(input.after([socks(2)])) == [2, 10, 0]
+}

@@ -57,3 +57,9 @@ test "a kept revision isn't read if a new hold has an old one's id" {
   text = json.encode(two_requests()).replace(each(`"new"`, `"new-fallback"`), `"held"`)
   expect json.decode_strict<Revision>(text) fails json.Error { .. }
 }
+
+test "a revision that was kept before there were coupons still reads" {
+  text = json.encode(two_requests()).replace(`,"discount":0.00`, "").replace(`,"coupons":{}`, "")
+  expect not text.contains("discount") and not text.contains("coupon")
+  expect json.decode_strict<Revision>(text) == two_requests()
+}
