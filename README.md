@@ -14,13 +14,25 @@ A library that decides which size, quantity and address edits to a confirmed ord
     tmp/main next examples/order.json declined approved  # keep the original order, with that new hold
     tmp/main next examples/order.json declined declined  # keep it with 48.30 uncovered
 
-[examples/order.json](examples/order.json) shows every field of the input: the `order` with its funding, the `rates` tables, and the shopper's `request`. A file of `-` is standard input. The command exits with 1 for input that it can't use, 2 for a bad command line or an unreadable file, and 3 if output was lost. A refused edit isn't an error: its verdict has a `refusal`, from the list in [edits.stet](edits.stet).
+[examples/order.json](examples/order.json) shows every field of the input, apart from those for coupons: the `order` with its funding, the `rates` tables, and the shopper's `request`. A file of `-` is standard input. The command exits with 1 for input that it can't use, 2 for a bad command line or an unreadable file, and 3 if output was lost. A refused edit isn't an error: its verdict has a `refusal`, from the list in [edits.stet](edits.stet).
 
 | Parcel | Size or quantity | Address |
 |-|-|-|
 | `unpacked` | yes | yes |
 | `packed` | no | yes |
 | `shipped` | no | no |
+
+## Coupons
+
+| Where | Field | Meaning |
+|-|-|-|
+| The order | `"coupons": {"SAVE": {"amount": 12.00, "min_goods": 45.00}}` | Each has an `amount` or a `rate` from 0 to 1, and may have a minimum. |
+| A line | `"coupon": "SAVE", "discount": 8.00` | The discount is for the whole line, and comes off before tax. |
+| A size or quantity edit | `"drop_coupon": true` | Give up the line's coupon if the edit would otherwise be refused as `below_minimum`. |
+
+A line keeps its discount until its unit price times its quantity changes. Then it gets the coupon's rate, or a share of what the unchanged lines leave of its amount. [NOTES.md](NOTES.md) has the exact rules. The confirmation's text shows each discount under its item.
+
+An order is turned away if a coupon has both a rate and an amount or neither, a line names a coupon that isn't listed or has a discount without one, a discount exceeds its line's goods, a coupon's discounts exceed its amount, or the goods together exceed the limit on totals.
 
 ## Use the library
 
@@ -53,20 +65,25 @@ A plan is right for the order as it was supplied, so the retailer has to:
 
 ## What's proved
 
-`revise` never panics, and always ends. It gives a revision for any order whose payment ids are distinct from each other and from the request's two, whose total is in range, and which has a card or enough funding already. It fails if the ids repeat or the total is out of range, and it never gives a revision that an order with no card can't pay for.
+`revise` never panics, and always ends. It gives a revision for any order whose payment ids are distinct from each other and from the request's two, whose total and goods are in range, whose lines name only listed coupons and stay within their amounts, and which has a card or enough funding already. It fails if any of those but the last is untrue, and it never gives a revision that an order with no card can't pay for.
 
 **Edits**
-- Each edit is refused for the first reason that holds against it, given the earlier accepted edits. If none holds, it's accepted.
+- Each edit is refused for the first reason that holds against it, given the earlier accepted edits. If none holds, it's accepted. With coupons, that's only proved for some way of sharing each amount, and of settling which of the earlier edits with `drop_coupon` gave one up.
 - Each parcel's address, and each item's size and quantity, are the last that were accepted for it, or else the confirmed ones. Each size costs and weighs what it did in the supplied order. No parcel or item is added or dropped, and no status or service changes.
-- A shipped parcel is unchanged, and so are a packed parcel's items, apart from their tax.
+- A shipped parcel is unchanged, and so are a packed parcel's items, apart from their tax and a coupon that's given up.
 - A parcel isn't moved to an address that leaves out a region or a postal code that its country's rates go by.
 - Nobody is told that the quantity that they were confirmed is too many.
-- A parcel that no accepted edit names is unchanged. An item that none names keeps its size, quantity and price, and keeps its tax unless it goes to another destination.
+- A parcel that no accepted edit names is unchanged, unless the shopper agreed to give up one of its coupons. An item that none names keeps its size, quantity and unit price, and keeps its tax unless it goes to another destination or loses its discount.
 
 **Prices**
 - Each shipping charge and tax is the confirmed one or the tables' one, by the rules in [NOTES.md](NOTES.md). That covers which row applies, ties, free shipping and rounding.
 - A parcel whose weight and value of goods are as confirmed keeps its shipping charge wherever it's moved, so long as the same row applies.
 - Nobody pays for an item whose quantity they set to 0, or to ship a parcel that they emptied.
+
+**Coupons**
+- A coupon never takes off more than its amount, nor more from an item than that item's goods. A revised order has the same coupons and passes the same checks on them, so that holds however often it's edited.
+- An item whose goods are as confirmed keeps its discount, unless an edit with `drop_coupon` was accepted for a line with the same coupon. A shipped item always keeps it, and no item gains a coupon.
+- A changed item whose coupon has a rate gets that rate of its goods, with half a cent going up.
 
 **Payments**
 - The revised total is the sum of the order's goods, shipping and taxes. Its holds and collected payments equal that to the cent, both now and when it ships. An order that's late is taken to ship 24 hours from now.
@@ -85,11 +102,12 @@ A plan is right for the order as it was supplied, so the retailer has to:
 
 - They take the input as true: the packing statuses, the time, the old holds' expiries, `hold_hours` and the tables. They don't cover the retailer's duties above, or what a bank does.
 - They're about one revision, as `revise` made it. At the next, the order that's supplied counts as the confirmed one.
-- What lower case, a plain form, a space, a dash, an invisible character and a blank text are comes from Stet's libraries, whose claims are assumed. So is enough memory.
+- What lower case, a plain form, a space, a dash, an invisible character and a blank text are comes from Stet's libraries, and so does splitting an amount. Their claims are assumed. So is enough memory.
 
 ## What's only tested
 
 - A series of revisions. Generated visits, with and without a card, are carried out at a simulated bank whose books have to match. Between them, days pass, parcels are packed and shipped, and holds are collected.
+- Each line's exact share of an amount, and just which coupons are gone after a list of edits. Generated series of revisions have to match a slow model in [till.tests](till.tests), in their verdicts, discounts, taxes and shipping.
 - That no step, hold or card charge is for 0.00, the order of the steps, and which of several payments of one kind is used first.
 - That an outcome has only one reversal for each payment, so that no two share an idempotency key.
 - That an order with no card and too little funding can be revised by an edit that makes it cheap enough.
@@ -98,6 +116,6 @@ A plan is right for the order as it was supplied, so the retailer has to:
 
 ## What's checked at run time
 
-Amounts and totals are from 0 to 9,999,999,999,999.99, tax rates from 0 to 1, and quantities and grams fit in 32 bits. A revision that's read back from JSON is checked for those ranges, for a new hold that has an old one's id, and for a fallback that asks more than once. The rest of it is trusted. One that has no `fallback_plan` falls back at once, to the order as it was supplied.
+Amounts and totals are from 0 to 9,999,999,999,999.99, rates from 0 to 1, and quantities and grams fit in 32 bits. A coupon has a rate or an amount, and a discount needs a coupon and fits its line's goods. JSON that breaks one of those rules isn't read, and a caller's code that builds such a value panics. A revision that's read back from JSON is checked for those rules, for a new hold that has an old one's id, and for a fallback that asks more than once. The rest of it is trusted. One that has no `fallback_plan` falls back at once, to the order as it was supplied.
 
-500 edits to an order of 2,000 lines, with 40,000 tax rows, take about 2 seconds.
+500 edits to an order of 2,000 lines, with 40,000 tax rows, take under half a second, even with one coupon on every line.
