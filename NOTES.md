@@ -1,7 +1,8 @@
 # Notes
 
-## Open question
-- **Should a removed item's share of an amount be able to move to another item for good?** Today it can. A revision shares what's left among the lines that it changes, so if one removes the socks and adds a shirt, the shirts get the socks' share. Socks that a later revision puts back then get nothing.
+## Open questions
+- **May an order with no card be postponed beyond what its funding covers?** Today it's refused as `needs_card`, though only `shipped` and `too_early` were asked for. Its hold would run out with nothing to replace it, against rule 3.
+- **Is a parcel whose items were all removed still to ship?** Today it is, until its status is `shipped`, since they can be put back. So its order can be postponed, and has a `Ships by` line.
 
 ## Rules that must always hold
 1. A parcel that has shipped is never altered.
@@ -17,10 +18,14 @@
 11. If my order has a card, a revision takes no more from my gift cards than it adds to the total.
 12. However often I edit, a coupon never takes off more than its amount, nor more from an item than that item's goods.
 13. An item that I didn't change keeps its discount, unless I agreed to give up its coupon. A shipped item always keeps it.
+14. Postponing never changes what my order costs.
+15. My order's date only moves when I ask, and never to an earlier one.
 
 ## Other rules
 - Edits are decided in the order given, each against the order as the earlier accepted ones left it.
 - Each edit is judged alone. So two removals are both refused if only the pair would fit the funding of an order with no card, or would empty a parcel whose service has left the tables.
+- A postponement is `shipped` if no parcel is still to ship, and else `too_early` unless it's later than both `now` and the supplied order's `ships_by`. The last one that's accepted stands, even if another in the same request was later. There's no latest date.
+- With no card, a postponement is `needs_card` unless the order as edited so far can be paid for on the new date. The edits after an accepted one have to be payable on that date too.
 - Each line carries the other sizes on offer, with their prices. More units cost the line's confirmed price, and the retailer can protect stock or a sale price with `max_quantity`.
 - A quantity of 0 removes an item, which stays listed and can be put back. `max_quantity` only limits going above the quantity in the order that's supplied.
 - Shipping is repriced only if a parcel's destination, weight or value of goods before discounts differs from what was confirmed. So removing an item can lose free shipping.
@@ -36,6 +41,7 @@
 - A line is changed if its goods, which are its unit price times its quantity, differ from the supplied order's. So another size at the same price keeps its discount, and so does a line that's edited and put back.
 - A changed line gets its coupon's rate of its goods, with half a cent going up. A rate has up to six decimal places, as a tax rate does.
 - A coupon's amount, less the discounts of its unchanged lines, is shared among its changed lines in all parcels, in proportion to their goods and up to them. Shares are rounded down, and the spare cents go to the largest remainders, with the earlier line winning a tie. The rest stays unused until a later edit or revision can use it.
+- A removed item's share of an amount may move to another item for good. If one revision removes the socks and adds a shirt, the shirts get the socks' share, and socks that a later revision puts back get nothing.
 - `free_from` goes by a parcel's goods less their discounts. So an edit that moves a share of an amount can change the shipping of another parcel that was already repriced.
 - A size or quantity edit is `below_minimum` if it would leave the goods of all its coupon's lines, shipped ones included, below both `min_goods` and what they were in the supplied order. That reason comes after the parcel's and the line's own, and before the tables'.
 - With `drop_coupon`, such an edit instead takes that coupon and its discounts off every line that hasn't shipped, for good. The coupon stays listed. If the edit is refused for another reason, such as no tax row for another parcel that would lose a discount, the coupon stays.
@@ -44,9 +50,10 @@
 - `options` only turns away what can't be read, such as a discount above its line's goods. It doesn't check lines against the order's coupons.
 - What's missing is paid from gift card balances first, up to the amount by which the revised total exceeds the supplied order's. The card covers the rest. With no card, balances cover anything that's missing, and an edit that they can't cover is refused.
 - A cheaper order releases holds first, then refunds card charges, and refunds gift cards last. A hold can be released in part.
-- A hold only counts if it lasts past the time that the order ships, which a confirmation gives as `cover_until`. That's `ships_by`, or 24 hours after `now` if `now` is at or after `ships_by`. The order's `ships_by` stays as supplied.
+- A hold only counts if it lasts past the time that the order ships, which a confirmation gives as `cover_until`. That's `ships_by`, or 24 hours after `now` if `now` is at or after `ships_by`. The revised order goes by its own `ships_by`, which only a postponement changes, and the fallback by the supplied one.
 - A hold that expires sooner is replaced, even if the edits cost nothing or are all refused. If that's declined, the original order stands even where the edits made it cheaper, since no edit is accepted without cover.
-- If even a new hold wouldn't last that long, as for a preorder, the card is charged now.
+- So a postponement that outlasts a hold asks for its replacement, though the total is the same. If that's declined, the order keeps its original date.
+- If even a new hold wouldn't last that long, as for a preorder or a long postponement, the card is charged now.
 - A hold is no longer valid at the moment that it expires. One that's already expired is dropped, with no release.
 - After a decline, an original order that's uncovered and has a card asks it once for just the uncovered amount, unless the card has just declined that amount or less. If that's declined or can't be asked, the funding stays as it was supplied. A fallback never spends a gift card's balance.
 - An original order that needs no payment gives back any excess, as a request with no edits would.
