@@ -135,6 +135,10 @@ pub spec fn Order.taken_off_by(self, code: Text) -> Amount {
   @parcels.values().sum(parcel => parcel.taken_off_by(code))
 }
 
+internal fn Order.has_parcel_to_ship(self) -> Bool {
+  @parcels.any((_, parcel) => parcel.status != :shipped)
+}
+
 // The price of the line's goods, before its discount and tax.
 pub fn Line.subtotal(self) -> Money fails money.TooLarge { money.times(@unit_price, @quantity) }
 

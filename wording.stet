@@ -12,6 +12,7 @@ import ./revisions { Confirmation }
 pub fn confirmation(confirmed: Confirmation) -> Text fails money.TooLarge {
   order = confirmed.order
   var text = "Order {one_line(order.id)}\n"
+  if order.has_parcel_to_ship() { text += "Ships by {to_the_minute(order.ships_by)}\n" }
   for id, parcel in order.parcels {
     text += "\nParcel {one_line(id)} ({parcel.status.name}) to {address_line(parcel.address)}\n"
     text += amounts(parcel_rows(parcel))
@@ -32,6 +33,9 @@ pub fn confirmation(confirmed: Confirmation) -> Text fails money.TooLarge {
   if confirmed.uncovered > 0 { rows.push(("Still to pay", confirmed.uncovered)) }
   text + "\nTotal {confirmed.total}\n" + amounts(rows)
 }
+
+// This cuts down a Moment's own text, since `time.date` would clamp a year after 9999.
+fn to_the_minute(moment: Moment) -> Text { "{moment}".cut_last(':').0.replace("T", " ") + " UTC" }
 
 fn parcel_rows(parcel: Parcel) -> List<(Text, Amount)> {
   var rows = List<(Text, Amount)>(), tax: Money = parcel.shipping_tax

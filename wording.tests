@@ -1,5 +1,6 @@
+import time
 import ./edits { Edit }
-import ./orders { Coupon }
+import ./orders { Coupon, Status }
 import ./samples {
   address_in, order_with, recount, redirect, request_for, resize, sample_order, sample_rates,
 }
@@ -14,6 +15,7 @@ fn confirmed_after(changes: [Edit]) -> Text {
 test "a confirmation lists each parcel, the total and how it's paid" {
   expect confirmed_after([resize("XL"), recount("mug", 0)]) == """
     Order 1001
+    Ships by 2027-01-09 12:00 UTC
 
     Parcel unpacked (unpacked) to Ann Lee, 1 Elm St, Salem, CA, 94110, US
       Shirt (XL), 2 at 24.00  48.00
@@ -33,6 +35,31 @@ test "a confirmation lists each parcel, the total and how it's paid" {
       Held on card (held)       37.30
 
     """
+}
+
+test "the date is in UTC, with its seconds left off" {
+  (ships_by, shown) = each(
+    ("2027-01-09T17:00:59.999999Z", "2027-01-09 17:00"),
+    ("2027-01-31T23:05:00-05:00", "2027-02-01 04:05"),
+    ("1969-12-31T23:59:59Z", "1969-12-31 23:59"),
+    ("+010000-01-01T04:59:00Z", "+010000-01-01 04:59"),
+  )
+  var order = sample_order()
+  order.ships_by = time.parse_moment(ships_by) else panic("that's a time")
+  revision = revisions.revise(order, request_for([]), sample_rates())
+  for confirmed in [revision.revised, revision.fallback] {
+    expect confirmation(confirmed).starts_with("Order 1001\nShips by {shown} UTC\n\nParcel ")
+  }
+}
+
+test "the date is only shown while a parcel is still to ship" {
+  status = each(Status.all)
+  var order = sample_order()
+  order.parcels["unpacked"].status = :shipped
+  order.parcels["packed"].status = status
+  text = confirmation(revisions.revise(order, request_for([]), sample_rates()).revised)
+  date = if status == :shipped { "" } else { "Ships by 2027-01-09 12:00 UTC\n" }
+  expect text.starts_with("Order 1001\n{date}\nParcel ")
 }
 
 test "an address can't forge a line of the confirmation" {
@@ -71,7 +98,7 @@ test "a discount above 0.00 has a row under its item, and its code can't forge a
   var confirmed =
     revisions.revise(order_with(Coupon { amount: 15 }), request_for([]), sample_rates()).revised
   confirmed.order.parcels["unpacked"].lines["shirt"].discount = 0
-  expect confirmation(confirmed).lines()[3..8] == [
+  expect confirmation(confirmed).lines()[4..9] == [
     "  Shirt (M), 2 at 20.00  40.00",
     "  Mug, 1 at 10.00        10.00",
     "  Coupon SAVE            -1.00",
