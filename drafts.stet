@@ -5,10 +5,10 @@ import json { Json }
 import ./coupons {
   comes_from, coupon_objection, coupon_of, has_due_discount, has_sound_coupons, is_adjusted,
 }
-import ./edits { Edit, Refusal, is_made, objection }
+import ./edits { Edit, Refusal, date_objection, is_made, objection }
 import ./funding { Funding }
 import ./money { Amount, max_amount }
-import ./orders { Address, Line, LineId, Order, Parcel }
+import ./orders { Address, Line, LineId, Order, Parcel, ships_at }
 import ./payments { Terms }
 import ./pricing { charges_nothing_for_removed, differs_only_in_charges, is_priced, missing_rate }
 import ./rates { Rates, TaxCache }
@@ -31,35 +31,48 @@ pub fn draft(confirmed: Order, changes: [Edit], tables: Rates, terms: Terms) -> 
   claim respects_packing(confirmed, result.order)
   claim is_edited(confirmed, result.order, result.verdicts, tables)
   claim if confirmed.cost() <= max_amount {
-    are_fair(result.verdicts, confirmed, tables, terms.cover_until)
+    are_fair(result.verdicts, confirmed, tables, terms.now)
   }
 
   claim if confirmed.cost() <= max_amount { result.order.cost() <= max_amount }
   claim identical(result.order, confirmed)
-    or confirmed.funding.can_pay(result.order.cost(), terms.cover_until)
-  claim identical(result.order, Order { ..confirmed, parcels: result.order.parcels })
+    or confirmed.funding.can_pay(result.order.cost(), ships_at(result.order, terms.now))
+  claim identical(result.order, Order {
+    ..confirmed,
+    parcels: result.order.parcels,
+    ships_by: last_date(result.verdicts, confirmed.ships_by),
+  })
 
   var order = copy confirmed, verdicts = List<Verdict>(), cache: TaxCache = Map()
   for change in changes {
     invariant is_edited(confirmed, order, verdicts, tables)
     invariant only_accepted_edits(confirmed, order, verdicts) and respects_packing(confirmed, order)
-    invariant identical(order, Order { ..confirmed, parcels: order.parcels })
+    invariant identical(order, Order {
+      ..confirmed,
+      parcels: order.parcels,
+      ships_by: order.ships_by,
+    })
+
     invariant tables.agree_with(cache)
 
     // Each verdict so far was right when it was given.
-    invariant if confirmed.cost() <= max_amount {
-      are_fair(verdicts, confirmed, tables, terms.cover_until)
-    }
+    invariant if confirmed.cost() <= max_amount { are_fair(verdicts, confirmed, tables, terms.now) }
 
     // The prover can find these two, but they make its search much shorter.
     invariant confirmed.cost() > max_amount or order.cost() <= max_amount
     invariant identical(order, confirmed)
-      or confirmed.funding.can_pay(order.cost(), terms.cover_until)
+      or confirmed.funding.can_pay(order.cost(), ships_at(order, terms.now))
 
     proof edited_is_editable(confirmed, order, verdicts, tables)
     spec before = order
     var refusal: Refusal? = none
-    make_edit(edit order, change, confirmed, tables, terms, edit cache) catch reason {
+    {
+      if change is :postpone(new) {
+        postpone(edit order, new.to, confirmed, terms)
+      } else {
+        make_edit(edit order, change, confirmed, tables, terms, edit cache)
+      }
+    } catch reason {
       refusal = reason
     }
 
@@ -67,7 +80,7 @@ pub fn draft(confirmed: Order, changes: [Edit], tables: Rates, terms: Terms) -> 
     proof one_more_verdict(confirmed, before, order, verdicts, verdict, tables)
     proof one_more_left_alone(confirmed, before, order, verdicts, verdict, tables)
     proof if confirmed.cost() <= max_amount {
-      one_more_fair(confirmed, before, verdicts, verdict, tables, terms.cover_until)
+      one_more_fair(confirmed, before, verdicts, verdict, tables, terms.now)
     }
 
     verdicts.push(verdict)
@@ -120,7 +133,7 @@ spec fn keeps_discounts(confirmed: Order, order: Order, verdicts: [Verdict]) -> 
 }
 
 // Each parcel is what the accepted edits ask for, with the discounts, shipping and taxes that are
-// due on that.
+// due on that. So is the date.
 pub spec fn is_edited(confirmed: Order, order: Order, verdicts: [Verdict], tables: Rates) -> Bool {
   every id: Text { order.parcels.has(id) == confirmed.parcels.has(id) }
     and every id, was in confirmed.parcels {
@@ -132,6 +145,7 @@ pub spec fn is_edited(confirmed: Order, order: Order, verdicts: [Verdict], table
     and keeps_discounts(confirmed, order, verdicts)
     and identical(order.coupons, confirmed.coupons)
     and has_sound_coupons(order)
+    and order.ships_by == last_date(verdicts, confirmed.ships_by)
 }
 
 // The address, and each item's size and quantity, are the last that were asked for and accepted.
@@ -148,6 +162,12 @@ spec fn is_as_asked(parcel: Parcel, id: Text, was: Parcel, verdicts: [Verdict]) 
         and line.quantity == last_quantity(verdicts, id, line_id, first.quantity)
         and line.is_same_product(first)
     }
+}
+
+pub spec fn last_date(verdicts: [Verdict], confirmed: Moment) -> Moment {
+  last = verdicts.last() else return confirmed
+  if last.refusal is none and last.change is :postpone(new) { return new.to }
+  last_date(verdicts[..verdicts.size - 1], confirmed)
 }
 
 spec fn last_address(verdicts: [Verdict], id: Text, confirmed: Address) -> Address {
@@ -181,17 +201,35 @@ spec fn last_quantity(verdicts: [Verdict], id: Text, line_id: Text, confirmed: u
 }
 
 // Each verdict is the right one for the order as the earlier accepted edits left it.
-pub spec fn are_fair(verdicts: [Verdict], confirmed: Order, tables: Rates, until: Moment) -> Bool {
+pub spec fn are_fair(verdicts: [Verdict], confirmed: Order, tables: Rates, now: Moment) -> Bool {
   every at, verdict in verdicts {
     any order: Order {
       identical(order.funding, confirmed.funding)
         and is_edited(confirmed, order, verdicts[..at], tables)
-        and is_fair(verdict.change, verdict.refusal, order, confirmed, tables, until)
+        and is_fair_verdict(verdict, order, confirmed, tables, now)
     }
   }
 }
 
-// The refusal is the first reason that there is against the edit, and is none if there's no reason.
+spec fn is_fair_verdict(
+  verdict: Verdict,
+  order: Order,
+  confirmed: Order,
+  tables: Rates,
+  now: Moment,
+) -> Bool {
+  if verdict.change is :postpone(new) {
+    verdict.refusal == why_not_postponed(order, new.to, confirmed, now)
+  } else {
+    is_fair(verdict.change, verdict.refusal, order, confirmed, tables, ships_at(order, now))
+  }
+}
+
+spec fn why_not_postponed(order: Order, to: Moment, confirmed: Order, now: Moment) -> Refusal? {
+  date_objection(confirmed, to, now) else why_unpayable(order.cost(), order.funding, to)
+}
+
+// The refusal is the first reason that there is against a parcel's edit, or none if there's none.
 spec fn is_fair(
   change: Edit,
   refusal: Refusal?,
@@ -201,8 +239,9 @@ spec fn is_fair(
   until: Moment,
 ) -> Bool {
   opaque
-  parcel = order.parcels.get(change.parcel_id()) else return refusal == :no_such_parcel
-  was = confirmed.parcels.get(change.parcel_id()) else return false
+  id = change.parcel_id() else return false
+  parcel = order.parcels.get(id) else return refusal == :no_such_parcel
+  was = confirmed.parcels.get(id) else return false
   if objection(parcel, change, was, tables) is some(reason) { return refusal == reason }
 
   any edited: Order {
@@ -212,7 +251,7 @@ spec fn is_fair(
       } else {
         any adjusted: Order {
           is_adjusted(edited, adjusted, change, confirmed)
-            and is_fair_on_price(refusal, adjusted, change.parcel_id(), confirmed, tables, until)
+            and is_fair_on_price(refusal, adjusted, id, confirmed, tables, until)
         }
       }
   }
@@ -220,7 +259,7 @@ spec fn is_fair(
 
 // The edit is made to the parcel that it names, and all else is as it was.
 spec fn is_applied(change: Edit, before: Order, after: Order) -> Bool {
-  id = change.parcel_id()
+  id = change.parcel_id() else return false
   identical(after, Order { ..before, parcels: after.parcels })
     and after.parcels.size == before.parcels.size
     and every other: Text {
@@ -318,6 +357,34 @@ spec fn asks_for_more(change: Edit, confirmed: Order) -> Bool {
     and new.to > line.quantity
 }
 
+fn postpone(edit order: Order, to: Moment, confirmed: Order, terms: Terms) fails Refusal {
+  spec refusal = why_not_postponed(old order, to, confirmed, terms.now)
+
+  claim never panics
+  claim if refusal is some(reason) { fails reason } else { succeeds }
+  claim identical(order, if fails { old order } else { Order { ..old order, ships_by: to } })
+
+  edits.check_date(confirmed, to, terms.now)
+  candidate = Order { ..order, ships_by: to }
+  check_payable(candidate, terms)
+  order = candidate
+}
+
+// The funding has to last until this order ships, which may be later than the supplied one would.
+fn check_payable(order: Order, terms: Terms) fails Refusal {
+  claim never panics
+  claim if why_unpayable(order.cost(), order.funding, ships_at(order, terms.now)) is some(reason) {
+    fails reason
+  } else {
+    succeeds
+  }
+
+  total = order.total() catch money.TooLarge(_) { fail :too_large }
+  own_terms = Terms { ..terms, cover_until: order.cover_until(terms.now) }
+  if payments.plan(order.funding, total, own_terms) is none { fail :needs_card }
+}
+
+// Makes an edit that names a parcel.
 fn make_edit(
   edit order: Order,
   change: Edit,
@@ -326,44 +393,46 @@ fn make_edit(
   terms: Terms,
   edit cache: TaxCache,
 ) fails Refusal {
+  spec until = ships_at(old order, terms.now)
+
+  proved require change is not :postpone(_)
   proved require is_editable(order, confirmed, tables), tables.agree_with(cache)
   claim never panics
   claim tables.agree_with(cache)
   claim if fails { identical(order, old order) }
   claim if succeeds {
-    order.cost() <= max_amount and order.funding.can_pay(order.cost(), terms.cover_until)
+    order.cost() <= max_amount and order.funding.can_pay(order.cost(), until)
   }
 
   claim if fails reason {
-    is_fair(change, reason, old order, confirmed, tables, terms.cover_until)
+    is_fair(change, reason, old order, confirmed, tables, until)
   } else {
-    is_fair(change, none, old order, confirmed, tables, terms.cover_until)
+    is_fair(change, none, old order, confirmed, tables, until)
   }
 
   // Nobody is told that what they were confirmed is too many.
   claim if fails :over_max_quantity { asks_for_more(change, confirmed) }
   claim if succeeds { is_one_edit(change, old order, order, confirmed, tables) }
 
-  var candidate = with_edit(order, change, confirmed, tables)
+  id = change.parcel_id() else panic("only a postponement names no parcel")
+  var candidate = with_edit(order, id, change, confirmed, tables)
   spec edited = candidate
   proof can_be_adjusted(change, order, edited, confirmed, tables)
   rediscounted = coupons.adjust(edit candidate, change, confirmed)
 
   spec adjusted = candidate
   proof can_be_repriced(change, order, edited, adjusted, rediscounted, confirmed, tables)
-  reprice_all(edit candidate, change.parcel_id(), rediscounted, confirmed, tables, edit cache)
-  proof is_fair_on_total(
-    change, order, edited, adjusted, candidate, confirmed, tables, terms.cover_until,
-  )
+  reprice_all(edit candidate, id, rediscounted, confirmed, tables, edit cache)
+  proof is_fair_on_total(change, order, edited, adjusted, candidate, confirmed, tables, until)
 
-  total = candidate.total() catch money.TooLarge(_) { fail :too_large }
-  if payments.plan(order.funding, total, terms) is none { fail :needs_card }
+  check_payable(candidate, terms)
   proof makes_one_edit(change, order, edited, adjusted, candidate, confirmed, tables)
   order = candidate
 }
 
-fn with_edit(order: Order, change: Edit, confirmed: Order, tables: Rates) -> Order fails Refusal {
-  proved require has_nothing_new(order, confirmed)
+fn with_edit(order: Order, id: Str, change: Edit, confirmed: Order, tables: Rates) -> Order
+    fails Refusal {
+  proved require has_nothing_new(order, confirmed), change.parcel_id() == id
   claim never panics
   claim if succeeds {
     is_allowed(change, order, confirmed, tables) and is_applied(change, order, result)
@@ -375,7 +444,6 @@ fn with_edit(order: Order, change: Edit, confirmed: Order, tables: Rates) -> Ord
 
   claim if fails :over_max_quantity { asks_for_more(change, confirmed) }
 
-  id = change.parcel_id()
   parcel = order.parcels.get(id) else fail :no_such_parcel
   was = confirmed.parcels.get(id) else panic("no edit adds a parcel")
   edited = edits.applied(parcel, change, was, tables)

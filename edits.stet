@@ -1,9 +1,9 @@
-// What a shopper can ask for, and whether a parcel still allows it.
+// What a shopper can ask for, and whether a parcel or the order still allows it.
 
 pub module
 
 import json { Json }
-import ./orders { Address, Line, LineId, Offer, Parcel, Status }
+import ./orders { Address, Line, LineId, Offer, Order, Parcel, Status }
 import ./rates { Place, Rates, destination_of }
 
 // With `drop_coupon`, the shopper would rather give up the line's coupon than be `below_minimum`.
@@ -11,12 +11,14 @@ pub data NewSize { parcel: Text, line: Text, to: Text, drop_coupon: Bool = false
 pub data NewQuantity { parcel: Text, line: Text, to: u32, drop_coupon: Bool = false }
 
 pub data NewAddress { parcel: Text, to: Address }
-pub type Edit = size(NewSize) | quantity(NewQuantity) | address(NewAddress)
+pub data NewDate { to: Moment }
+pub type Edit = size(NewSize) | quantity(NewQuantity) | address(NewAddress) | postpone(NewDate)
 
 pub NewSize is Json { omits_defaults = true }
 pub NewQuantity is Json { omits_defaults = true }
 pub Edit is Json { tag = :member("change") }
 
+// The kinds of edit to a parcel.
 pub type Kind = size | quantity | address
 
 pub Kind is Json
@@ -26,6 +28,7 @@ pub table Refusal    | message: Str {
   no_such_line       | "the parcel has no such line"
   shipped            | "the parcel has shipped"
   packed             | "the parcel is already packed"
+  too_early          | "the date isn't later than both now and the order's date"
   size_not_offered   | "that size isn't offered"
   over_max_quantity  | "that's more than can be ordered"
   incomplete_address | "the address lacks a name, street, city, region, postal code or country"
@@ -56,24 +59,27 @@ pub fn possible(parcel: Parcel) -> List<Kind> {
   Kind.all.filter(kind => allows(parcel.status, kind))
 }
 
-fn Edit.kind(self) -> Kind {
+fn Edit.kind(self) -> Kind? {
   match self {
     :size(_) => :size
     :quantity(_) => :quantity
     :address(_) => :address
+    :postpone(_) => none
   }
 }
 
-pub fn Edit.parcel_id(self) -> Str {
+pub fn Edit.parcel_id(self) -> Str? {
   // Other claims rely on this, so a slip here would change what they say.
   claim if self is :size(new) { result == new.parcel }
   claim if self is :quantity(new) { result == new.parcel }
   claim if self is :address(new) { result == new.parcel }
+  claim if self is :postpone(_) { result is none }
 
   match self {
     :size(new) => new.parcel
     :quantity(new) => new.parcel
     :address(new) => new.parcel
+    :postpone(_) => none
   }
 }
 
@@ -85,7 +91,7 @@ internal fn Edit.line_id(self) -> LineId? {
   match self {
     :size(new) => LineId { parcel: new.parcel, line: new.line }
     :quantity(new) => LineId { parcel: new.parcel, line: new.line }
-    :address(_) => none
+    :address(_) | :postpone(_) => none
   }
 }
 
@@ -97,7 +103,7 @@ internal fn Edit.may_drop_coupon(self) -> Bool {
   match self {
     :size(new) => new.drop_coupon
     :quantity(new) => new.drop_coupon
-    :address(_) => false
+    :address(_) | :postpone(_) => false
   }
 }
 
@@ -105,14 +111,14 @@ pub spec fn Edit.names_line(self, line_id: Text) -> Bool {
   match self {
     :size(new) => new.line == line_id
     :quantity(new) => new.line == line_id
-    :address(_) => false
+    :address(_) | :postpone(_) => false
   }
 }
 
 // Why the parcel doesn't allow the edit, or none if it does.
 pub spec fn objection(parcel: Parcel, change: Edit, confirmed: Parcel, tables: Rates) -> Refusal? {
   if parcel.status == :shipped { return :shipped }
-  if parcel.status == :packed and change is not :address(_) { return :packed }
+  if parcel.status == :packed and change is :size(_) | :quantity(_) { return :packed }
 
   match change {
     :size(new) => {
@@ -132,7 +138,22 @@ pub spec fn objection(parcel: Parcel, change: Edit, confirmed: Parcel, tables: R
         and destination_of(to).is_too_vague(tables)
       if has_blank or is_vague_move { :incomplete_address } else { none }
     }
+    :postpone(_) => :no_such_parcel  // It names none, and is judged by `date_objection`.
   }
+}
+
+// Why the order can't be postponed to that time, or none if it can.
+pub spec fn date_objection(confirmed: Order, to: Moment, now: Moment) -> Refusal? {
+  if every _, parcel in confirmed.parcels { parcel.status == :shipped } { return :shipped }
+  if to > now and to > confirmed.ships_by { none } else { :too_early }
+}
+
+// This goes by the supplied order, so that a shopper can correct a date in the same request.
+internal fn check_date(confirmed: Order, to: Moment, now: Moment) fails Refusal {
+  claim if date_objection(confirmed, to, now) is some(reason) { fails reason } else { succeeds }
+
+  if not confirmed.has_parcel_to_ship() { fail :shipped }
+  if to <= max(now, confirmed.ships_by) { fail :too_early }
 }
 
 // `after` has what the edit asks for, with no discount yet on a line that it names, and differs
@@ -184,9 +205,8 @@ internal fn applied(take parcel: Parcel, change: Edit, confirmed: Parcel, tables
     }
   }
 
-  if not allows(parcel.status, change.kind()) {
-    fail if parcel.status == :shipped { :shipped } else { :packed }
-  }
+  if parcel.status == :shipped { fail :shipped }
+  if change.kind() is some(kind) and not allows(parcel.status, kind) { fail :packed }
 
   match change {
     :size(new) => {
@@ -204,6 +224,7 @@ internal fn applied(take parcel: Parcel, change: Edit, confirmed: Parcel, tables
       if not is_complete(new.to, confirmed.address, tables) { fail :incomplete_address }
       parcel.address = new.to
     }
+    :postpone(_) => fail :no_such_parcel
   }
 
   parcel

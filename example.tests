@@ -1,14 +1,16 @@
 // Variations on examples/order.json, whose total is 64.13.
 import json { Json }
 import time
+import ./edits { Edit, Refusal }
 import ./funding { Funding, GiftCard, Hold }
 import ./money { Money }
-import ./orders { Address, Order }
+import ./orders { Address, Order, Status }
 import ./payments { Request, Reversal }
 import ./rates { Rates, TaxRow, Zone }
 import ./revisions { BadFunding, Confirmation, EditRequest, Revision }
-import ./samples { recount, redirect }
+import ./samples { postpone_to, recount, redirect }
 import ./settling { Answer, Next, Outcome, TooManyAnswers }
+import ./wording
 
 const example_json: [u8] = embed "examples/order.json"
 
@@ -244,4 +246,140 @@ test "completing a ZIP code keeps free shipping, unless the contents change too"
   larger = input.revised()
   expect larger.revised.order.parcels["B"].shipping == 5 and larger.revised.total == 85.78
   expect larger.requests == [hold("edit-1", 26.65)]
+}
+
+// The order ships by the 9th, its hold lasts until the 14th at 09:00, and a new one until 12:00.
+fn with_edits(changes: [Edit]) -> Input {
+  var input = unedited(ships_by: "09T17:00:00", hold_expires: "14T09:00:00")
+  input.request.edits = changes
+  input
+}
+
+fn evening(day: Int) -> Moment { january("{day.zero_pad(2)}T17:00:00") }
+
+fn postponed(days: [Int]) -> Input { with_edits(days.map(day => postpone_to(evening(day)))) }
+
+fn Input.refusals(self) -> List<Refusal?> { @revised().verdicts.map(verdict => verdict.refusal) }
+
+test "postponing changes the date and nothing else, even if a parcel is packed" {
+  var input = postponed([11])
+  input.order.parcels["B"].status = each(Status.unpacked, Status.packed)
+  revision = input.revised()
+  expect input.refusals() == [none]
+  expect revision.revised == Confirmation {
+    order: Order { ..input.order, ships_by: evening(11) },
+    total: 64.13,
+    cover_until: evening(11),
+    uncovered: 0,
+  }
+
+  expect revision.requests.is_empty() and revision.reversals.is_empty()
+  expect wording.confirmation(revision.revised).lines()[..2]
+    == ["Order 1001", "Ships by 2027-01-11 17:00 UTC"]
+  expect wording.confirmation(postponed([]).revised().revised).lines()[1]
+    == "Ships by 2027-01-09 17:00 UTC"
+}
+
+test "a new date has to be later than the order's, if only by seconds" {
+  expect postponed([9]).refusals() == [:too_early]
+
+  input = with_edits([postpone_to(january("09T17:00:59"))])
+  expect input.refusals() == [none]
+  expect input.revised().revised.order.ships_by == january("09T17:00:59")
+  expect wording.confirmation(input.revised().revised).lines()[1] == "Ships by 2027-01-09 17:00 UTC"
+}
+
+test "a late order's new date has to be later than now" {
+  var input = postponed([10])
+  input.request.now = evening(10)
+  expect input.refusals() == [:too_early]
+
+  input.request.edits = [postpone_to(evening(12))]
+  expect input.refusals() == [none]
+  expect input.revised().requests.is_empty() and input.revised().reversals.is_empty()
+}
+
+test "an order with nothing left to ship can't be postponed" {
+  var input = postponed([each(11, 8)])
+  input.order.parcels["B"].status = :shipped
+  expect input.refusals() == [:shipped] and input.revised().revised.order == input.order
+  expect not wording.confirmation(input.revised().revised).contains("Ships by")
+
+  input.order.parcels = Map()
+  expect input.refusals() == [:shipped]
+}
+
+test "an emptied parcel is still to ship" {
+  expect with_edits([recount("shirt", 0, "B"), postpone_to(evening(11))]).refusals() == [none, none]
+}
+
+test "the last accepted date stands, and the next revision can't go back on it" {
+  var input = postponed([12, 11, 8])
+  expect input.refusals() == [none, none, :too_early]
+
+  input.order = input.revised().revised.order
+  expect input.order.ships_by == evening(11)
+
+  input.request.id = "edit-2"
+  input.request.edits = [postpone_to(evening(10))]
+  expect input.refusals() == [:too_early]
+
+  input.request.edits = [postpone_to(evening(12))]
+  expect input.revised().revised.order.ships_by == evening(12)
+}
+
+test "a postponement stands or falls with the payment for the other edits" {
+  input = with_edits([postpone_to(evening(11)), recount("shirt", 3, "B")])
+  expect input.refusals() == [none, none] and input.revised().revised.total == 85.78
+  expect input.revised().requests == [hold("edit-1", 21.65)]
+
+  :confirm(outcome) = input.after([:approved]) else panic("it was approved")
+  expect outcome.confirmation.order.ships_by == evening(11)
+  expect input.after([:declined]) == input.covered_by(input.order.funding.holds[0], [])
+}
+
+test "a hold that won't last until the new date is replaced, and still covers the old one" {
+  var input = with_edits([postpone_to(january("14T09:00:00"))])
+  input.order.funding.gift_cards[0].balance = 60
+  revision = input.revised()
+  expect revision.revised.total == 64.13
+  expect revision.requests == [hold("edit-1", 48.30)] and revision.reversals == [release(48.30)]
+  expect input.after([:declined]) == input.covered_by(input.order.funding.holds[0], [])
+}
+
+test "the card is charged now if no hold would last until the new date" {
+  to = each(january("14T12:00:00"), Moment.from_seconds(576_460_752_303))
+  revision = with_edits([postpone_to(to)]).revised()
+  expect revision.requests == [Request { action: :charge_card, id: "edit-1", amount: 48.30 }]
+  expect revision.reversals == [release(48.30)] and revision.revised.total == 64.13
+  expect json.decode_strict<Revision>(json.encode(revision)) == revision
+}
+
+test "a late order that's postponed by an hour only needs its hold until then" {
+  var input = unedited(ships_by: "06T17:00:00", hold_expires: "07T14:00:00")
+  input.request.edits = [postpone_to(january("07T13:00:00"))]
+  revision = input.revised()
+  expect revision.requests.is_empty() and revision.revised.cover_until == january("07T13:00:00")
+  expect revision.fallback.cover_until == january("08T12:00:00")
+}
+
+test "with no card, an order is only postponed past its hold if gift cards can replace that" {
+  var input = postponed([11, 15])
+  input.order.funding.card = none
+  input.order.funding.gift_cards[0].balance = 48.29
+  expect input.refusals() == [none, :needs_card]
+  expect input.revised().revised.order == Order { ..input.order, ships_by: evening(11) }
+
+  input.order.funding.gift_cards[0].balance = 48.30
+  expect input.refusals() == [none, none]
+  expect input.revised().requests == [from_gift_card(48.30)]
+  expect input.revised().reversals == [release(48.30)]
+}
+
+test "with no card, one balance can't pay for both a new date and another shirt" {
+  var input = with_edits([postpone_to(evening(15)), recount("shirt", 3, "B")])
+  if each(true, false) { input.request.edits.reverse() }
+  input.order.funding.card = none
+  input.order.funding.gift_cards[0].balance = 60
+  expect input.refusals() == [none, :needs_card]
 }

@@ -135,6 +135,19 @@ pub spec fn Order.taken_off_by(self, code: Text) -> Amount {
   @parcels.values().sum(parcel => parcel.taken_off_by(code))
 }
 
+// When the last parcel is taken to leave. One that's late still has to be packed and handed over.
+internal spec fn ships_at(order: Order, now: Moment) -> Moment {
+  if now < order.ships_by { order.ships_by } else { now + 24h }
+}
+
+// A hold only counts toward the order if it's still valid then.
+internal fn Order.cover_until(self, now: Moment) -> Moment {
+  claim result == ships_at(self, now)
+
+  is_late = now >= @ships_by
+  if is_late { now + 24h } else { @ships_by }
+}
+
 internal fn Order.has_parcel_to_ship(self) -> Bool {
   @parcels.any((_, parcel) => parcel.status != :shipped)
 }

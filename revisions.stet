@@ -4,11 +4,11 @@ pub module
 
 import json { Json }
 import ./coupons { BadCoupons, has_sound_coupons }
-import ./drafts { are_fair, is_edited, only_accepted_edits, respects_packing }
+import ./drafts { are_fair, is_edited, last_date, only_accepted_edits, respects_packing }
 import ./edits { Edit }
 import ./funding { Funding, on_gift_cards }
 import ./money { Money }
-import ./orders { LineId, Order }
+import ./orders { LineId, Order, ships_at }
 import ./payments { Plan, Request, Reversal, Terms, adds_up, books_agree, covers, keeps_priorities }
 import ./rates { Rates }
 
@@ -100,9 +100,7 @@ pub fn revise(order: Order, request: EditRequest, tables: Rates) -> Revision
     is_edited(order, result.revised.order, result.verdicts, tables)
   }
 
-  claim if succeeds {
-    are_fair(result.verdicts, order, tables, ships_at(order, request.now))
-  }
+  claim if succeeds { are_fair(result.verdicts, order, tables, request.now) }
 
   claim if succeeds { respects_packing(order, result.revised.order) }
   claim if succeeds {
@@ -133,12 +131,12 @@ pub fn revise(order: Order, request: EditRequest, tables: Rates) -> Revision
 
   claim if succeeds {
     result.revised.order.id == order.id
-      and result.revised.order.ships_by == order.ships_by
+      and result.revised.order.ships_by == last_date(result.verdicts, order.ships_by)
       and result.revised.order.funding.card == order.funding.card
   }
 
   claim if succeeds {
-    order.funding.can_pay(result.revised.total, ships_at(order, request.now))
+    order.funding.can_pay(result.revised.total, ships_at(result.revised.order, request.now))
   }
 
   claim if succeeds { is_covered(result.revised, request.now) }
@@ -148,7 +146,7 @@ pub fn revise(order: Order, request: EditRequest, tables: Rates) -> Revision
       result.requests,
       result.reversals,
       result.revised.total,
-      terms_for(order, request, result.fallback.total),
+      terms_for(result.revised.order, request, result.fallback.total),
     )
   }
 
@@ -163,7 +161,7 @@ pub fn revise(order: Order, request: EditRequest, tables: Rates) -> Revision
       order.funding,
       result.revised.order.funding,
       result.revised.total,
-      terms_for(order, request, result.fallback.total),
+      terms_for(result.revised.order, request, result.fallback.total),
     )
   }
 
@@ -200,7 +198,10 @@ pub fn revise(order: Order, request: EditRequest, tables: Rates) -> Revision
 
   draft = drafts.draft(order, request.edits, tables, terms)
   total = draft.order.total()
-  plan = payments.plan(order.funding, total, terms) else fail BadFunding.no_card
+
+  // The revised order may be postponed, while the fallback keeps the supplied date.
+  revised_terms = terms_for(draft.order, request, original_total)
+  plan = payments.plan(order.funding, total, revised_terms) else fail BadFunding.no_card
 
   // Only the card is asked to pay for a fallback.
   uncovered = order.funding.shortfall(original_total, terms.cover_until)
@@ -217,7 +218,7 @@ pub fn revise(order: Order, request: EditRequest, tables: Rates) -> Revision
     revised: Confirmation {
       order: Order { ..draft.order, funding: plan.funding },
       total,
-      cover_until: terms.cover_until,
+      cover_until: revised_terms.cover_until,
       uncovered: 0,
     },
     fallback: Confirmation {
@@ -228,11 +229,6 @@ pub fn revise(order: Order, request: EditRequest, tables: Rates) -> Revision
     },
     fallback_plan,
   }
-}
-
-// When the last parcel is taken to leave. One that's late still has to be packed and handed over.
-spec fn ships_at(order: Order, now: Moment) -> Moment {
-  if now < order.ships_by { order.ships_by } else { now + 24h }
 }
 
 // The total is what the order costs, and what its funding is worth both now and when it ships.
@@ -290,10 +286,9 @@ fn terms_for(order: Order, request: EditRequest, supplied_total: Money) -> Terms
   claim result.new_hold_expires == request.now + 1h * request.hold_hours
   claim result.supplied_total == supplied_total
 
-  is_late = request.now >= order.ships_by
   Terms {
     now: request.now,
-    cover_until: if is_late { request.now + 24h } else { order.ships_by },
+    cover_until: order.cover_until(request.now),
     new_hold_expires: request.now + 1h * request.hold_hours,
     new_id: request.id,
     supplied_total,

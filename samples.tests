@@ -1,6 +1,6 @@
 // The order and the tables that most tests start from.
 import time
-import ./edits { Edit, NewAddress, NewQuantity, NewSize }
+import ./edits { Edit, NewAddress, NewDate, NewQuantity, NewSize }
 import ./funding { Charge, Funding, GiftCard, Hold }
 import ./orders { Address, Coupon, Line, Offer, Order, Parcel, Status }
 import ./rates { Rates, ShippingRow, TaxRow, Zone }
@@ -111,6 +111,8 @@ pub fn recount(line: Str, to: u32, parcel: Str = "unpacked", drop_coupon: Bool =
 pub fn redirect(to: Address, parcel: Str = "unpacked") -> Edit {
   :address(NewAddress { parcel, to })
 }
+
+pub fn postpone_to(to: Moment) -> Edit { :postpone(NewDate { to }) }
 
 pub fn request_for(changes: [Edit], today: Int = 7) -> EditRequest {
   EditRequest { id: "new", now: day(today), hold_hours: 7 * 24, edits: changes }

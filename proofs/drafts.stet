@@ -15,8 +15,9 @@ spec fn is_editable(order: Order, confirmed: Order, tables: Rates) -> Bool {
 }
 
 spec fn is_allowed(change: Edit, order: Order, confirmed: Order, tables: Rates) -> Bool {
-  order.parcels.get(change.parcel_id()) is some(parcel)
-    and confirmed.parcels.get(change.parcel_id()) is some(was)
+  change.parcel_id() is some(id)
+    and order.parcels.get(id) is some(parcel)
+    and confirmed.parcels.get(id) is some(was)
     and objection(parcel, change, was, tables) is none
 }
 
@@ -200,7 +201,8 @@ proof fn can_be_repriced(
     is_applied(change, before, edited)
   require comes_from(edited, confirmed), coupons.differs_only_in_discounts(edited, adjusted)
   require coupons.touches_only(touched, edited, adjusted, change, confirmed)
-  claim is_priced_except(adjusted, change.parcel_id(), touched, confirmed, tables)
+  claim change.parcel_id() is some(id)
+    and is_priced_except(adjusted, id, touched, confirmed, tables)
 
   coupons.lines_are_within_goods(confirmed)
   prove every id, parcel in adjusted.parcels { can_be_priced(adjusted, id, confirmed) } by {
@@ -223,7 +225,7 @@ proof fn is_fair_on_total(
   require is_allowed(change, before, confirmed, tables), is_applied(change, before, edited)
   require coupon_objection(edited, change, confirmed) is none,
     is_adjusted(edited, adjusted, change, confirmed)
-  require why_unpriced(adjusted, change.parcel_id(), confirmed, tables) is none,
+  require change.parcel_id() is some(id) and why_unpriced(adjusted, id, confirmed, tables) is none,
     is_repriced(adjusted, after, confirmed, tables)
 
   claim is_fair(change, refusal, before, confirmed, tables, until)
@@ -414,12 +416,12 @@ proof fn one_more_fair(
   verdicts: [Verdict],
   verdict: Verdict,
   tables: Rates,
-  until: Moment,
+  now: Moment,
 ) {
-  require are_fair(verdicts, confirmed, tables, until)
+  require are_fair(verdicts, confirmed, tables, now)
   require identical(order.funding, confirmed.funding), is_edited(confirmed, order, verdicts, tables)
-  require is_fair(verdict.change, verdict.refusal, order, confirmed, tables, until)
-  claim are_fair(verdicts + [verdict], confirmed, tables, until)
+  require is_fair_verdict(verdict, order, confirmed, tables, now)
+  claim are_fair(verdicts + [verdict], confirmed, tables, now)
 }
 
 proof fn goods_are_part_of_cost(order: Order) {

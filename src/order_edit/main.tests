@@ -40,6 +40,23 @@ test "after two declines, the retailer is told that the example's hold won't las
   })
 }
 
+test "a postponement is read and written back, and names no parcel" with scenarios {
+  input = example.utf8_lossy().cut_text(`"edits"`).0
+    + `"edits": [{ "change": "postpone", "to": "2027-01-11T17:00:00Z" }] } }`
+  with_tool(() => {
+    expect run_command("plan -", input: input).stdout
+      .words()
+      .list()
+      .join("")
+      .contains(`{"edit":{"change":"postpone","to":"2027-01-11T17:00:00.000Z"},"refusal":null}`)
+    expect run_command("confirmation -", input: input).stdout
+      .starts_with("Order 1001\nShips by 2027-01-11 17:00 UTC\n")
+
+    named = run_command("plan -", input: input.replace(`"postpone"`, `"postpone", "parcel": "B"`))
+    expect named.exit_code == 1 and named.stderr.contains("isn't allowed here")
+  })
+}
+
 test "each failure has a message and an exit code" with scenarios {
   with_tool(() => {
     expect run_command("plan x")
