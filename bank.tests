@@ -6,8 +6,10 @@ import ./funding { Charge, Funding, GiftCard, Hold }
 import ./money { Amount, Money }
 import ./orders { Line, Order, Parcel, Status }
 import ./payments { Request, Reversal }
-import ./revisions { BadFunding, Confirmation, EditRequest, Revision }
-import ./samples { address_in, day, recount, redirect, resize, sample_order, sample_rates }
+import ./revisions { BadFunding, Confirmation, EditRequest, Revision, Verdict }
+import ./samples {
+  address_in, day, postpone_to, recount, redirect, request_for, resize, sample_order, sample_rates,
+}
 import ./settling { Answer, Outcome }
 import ./wording
 
@@ -86,6 +88,11 @@ fn Bank.can_pay(self, total: Amount, on_day: Int) -> Bool {
   @has_card or @worth(on_day) + @balances.values().sum() >= total
 }
 
+// What hasn't left by its day leaves tomorrow.
+fn Bank.shipping_day(self, order: Order) -> Int { max(day_of(order.ships_by), @today + 1) }
+
+fn day_of(noon: Moment) -> Int { (noon - day(0)) / 24h }
+
 fn deduct(edit account: Amount, amount: Amount) {
   expect 0 < amount <= account
   account -= amount
@@ -103,8 +110,9 @@ fn bill(order: Order) -> Amount {
 }
 
 // Approves the visit's number of requests and declines the next. Returns the order that stands.
-fn Bank.settle(edit self, order: Order, revision: Revision, visit: Visit, ships: Int) -> Order {
+fn Bank.settle(edit self, order: Order, revision: Revision, visit: Visit) -> Order {
   before = copy self
+  ships = @shipping_day(order)
   missing = max(bill(order) - @worth(ships), 0)
   var answers = List<Answer>(), may_ask_card = @has_card
   loop {
@@ -128,9 +136,10 @@ fn Bank.settle(edit self, order: Order, revision: Revision, visit: Visit, ships:
         expect not @has_card or spent <= max(bill(revision.revised.order) - bill(order), 0)
       }
       :confirm(outcome) => {
-        @finish(outcome, ships)
+        revised_ships = @shipping_day(outcome.confirmation.order)
+        @finish(outcome, revised_ships)
         expect not answers.has(:declined)
-        @expect_covered(outcome.confirmation, ships)
+        @expect_covered(outcome.confirmation, revised_ships)
         return outcome.confirmation.order
       }
       :fall_back(outcome) => {
@@ -184,7 +193,7 @@ table ShirtSize | label: Str {
   extra_large   | "XL"
 }
 
-type Wish = size(ShirtSize) | shirts(Few) | mugs(Few) | move(Destination)
+type Wish = size(ShirtSize) | shirts(Few) | mugs(Few) | move(Destination) | postpone(Day)
 
 // The sample's parcels are named for the status that they start with.
 type Progress = advance(Status) | collect
@@ -204,6 +213,7 @@ fn edit_for(parcel: Str, wish: Wish) -> Edit {
     :shirts(pairs) => recount("shirt", pairs * 2, parcel)
     :mugs(count) => recount("mug", count, parcel)
     :move(to) => redirect(address_in(to.region, to.postal_code, to.country), parcel)
+    :postpone(to) => postpone_to(day(to))
   }
 }
 
@@ -238,6 +248,35 @@ fn expect_packing_respected(before: Order, after: Order) {
       for name, line in was.lines { expect Line { ..parcel.lines[name], tax: line.tax } == line }
     }
   }
+}
+
+// Each postponement has the right verdict, and the last that's accepted gives the date.
+fn Bank.expect_date_as_asked(self, order: Order, request: EditRequest, revision: Revision) {
+  var date = order.ships_by
+  for at, verdict in revision.verdicts {
+    :postpone(new) = request.edits[at] else continue
+    if order.parcels.all((_, parcel) => parcel.status == :shipped) {
+      expect verdict.refusal == :shipped
+    } else if new.to <= day(@today) or new.to <= order.ships_by {
+      expect verdict.refusal == :too_early
+    } else if @can_pay(bill_after(order, revision.verdicts[..at]), day_of(new.to)) {
+      expect verdict.refusal is none
+      date = new.to
+    } else {
+      expect verdict.refusal == :needs_card
+    }
+  }
+
+  expect revision.revised.order.ships_by == date
+  expect bill(revision.revised.order) == bill_after(order, revision.verdicts)
+}
+
+// The total after just the accepted edits to parcels. A card is added so that none is refused now.
+fn bill_after(take order: Order, verdicts: [Verdict]) -> Amount {
+  order.funding.card = "visa"
+  accepted = verdicts.filter(verdict => verdict.refusal is none).map(verdict => verdict.change)
+  request = request_for(accepted.filter(change => change is not :postpone(_)))
+  bill(revisions.revise(order, request, sample_rates()).revised.order)
 }
 
 // The amounts that end the text's indented rows, added up, for those that start with that label.
@@ -276,7 +315,6 @@ fn run_visits(paid: Funding, due: Day, visits: [Visit]) -> Order {
       }
     }
 
-    ships = max(due, bank.today + 1)  // What hasn't left by its day leaves tomorrow.
     request = EditRequest {
       id: "visit {number}",
       now: day(bank.today),
@@ -285,17 +323,18 @@ fn run_visits(paid: Funding, due: Day, visits: [Visit]) -> Order {
     }
 
     revision = revisions.revise(order, request, sample_rates()) catch BadFunding.no_card {
-      expect not bank.can_pay(bill(order), ships)
+      expect not bank.can_pay(bill(order), bank.shipping_day(order))
       continue
     }
 
     expect not bank.has_card or revision.verdicts.all(verdict => verdict.refusal != :needs_card)
     expect_packing_respected(order, revision.revised.order)
+    bank.expect_date_as_asked(order, request, revision)
     expect_written_faithfully(revision)
     Funding { holds, charges, .. } = revision.revised.order.funding
     expect holds.all(hold => hold.amount > 0) and charges.all(charge => charge.amount > 0)
 
-    order = bank.settle(order, revision, visit, ships)
+    order = bank.settle(order, revision, visit)
     expect bank == Bank(order.funding, bank.today)
   }
 

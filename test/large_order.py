@@ -57,6 +57,16 @@ assert outcome["next"] == "fall_back" and confirmation["total"] == total and con
 assert [(hold["id"], hold["amount"]) for hold in confirmation["order"]["funding"]["holds"]] == [("new-fallback", total)]
 assert outcome["reversals"] == plan["reversals"]
 
+# A postponement after each edit leaves the total alone. No hold would last until the last date.
+edits = document["request"]["edits"]
+dates = [{"change": "postpone", "to": f"2027-01-{11 + n % 10}T00:00:00Z"} for n in range(len(edits))]
+document["request"]["edits"] = [edit for pair in zip(edits, dates) for edit in pair]
+plan, _ = timed_plan()
+assert all(verdict["refusal"] is None for verdict in plan["verdicts"])
+assert plan["revised"]["order"]["ships_by"] == "2027-01-20T00:00:00.000Z"
+assert plan["requests"] == [{"action": "charge_card", "id": "new", "amount": new_total}]
+document["request"]["edits"] = edits
+
 # With one amount on every line, each edit moves the shares in all the parcels that were edited before it.
 line.update(coupon="SAVE", discount=1)
 document["order"]["coupons"] = {"SAVE": {"amount": PARCELS * (LINES + EDITED_LINES), "min_goods": 100}}
