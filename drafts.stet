@@ -30,6 +30,8 @@ pub fn draft(confirmed: Order, changes: [Edit], tables: Rates, terms: Terms) -> 
   claim only_accepted_edits(confirmed, result.order, result.verdicts)
   claim respects_packing(confirmed, result.order)
   claim is_edited(confirmed, result.order, result.verdicts, tables)
+  claim has_asked_date(confirmed, result.order, result.verdicts, terms.now)
+  claim if only_postpones(result.verdicts) { identical(result.order.parcels, confirmed.parcels) }
   claim if confirmed.cost() <= max_amount {
     are_fair(result.verdicts, confirmed, tables, terms.now)
   }
@@ -53,6 +55,8 @@ pub fn draft(confirmed: Order, changes: [Edit], tables: Rates, terms: Terms) -> 
       ships_by: order.ships_by,
     })
 
+    invariant has_asked_date(confirmed, order, verdicts, terms.now)
+    invariant if only_postpones(verdicts) { identical(order.parcels, confirmed.parcels) }
     invariant tables.agree_with(cache)
 
     // Each verdict so far was right when it was given.
@@ -87,6 +91,20 @@ pub fn draft(confirmed: Order, changes: [Edit], tables: Rates, terms: Terms) -> 
   }
 
   Draft { order, verdicts }
+}
+
+// The date is the confirmed one, or else a later one that was asked for and is still to come.
+spec fn has_asked_date(confirmed: Order, order: Order, verdicts: [Verdict], now: Moment) -> Bool {
+  order.ships_by == confirmed.ships_by
+    or (order.ships_by > max(confirmed.ships_by, now) and any verdict in verdicts {
+      verdict.change is :postpone(new) and new.to == order.ships_by
+    })
+}
+
+pub spec fn only_postpones(verdicts: [Verdict]) -> Bool {
+  every verdict in verdicts {
+    verdict.refusal is not none or verdict.change is :postpone(_)
+  }
 }
 
 // A parcel that no accepted edit names is as it was, unless one of its coupons was given up. So is

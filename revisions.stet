@@ -4,7 +4,9 @@ pub module
 
 import json { Json }
 import ./coupons { BadCoupons, has_sound_coupons }
-import ./drafts { are_fair, is_edited, last_date, only_accepted_edits, respects_packing }
+import ./drafts {
+  are_fair, is_edited, last_date, only_accepted_edits, only_postpones, respects_packing,
+}
 import ./edits { Edit }
 import ./funding { Funding, on_gift_cards }
 import ./money { Money }
@@ -133,6 +135,19 @@ pub fn revise(order: Order, request: EditRequest, tables: Rates) -> Revision
     result.revised.order.id == order.id
       and result.revised.order.ships_by == last_date(result.verdicts, order.ships_by)
       and result.revised.order.funding.card == order.funding.card
+  }
+
+  // The date only moves to one that the shopper asked for, and never to an earlier one.
+  claim if succeeds and result.revised.order.ships_by != order.ships_by {
+    result.revised.order.ships_by > max(order.ships_by, request.now)
+      and any change in request.edits {
+        change is :postpone(new) and new.to == result.revised.order.ships_by
+      }
+  }
+
+  // Postponing is free.
+  claim if succeeds and only_postpones(result.verdicts) {
+    identical(result.revised.order.parcels, order.parcels) and result.revised.total == order.cost()
   }
 
   claim if succeeds {

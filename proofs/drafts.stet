@@ -59,7 +59,22 @@ spec fn is_priced_except(
   }
 }
 
-// What one accepted edit does to an order, without the stages in between.
+spec fn follows_verdict(
+  verdict: Verdict,
+  before: Order,
+  after: Order,
+  confirmed: Order,
+  tables: Rates,
+) -> Bool {
+  if verdict.refusal is not none { return identical(after, before) }
+  if verdict.change is :postpone(new) {
+    identical(after, Order { ..before, ships_by: new.to })
+  } else {
+    is_one_edit(verdict.change, before, after, confirmed, tables)
+  }
+}
+
+// What one accepted edit to a parcel does to an order, without the stages in between.
 spec fn is_one_edit(
   change: Edit,
   before: Order,
@@ -334,12 +349,7 @@ proof fn one_more_left_alone(
   require only_accepted_edits(confirmed, before, verdicts),
     respects_packing(confirmed, before),
     comes_from(before, confirmed)
-  require if verdict.refusal is none {
-    is_one_edit(verdict.change, before, after, confirmed, tables)
-  } else {
-    identical(after, before)
-  }
-
+  require follows_verdict(verdict, before, after, confirmed, tables)
   claim only_accepted_edits(confirmed, after, verdicts + [verdict])
   claim respects_packing(confirmed, after)
 
@@ -365,12 +375,7 @@ proof fn one_more_verdict(
   tables: Rates,
 ) {
   require is_edited(confirmed, before, verdicts, tables)
-  require if verdict.refusal is none {
-    is_one_edit(verdict.change, before, after, confirmed, tables)
-  } else {
-    identical(after, before)
-  }
-
+  require follows_verdict(verdict, before, after, confirmed, tables)
   claim is_edited(confirmed, after, verdicts + [verdict], tables)
 
   prove every id, was in confirmed.parcels {
