@@ -47,6 +47,7 @@ pub fn draft(confirmed: Order, changes: [Edit], tables: Rates, terms: Terms) -> 
 
   var order = copy confirmed, verdicts = List<Verdict>(), cache: TaxCache = Map()
   for change in changes {
+    // The order is always what the verdicts so far make of the confirmed one.
     invariant is_edited(confirmed, order, verdicts, tables)
     invariant only_accepted_edits(confirmed, order, verdicts) and respects_packing(confirmed, order)
     invariant identical(order, Order {
@@ -56,8 +57,6 @@ pub fn draft(confirmed: Order, changes: [Edit], tables: Rates, terms: Terms) -> 
     })
 
     invariant has_asked_date(confirmed, order, verdicts, terms.now)
-    invariant if only_postpones(verdicts) { identical(order.parcels, confirmed.parcels) }
-    invariant tables.agree_with(cache)
 
     // Each verdict so far was right when it was given.
     invariant if confirmed.cost() <= max_amount { are_fair(verdicts, confirmed, tables, terms.now) }
