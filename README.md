@@ -1,6 +1,6 @@
 # Editing a confirmed order
 
-A library that decides which size, quantity and address edits to a confirmed order are still possible, reprices the affected parcels, and plans the card holds, charges and releases that cover them. It reads no clock and moves no money. A small command drives it from a JSON file.
+A library that decides which size, quantity, address and date edits to a confirmed order are still possible, reprices the affected parcels, and plans the card holds, charges and releases that cover them. It reads no clock and moves no money. A small command drives it from a JSON file.
 
 ## Try it
 
@@ -14,13 +14,21 @@ A library that decides which size, quantity and address edits to a confirmed ord
     tmp/main next examples/order.json declined approved  # keep the original order, with that new hold
     tmp/main next examples/order.json declined declined  # keep it with 48.30 uncovered
 
-[examples/order.json](examples/order.json) shows every field of the input, apart from those for coupons: the `order` with its funding, the `rates` tables, and the shopper's `request`. A file of `-` is standard input. The command exits with 1 for input that it can't use, 2 for a bad command line or an unreadable file, and 3 if output was lost. A refused edit isn't an error: its verdict has a `refusal`, from the list in [edits.stet](edits.stet).
+[examples/order.json](examples/order.json) shows every field of the input, apart from those for coupons and postponing: the `order` with its funding, the `rates` tables, and the shopper's `request`. A file of `-` is standard input. The command exits with 1 for input that it can't use, 2 for a bad command line or an unreadable file, and 3 if output was lost. A refused edit isn't an error: its verdict has a `refusal`, from the list in [edits.stet](edits.stet).
 
 | Parcel | Size or quantity | Address |
 |-|-|-|
 | `unpacked` | yes | yes |
 | `packed` | no | yes |
 | `shipped` | no | no |
+
+## Postponing
+
+The edit `{"change": "postpone", "to": "2027-01-11T17:00:00Z"}` names no parcel, and sets the order's `ships_by`. It's refused as `shipped` if no parcel is still to ship, and else as `too_early` unless it's later than both `now` and the supplied `ships_by`.
+
+Postponing is free, but the funding has to last until the new date. So a hold that wouldn't is replaced, by a charge if a new hold wouldn't last either. With no card, gift card balances replace it, and the edit is refused as `needs_card` if they can't. After a decline, the original date stands.
+
+While any parcel is still to ship, a confirmation's second line gives its date, as in `Ships by 2027-01-11 17:00 UTC`.
 
 ## Coupons
 
@@ -75,6 +83,10 @@ A plan is right for the order as it was supplied, so the retailer has to:
 - Nobody is told that the quantity that they were confirmed is too many.
 - A parcel that no accepted edit names is unchanged, unless the shopper agreed to give up one of its coupons. An item that none names keeps its size, quantity and unit price, and keeps its tax unless it goes to another destination or loses its discount.
 
+**Postponing**
+- The order's date is the last one that was accepted, or else the supplied one. It only moves to a date that was asked for, and that's later than both `now` and the supplied one.
+- A postponement changes nothing of the order but its date, before the payments are planned. If no other edit is accepted, the parcels and the total are as supplied. If others are, the rules below for prices and coupons hold whatever the date.
+
 **Prices**
 - Each shipping charge and tax is the confirmed one or the tables' one, by the rules in [NOTES.md](NOTES.md). That covers which row applies, ties, free shipping and rounding.
 - A parcel whose weight and value of goods are as confirmed keeps its shipping charge wherever it's moved, so long as the same row applies.
@@ -86,14 +98,14 @@ A plan is right for the order as it was supplied, so the retailer has to:
 - A changed item whose coupon has a rate gets that rate of its goods, with half a cent going up.
 
 **Payments**
-- The revised total is the sum of the order's goods, shipping and taxes. Its holds and collected payments equal that to the cent, both now and when it ships. An order that's late is taken to ship 24 hours from now.
+- The revised total is the sum of the order's goods, shipping and taxes. Its holds and collected payments equal that to the cent, both now and when it ships, which is on its new date if it was postponed. An order that's late is taken to ship 24 hours from now.
 - A new hold or charge has the request's id, with `-fallback` added if it's for the original order. An old hold keeps its expiry, and a new one is recorded as lasting no longer than `hold_hours`.
 - For each hold, charge and gift card, the old amount, plus the requests that name it, less the reversals that name it, is the new amount. The requests add up to just what's missing.
 - Gift card balances are spent before the card is asked. If there's a card, they pay no more than the revision adds to the total. The card is only charged if a new hold wouldn't last. A cheaper order gives up holds, then charges, then gift card payments.
 - `next` releases none of the order's holds until every request for the order that stands is approved.
 
 **After a decline**
-- The original order stands, with its parcels and its total. Each request that was approved for the edits is reversed in full.
+- The original order stands, with its parcels, its date and its total. Each request that was approved for the edits is reversed in full.
 - That order is covered to the cent, and any excess is given back, by the same rules as a revised one. If something is missing, the card is asked once for just that, but never for as much as it has just declined.
 - It's only left uncovered if it has no card, or the card has just declined the missing amount or less. Then it's exactly the order that was supplied, it says how much is missing, and nothing else is reversed.
 - An answer that `next` didn't ask for is an error.
@@ -106,7 +118,7 @@ A plan is right for the order as it was supplied, so the retailer has to:
 
 ## What's only tested
 
-- A series of revisions. Generated visits, with and without a card, are carried out at a simulated bank whose books have to match. Between them, days pass, parcels are packed and shipped, and holds are collected.
+- A series of revisions. Generated visits, with and without a card, are carried out at a simulated bank whose books have to match. Some postpone the order. Between them, days pass, parcels are packed and shipped, and holds are collected.
 - Each line's exact share of an amount, and just which coupons are gone after a list of edits. Generated series of revisions have to match a slow model in [till.tests](till.tests), in their verdicts, discounts, taxes and shipping.
 - That no step, hold or card charge is for 0.00, the order of the steps, and which of several payments of one kind is used first.
 - That an outcome has only one reversal for each payment, so that no two share an idempotency key.
