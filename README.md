@@ -73,19 +73,25 @@ A plan is right for the order as it was supplied, so the retailer has to:
 
 ## What's proved
 
-`revise` never panics, and always ends. It gives a revision for any order whose payment ids are distinct from each other and from the request's two, whose total and goods are in range, whose lines name only listed coupons and stay within their amounts, and which has a card or enough funding already. It fails if any of those but the last is untrue, and it never gives a revision that an order with no card can't pay for.
+`revise` never panics, and always ends. It turns an order away if:
+- two holds, two charges or two gift cards share an id. Payments of different kinds may share one.
+- a hold or a charge has the request's id, or that id with `-fallback` added.
+- its total or its goods are over the limit on amounts.
+- a line names a coupon that isn't listed, or a coupon's discounts exceed its amount.
+
+Any other order gets a revision, so long as it has a card or enough funding already. An order with no card never gets a revision that it can't pay for.
 
 **Edits**
-- Each edit is refused for the first reason that holds against it, given the earlier accepted edits. If none holds, it's accepted. With coupons, that's only proved for some way of sharing each amount, and of settling which of the earlier edits with `drop_coupon` gave one up.
+- Each edit is refused for the first reason that holds against it, given the earlier accepted edits. If none holds, it's accepted. Where a verdict depends on how a coupon's amount is shared, or on whether an earlier edit gave a coupon up, that part is only tested.
 - Each parcel's address, and each item's size and quantity, are the last that were accepted for it, or else the confirmed ones. Each size costs and weighs what it did in the supplied order. No parcel or item is added or dropped, and no status or service changes.
-- A shipped parcel is unchanged, and so are a packed parcel's items, apart from their tax and a coupon that's given up.
+- A shipped parcel is unchanged. A packed parcel's items can only change in their tax, or by losing a coupon that's given up.
 - A parcel isn't moved to an address that leaves out a region or a postal code that its country's rates go by.
 - Nobody is told that the quantity that they were confirmed is too many.
 - A parcel that no accepted edit names is unchanged, unless the shopper agreed to give up one of its coupons. An item that none names keeps its size, quantity and unit price, and keeps its tax unless it goes to another destination or loses its discount.
 
 **Postponing**
 - The order's date is the last one that was accepted, or else the supplied one. It only moves to a date that was asked for, and that's later than both `now` and the supplied one.
-- A postponement changes nothing of the order but its date, before the payments are planned. If no other edit is accepted, the parcels and the total are as supplied. If others are, the rules below for prices and coupons hold whatever the date.
+- If only postponements are accepted, the parcels and the total are as supplied, though the payments may change to last until the new date. With other edits, the rules below for prices and coupons hold whatever the date.
 
 **Prices**
 - Each shipping charge and tax is the confirmed one or the tables' one, by the rules in [NOTES.md](NOTES.md). That covers which row applies, ties, free shipping and rounding.
@@ -95,26 +101,29 @@ A plan is right for the order as it was supplied, so the retailer has to:
 **Coupons**
 - A coupon never takes off more than its amount, nor more from an item than that item's goods. A revised order has the same coupons and passes the same checks on them, so that holds however often it's edited.
 - An item whose goods are as confirmed keeps its discount, unless an edit with `drop_coupon` was accepted for a line with the same coupon. A shipped item always keeps it, and no item gains a coupon.
-- A changed item whose coupon has a rate gets that rate of its goods, with half a cent going up.
+- A changed item whose coupon has a rate gets that rate of its goods, with half a cent going up. If its coupon has an amount, only the limits above are proved. That it gets its share, or any discount at all, is only tested.
 
 **Payments**
-- The revised total is the sum of the order's goods, shipping and taxes. Its holds and collected payments equal that to the cent, both now and when it ships, which is on its new date if it was postponed. An order that's late is taken to ship 24 hours from now.
+- The revised total is the order's goods less their discounts, plus shipping and taxes. Once the planned steps are made, its holds and collected payments equal that to the cent, both now and when it ships, which is on its new date if it was postponed. An order that's late is taken to ship 24 hours from now.
 - A new hold or charge has the request's id, with `-fallback` added if it's for the original order. An old hold keeps its expiry, and a new one is recorded as lasting no longer than `hold_hours`.
-- For each hold, charge and gift card, the old amount, plus the requests that name it, less the reversals that name it, is the new amount. The requests add up to just what's missing.
-- Gift card balances are spent before the card is asked. If there's a card, they pay no more than the revision adds to the total. The card is only charged if a new hold wouldn't last. A cheaper order gives up holds, then charges, then gift card payments.
+- For each hold, charge and gift card, the old amount, plus the requests that name it, less the reversals that name it, is the new amount. An expired hold counts as 0. The requests add up to just what's missing.
+- What's missing comes from gift card balances, and the card pays the rest. If there's a card, the balances pay no more than the revision adds to the total. The card is only charged if a new hold wouldn't last.
+- A cheaper order's saving comes off its holds, then its charges, then its gift card payments. That sets the amounts, and not the order of the steps.
 - `next` releases none of the order's holds until every request for the order that stands is approved.
 
 **After a decline**
 - The original order stands, with its parcels, its date and its total. Each request that was approved for the edits is reversed in full.
-- That order is covered to the cent, and any excess is given back, by the same rules as a revised one. If something is missing, the card is asked once for just that, but never for as much as it has just declined.
+- If that order's funding falls short, the card is asked once for just what's missing, but never for as much as it has just declined.
 - It's only left uncovered if it has no card, or the card has just declined the missing amount or less. Then it's exactly the order that was supplied, it says how much is missing, and nothing else is reversed.
+- Otherwise it's covered to the cent, and any excess is given back, by the same rules as a revised order.
 - An answer that `next` didn't ask for is an error.
 
 ## Where the proofs stop
 
 - They take the input as true: the packing statuses, the time, the old holds' expiries, `hold_hours` and the tables. They don't cover the retailer's duties above, or what a bank does.
 - They're about one revision, as `revise` made it. At the next, the order that's supplied counts as the confirmed one.
-- What lower case, a plain form, a space, a dash, an invisible character and a blank text are comes from Stet's libraries, and so does splitting an amount. Their claims are assumed. So is enough memory.
+- `next` isn't proved never to panic, so its rules hold whenever it returns. A kept revision that's been altered can make it panic.
+- They trust Stet's libraries to split an amount, and to handle case, width, spaces, dashes, invisible characters and blanks in an address. They also assume enough memory.
 
 ## What's only tested
 
