@@ -29,3 +29,36 @@ Each follows the written rules, and each was seen. Unless it says otherwise, it 
 8. **With no card, postponing is refused or spends a gift card.** Postponing to the 20th is `needs_card`. If gift-1 has a balance of 100.00, it's charged 48.30 instead.
 9. **An order with nothing left to send still has a date.** Removing the shirts and postponing to March 1 gives `Ships by 2027-03-01 00:00 UTC`.
 10. **A kept revision is trusted.** In the unchanged example's plan, cut the request to 0.01. Approving that releases the hold of 48.30, and nothing is shown as uncovered. If a kept plan is altered so that a gift card's refunds add up to over the limit on amounts, `next` panics.
+
+## 2027-01-08, at 9ee44b9
+One bug, which overcharges some British addresses. This review looked where the last one didn't. The code hasn't changed since, so that one's bug and gaps still stand.
+
+Each case below starts from the example order, with hold-1 expiring at 2027-01-14T09:00:00Z, and with only the edits that it gives.
+
+### What was tried
+- Postal codes that resemble another zone's, pasted and right-to-left text, blank fields, and amounts, rates and quantities in about 25 odd spellings.
+- 1,500 generated orders with several gift cards, charges and holds that share ids. Each got the same answer as from the build before coupons, apart from the new fields. Every series of answers was followed, to 2,930 outcomes. None repeated a reversal's key. Revising each with no edits asked for just what it left uncovered, or was turned away for having no card.
+- A revision that the older build wrote, read from another project. Input through a link and a pipe, with a byte order mark or bad UTF-8, and the command's own output.
+- Series of revisions that a shopper could use to get round a rule.
+- Large inputs without coupons: 100,000 edits, 50,000 gift cards, 800 tax categories, 500 moves with 40,000 tax rows, and a postal code of 400,000 characters. The slowest was 5,000 parcels with one edit each, at 4.6 s.
+
+### Bug: a correct British postcode gets another district's shipping
+- **Input:** add two `ground` rows up to 1,000 g: one for `GB` at 5.00, and one for `GB` with the prefix `PO35`, which is on the Isle of Wight, at 25.00. Add a tax row of 0 for `GB`. Move parcel B to Portsmouth, `PO3 5AB`, `GB`, with no region. Run `plan`.
+- **Right answer:** shipping of 5.00, a total of 60.83, and a release of 3.30. The address is in the district PO3, on the mainland, and `PO3 6AB` gets that answer.
+- **What it did:** it charged the island's 25.00, for a total of 80.83, and asked for a hold of 16.70. If the island's row is too light for the parcel, the move is refused as `no_shipping_rate`.
+- Writing the prefix as `"PO35 "` doesn't help, and `"PO3 "` likewise takes in `PO35 5AB`. A row for each sector, such as `PO35 5`, does work, but nothing tells the retailer so.
+- This keeps to the letter of NOTES.md, which ignores spaces. It's counted as a bug because the address and the table are both written correctly, and the shopper pays 20.00 too much with no warning.
+
+### Gaps for the owner to decide
+Each was seen. The numbers go on from the last review's.
+
+11. **A free item can be multiplied.** Add a tote to parcel B, at 15.00 and 100 g, with a coupon whose rate is 1, and no `max_quantity`. Setting the totes to 60 and the shirts to 0 is accepted. That's 900.00 of goods for 9.00 of shipping.
+12. **Undoing an edit turns a gift card's balance into a card refund.** With 100.00 on gift-1, going to 5 shirts takes 64.95 from it. Going back to 2 in the next revision gives it only 10.82. The rest releases all of hold-1, and refunds 5.83 to the card.
+13. **A coupon's minimum can be got round.** Make parcel A unpacked, with a coupon of 10.00 from 45.00: 2.00 on the mug and 8.00 on the shirts. In three revisions, set the mugs to 5 and the shirts to 0, then the shirts to 2, and then the mugs to 1. The mug now has all 10.00. Once it has shipped, remove the shirts with `drop_coupon`. The mug stays free, and the total is 5.00.
+14. **A tax row with a blank category is passed over, though a blank region matches any.** Give California's 8.25% row `"category": ""`, as a spreadsheet might, and add a row of 0 for the whole US. Three shirts then have no tax, in place of 4.95. A row for `Clothing` doesn't match `clothing` either.
+15. **Completing a ZIP code ends a tax exemption.** With the shirts' tax confirmed at 0.00, changing `95616` to `95616-1234` adds 3.30.
+16. **A declined gift card loses the edit, though the card could pay.** With 0.01 on gift-1, going to 3 shirts asks it for that first. If that's declined, the original order stands, and the card isn't asked.
+17. **A reused request id isn't caught if only a gift card paid.** With 100.00 on gift-1, go to 3 shirts and then to 4, both as `edit-1`. Each asks gift-1 for 21.65 under the same idempotency key, so a processor would take it once. README.md makes new ids the retailer's duty.
+18. **An order that has all shipped still goes by `ships_by`.** With both parcels shipped, `ships_by` on February 9 and hold-1 expiring on January 8, a refused edit charges the card 48.30 and releases hold-1.
+19. **An invisible direction mark shows as U+FFFD in the confirmation.** That happens to a Hebrew name that has U+200F, and to a ZIP code pasted between U+202A and U+202C, which is otherwise taken as the same place.
+20. **An address can have nothing visible for its name, street and city.** A lone U+200E, soft hyphen or NUL in each is accepted, while U+200B is `incomplete_address`.
