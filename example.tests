@@ -6,7 +6,7 @@ import ./funding { Funding, GiftCard, Hold }
 import ./money { Money }
 import ./orders { Address, Order, Status }
 import ./payments { Request, Reversal }
-import ./rates { Rates, TaxRow, Zone }
+import ./rates { Rates, ShippingRow, TaxRow, Zone }
 import ./revisions { BadFunding, Confirmation, EditRequest, Revision }
 import ./samples { postpone_to, recount, redirect }
 import ./settling { Answer, Next, Outcome, TooManyAnswers }
@@ -382,4 +382,46 @@ test "with no card, one balance can't pay for both a new date and another shirt"
   input.order.funding.card = none
   input.order.funding.gift_cards[0].balance = 60
   expect input.refusals() == [none, :needs_card]
+}
+
+// Parcel B moves to Britain, where shipping is 25.00 for that prefix and 5.00 elsewhere.
+fn moved_to_britain(postal_code: Str, dear_prefix: Str) -> Revision {
+  to = Address {
+    name: "Ann Lee",
+    street: "1 High St",
+    city: "Portsmouth",
+    postal_code,
+    country: "GB",
+  }
+
+  var input = with_edits([redirect(to, "B")])
+  zone = Zone { country: "GB" }
+  row = ShippingRow { zone, service: "ground", max_grams: 1000, price: 5 }
+  dear = ShippingRow { ..row, zone: Zone { ..zone, postal_prefix: dear_prefix }, price: 25 }
+  input.rates.shipping += [row, dear]
+  input.rates.tax.push(TaxRow { zone, rate: 0 })
+  input.revised()
+}
+
+// To Portsmouth, and to the Isle of Wight.
+fn shipping_in_both(dear_prefix: Str) -> List<Money> {
+  ["PO3 5AB", "PO35 5AB"].map(code => {
+    moved_to_britain(code, dear_prefix).revised.order.parcels["B"].shipping
+  })
+}
+
+test "Portsmouth doesn't pay the Isle of Wight's shipping" {
+  mainland = moved_to_britain(each("PO3 5AB", "po35ab"), "PO35")
+  expect mainland.revised.order.parcels["B"].shipping == 5 and mainland.revised.total == 60.83
+  expect mainland.requests.is_empty() and mainland.reversals == [release(3.30)]
+
+  island = moved_to_britain(each("PO35 5AB", "PO355AB", "PO35"), "PO35")
+  expect island.revised.order.parcels["B"].shipping == 25 and island.revised.total == 80.83
+  expect island.requests == [hold("edit-1", 16.70)] and island.reversals.is_empty()
+}
+
+test "a space inside a British prefix ends its district" {
+  expect shipping_in_both("PO3 5") == [25, 5]
+  expect shipping_in_both(each("PO35 5", " PO35 ")) == [5, 25]
+  expect shipping_in_both(each("PO3", "PO", "PO3 ")) == [25, 25]
 }
