@@ -234,6 +234,23 @@ spec fn Destination.is_in(self, zone: Zone) -> Bool {
   spelling(zone.country) == @country
     and (spelling(zone.region).size == 0 or spelling(zone.region) == @region)
     and spelling(zone.postal_prefix).is_prefix_of(@postal_code)
+    and (@country != "gb" or is_for_district(zone.postal_prefix, district_of(@postal_code)))
+}
+
+// The characters of a British postcode's district.
+spec fn district_of(postal_code: [u8]) -> List<Int> {
+  chars = utf8_chars(postal_code)
+  if chars.size < 5 { chars } else { chars[..chars.size - 3] }
+}
+
+// What comes before a space inside the prefix is the whole district. A prefix with no such space
+// begins the district, unless it's longer than any district.
+spec fn is_for_district(prefix: Str, district: [Int]) -> Bool {
+  opaque
+  words = unicode.words(prefix).filter(word => spelling(word).size > 0)
+  if words.size > 1 { return utf8_chars(spelling(words[0])) == district }
+  chars = utf8_chars(spelling(prefix))
+  chars.size > 4 or chars.is_prefix_of(district)
 }
 
 pub spec fn Destination.is_too_vague(self, tables: Rates) -> Bool {

@@ -92,3 +92,71 @@ test "the first of two rows that tie is used" {
   expect rates.shipping_for(place, "ground", 10, 50) == 2
   expect rates.tax_on(money.max_amount, place, "general") == money.max_amount
 }
+
+// A British postcode, in its parts. With so few of each, one code often starts like another.
+data Postcode { area: Text, number: Text, sector: Text, unit: Text }
+
+fn Postcode.district(self) -> Text { @area + @number }
+
+fn all_postcodes() -> List<Postcode> {
+  var all = List<Postcode>()
+  for area in ["E", "EC"] {
+    for number in ["1", "11", "1A"] {
+      for sector in ["1", "2"] {
+        for unit in ["AA", "AB"] { all.push(Postcode { area, number, sector, unit }) }
+      }
+    }
+  }
+
+  all
+}
+
+// Whether a row for the prefix is used for the postal code, in the shipping table and the tax one.
+fn is_charged(prefix: Str, postal_code: Str, country: Str = "GB") -> Bool {
+  zone = Zone { country, postal_prefix: prefix }
+  tables = Rates {
+    shipping: [ShippingRow { zone, service: "ground", max_grams: 10, price: 2 }],
+    tax: [TaxRow { zone, rate: 1 }],
+  }
+
+  place = Place(address_in("", postal_code, country))
+  is_shipped = tables.shipping_for(place, "ground", 10, 50) is not none
+  expect is_shipped == (tables.tax_on(1, place, "general") is not none)
+  is_shipped
+}
+
+test "a British row is used just where it's for, however either code is spaced" {
+  (typed_gap, gap, edge) =
+    each((" ", " ", ""), ("", "  ", " "), ("-", "\u{a0}", "\u{3000}"), ("  ", "\t", " \u{200b} "))
+  for row in all_postcodes() {
+    for to in all_postcodes() {
+      typed = "{to.district()}{typed_gap}{to.sector}{to.unit}".lower_ascii()
+      for start in [row.area, row.district()] {
+        expect is_charged(edge + start + edge, typed) == to.district().starts_with(start)
+      }
+
+      sector = "{edge}{row.district()}{gap}{row.sector}"
+      expect is_charged(sector + edge, typed)
+        == (to.district() == row.district() and to.sector == row.sector)
+      expect is_charged(sector + row.unit, typed) == (to == row)
+      expect is_charged(row.district() + row.sector + row.unit, typed) == (to == row)
+    }
+  }
+}
+
+test "a British code of under five characters is all district, however many bytes they take" {
+  expect is_charged("PO35", each("PO35", "PO3 5")) and not is_charged("PO3 5", "PO3 5")
+  expect is_charged("E1 1", "E11AA") and not is_charged("E11", "E11AA")
+  expect is_charged("\u{d8}O35", "\u{d8}O35") and not is_charged("\u{d8}O35", "\u{d8}O3 5AB")
+  expect not is_charged("PO35", "PO3 5A\u{d8}")
+}
+
+test "a dash in a British prefix is no space, and a prefix of only those matches any code" {
+  expect is_charged("PO3-5", "PO35 5AB") and not is_charged("PO3-5", "PO3 5AB")
+  expect is_charged(each(" ", "- -"), "PO3 5AB")
+}
+
+test "only Britain has districts" {
+  expect not is_charged("PO35", "PO3 5AB", each("gb", " G-B"))
+  expect is_charged(each("PO35", "P O35"), "PO3 5AB", each("US", "IE", "UK"))
+}
