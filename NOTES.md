@@ -20,6 +20,7 @@
 13. An item that I didn't change keeps its discount, unless I agreed to give up its coupon. A shipped item always keeps it.
 14. Postponing never changes what my order costs.
 15. My order's date only moves when I ask, and never to an earlier one.
+16. I never pay a rate that's only for another district.
 
 ## Other rules
 - Edits are decided in the order given, each against the order as the earlier accepted ones left it.
@@ -36,6 +37,8 @@
 - A destination is a country, region and postal code, without regard to case, width, spaces, dashes or invisible characters. A new name, street or city alone costs nothing.
 - A new address is `incomplete_address` if it has no region while any shipping or tax row for its country names one, or no postal code while any such row has a postal prefix. A code of only spaces, dashes or invisible characters is missing, in an address or a row. An address whose destination is the confirmed one is exempt from this, but still needs a name, a street, a city and a country.
 - A wrong or partial code isn't incomplete. A postal code of `1` or a region of `XX` matches no narrow row, and so gets the whole country's rates, which may be lower.
+- A prefix has to begin the postal code. In `GB`, what comes before its first inner space also has to be the whole district. With no such space and at most four characters, it has to begin the district.
+- A dash or an invisible character in a British prefix is neither a space nor counted, so `PO3-5` is the district PO35. Only `GB` has districts, and not `UK`.
 - The narrowest zone in a table wins: the longest postal prefix, then a named region, then the country. Within it, shipping takes the lightest bracket that fits, and tax prefers a row that names the category. The first row wins a tie.
 - An edit is refused if the tables have no row for it. A place with no tax needs a row with a rate of 0. An amount of 0 needs no tax row, and an empty parcel needs no shipping row.
 - A line is changed if its goods, which are its unit price times its quantity, differ from the supplied order's. So another size at the same price keeps its discount, and so does a line that's edited and put back.

@@ -22,6 +22,19 @@ A library that decides which size, quantity, address and date edits to a confirm
 | `packed` | no | yes |
 | `shipped` | no | no |
 
+## Writing the tables
+
+A British postcode's district is all but its last three characters, however it's spaced, and a code of under five characters is all district. In a zone for `GB`, in either table, write a `postal_prefix` with its space if it goes beyond the district:
+
+| Prefix | Takes in |
+|-|-|
+| `PO` | Every district that begins with PO. |
+| `PO35` | `PO35 5AB`, and not `PO3 5AB`. |
+| `PO3` | PO3, and still PO30 to PO39. |
+| `PO3 5` | `PO3 5AB`, and not `PO35 5AB`. |
+
+Spaces around a prefix don't count. So for PO3 alone, list its sectors, `PO3 0` to `PO3 9`.
+
 ## Postponing
 
 The edit `{"change": "postpone", "to": "2027-01-11T17:00:00Z"}` names no parcel, and sets the order's `ships_by`. It's refused as `shipped` if no parcel is still to ship, and else as `too_early` unless it's later than both `now` and the supplied `ships_by`.
@@ -95,6 +108,7 @@ Any other order gets a revision, so long as it has a card or enough funding alre
 
 **Prices**
 - Each shipping charge and tax is the confirmed one or the tables' one, by the rules in [NOTES.md](NOTES.md). That covers which row applies, ties, free shipping and rounding.
+- The tables never give a British address a row whose prefix is only for another district.
 - A parcel whose weight and value of goods are as confirmed keeps its shipping charge wherever it's moved, so long as the same row applies.
 - Nobody pays for an item whose quantity they set to 0, or to ship a parcel that they emptied.
 

@@ -73,6 +73,26 @@ fn Zone.includes(self, place: Place) -> Bool {
   region = normalized(@region)
   (region.is_empty() or region == place.region)
     and place.postal_code.starts_with(normalized(@postal_prefix))
+    and (place.country != "gb" or keeps_to_district(@postal_prefix, place.postal_code))
+}
+
+// Without its space, the British postcode PO3 5AB starts like those of the district PO35.
+fn keeps_to_district(prefix: Str, postal_code: Str) -> Bool {
+  claim result == is_for_district(prefix, district_of(postal_code))
+
+  var district = code_points(postal_code)
+  if district.size >= 5 { district.truncate(district.size - 3) }
+
+  words = unicode.words(prefix).filter(word => not normalized(word).is_empty())
+  if words.size > 1 { return code_points(normalized(words[0])) == district }
+  start = code_points(normalized(prefix))
+  start.size > 4 or start == district.first_items(start.size)
+}
+
+fn code_points(text: Str) -> List<Int> {
+  claim result == utf8_chars(text)
+
+  text.char_list().map(char => Int(u32(char)))
 }
 
 // Of two zones that include the same place, the narrower has the greater value.
