@@ -4,7 +4,7 @@ import time
 import ./edits { Edit, Refusal }
 import ./funding { Funding, GiftCard, Hold }
 import ./money { Money }
-import ./orders { Address, Order, Status }
+import ./orders { Address, Coupon, Line, Order, Status }
 import ./payments { Request, Reversal }
 import ./rates { Rates, ShippingRow, TaxRow, Zone }
 import ./revisions { BadFunding, Confirmation, EditRequest, Revision }
@@ -424,4 +424,52 @@ test "a space inside a British prefix ends its district" {
   expect shipping_in_both("PO3 5") == [25, 5]
   expect shipping_in_both(each("PO35 5", " PO35 ")) == [5, 25]
   expect shipping_in_both(each("PO3", "PO", "PO3 ")) == [25, 25]
+}
+
+// Parcel B also has that many totes, which a coupon makes free.
+fn with_totes(quantity: u32, changes: [Edit]) -> Input {
+  var input = with_edits(changes)
+  input.order.coupons["GIFT"] = Coupon { rate: 1 }
+  input.order.parcels["B"].lines["tote"] = Line {
+    name: "Tote",
+    quantity,
+    unit_price: 15,
+    unit_grams: 100,
+    tax: 0,
+    coupon: "GIFT",
+    discount: money.times(15, quantity),
+  }
+
+  input
+}
+
+fn totes(quantities: [u32]) -> List<Edit> { quantities.map(to => recount("tote", to, "B")) }
+
+test "one free tote can't become sixty" {
+  var input = with_totes(1, totes([60]) + [recount("shirt", 0, "B")])
+  if each(false, true) {
+    input.order.coupons = Map()
+    edit tote = input.order.parcels["B"].lines["tote"]
+    tote = Line { ..tote, unit_price: 0, coupon: none, discount: 0 }
+  }
+
+  revision = input.revised()
+  expect input.refusals() == [:over_max_quantity, none]
+  expect revision.revised.total == 20.83
+  expect revision.requests.is_empty() and revision.reversals == [release(43.30)]
+  expect revision.revised.order.parcels["B"].lines["tote"] == input.order.parcels["B"].lines["tote"]
+}
+
+test "a free line's own max_quantity still decides" {
+  var input = with_totes(1, totes([3, 4]))
+  input.order.parcels["B"].lines["tote"].max_quantity = 3
+  expect input.refusals() == [none, :over_max_quantity]
+}
+
+test "a free line can go up to one, or back to the quantity that was supplied" {
+  expect with_totes(0, totes([1, 2])).refusals() == [none, :over_max_quantity]
+
+  input = with_totes(3, totes([0, 3, 4]))
+  expect input.refusals() == [none, none, :over_max_quantity]
+  expect input.revised().revised.order == input.order
 }
