@@ -29,6 +29,7 @@ pub fn draft(confirmed: Order, changes: [Edit], tables: Rates, terms: Terms) -> 
   claim result.verdicts.map(verdict => verdict.change) == changes
   claim only_accepted_edits(confirmed, result.order, result.verdicts)
   claim respects_packing(confirmed, result.order)
+  claim limits_free_items(confirmed, result.order)
   claim is_edited(confirmed, result.order, result.verdicts, tables)
   claim has_asked_date(confirmed, result.order, result.verdicts, terms.now)
   claim if only_postpones(result.verdicts) { identical(result.order.parcels, confirmed.parcels) }
@@ -57,6 +58,7 @@ pub fn draft(confirmed: Order, changes: [Edit], tables: Rates, terms: Terms) -> 
     })
 
     invariant has_asked_date(confirmed, order, verdicts, terms.now)
+    invariant limits_free_items(confirmed, order)
 
     // Each verdict so far was right when it was given.
     invariant if confirmed.cost() <= max_amount { are_fair(verdicts, confirmed, tables, terms.now) }
@@ -367,6 +369,16 @@ pub spec fn respects_packing(before: Order, after: Order) -> Bool {
   }
 }
 
+// There's no more of a free item than was confirmed, or than the retailer allows, which is one
+// unless it says otherwise.
+pub spec fn limits_free_items(confirmed: Order, order: Order) -> Bool {
+  every at: LineId {
+    if confirmed.line(at) is some(was) and was.is_free(confirmed.coupons) {
+      order.line(at) is some(line) and line.quantity <= max(was.quantity, was.max_quantity else 1)
+    }
+  }
+}
+
 spec fn asks_for_more(change: Edit, confirmed: Order) -> Bool {
   change is :quantity(new)
     and confirmed.parcels.get(new.parcel) is some(parcel)
@@ -430,6 +442,7 @@ fn make_edit(
   // Nobody is told that what they were confirmed is too many.
   claim if fails :over_max_quantity { asks_for_more(change, confirmed) }
   claim if succeeds { is_one_edit(change, old order, order, confirmed, tables) }
+  claim if limits_free_items(confirmed, old order) { limits_free_items(confirmed, order) }
 
   id = change.parcel_id() else panic("only a postponement names no parcel")
   var candidate = with_edit(order, id, change, confirmed, tables)

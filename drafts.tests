@@ -1,3 +1,4 @@
+import ./orders { Coupon, Offer }
 import ./rates { ShippingRow, TaxRow, Zone }
 import ./samples { address_in, day, recount, redirect, resize, sample_order, sample_rates }
 
@@ -110,4 +111,66 @@ test "a new address is incomplete just when it hides a code that a rate could de
   refusal = drafted([redirect(to.address())], order, tables).refusals()[0]
   expect (refusal == :incomplete_address)
     == (to.meant() != from.meant() and (hides_region or hides_code))
+}
+
+type Deal = full_price | nearly_all_off | all_off | whole_amount
+type Few = u32 where it <= 4
+type Step = count(Few) | medium | large | give_up_coupon
+
+// The unpacked shirts have that deal, and each of their two sizes costs a cent or nothing.
+fn order_of_shirts(deal: Deal, costs: (Bool, Bool), quantity: Few, max_quantity: Few?) -> Order {
+  var order = sample_order()
+  edit shirt = order.parcels["unpacked"].lines["shirt"]
+  large = Offer { unit_price: Amount.units(Int(costs.1)), unit_grams: 1 }
+  shirt = Line {
+    ..shirt,
+    quantity,
+    unit_price: Amount.units(Int(costs.0)),
+    max_quantity,
+    other_sizes: Map.of_pairs([("L", large)]),
+    coupon: if deal == :full_price { none } else { "DEAL" },
+  }
+
+  if deal != :full_price { shirt.discount = shirt.subtotal() }
+
+  // The mug is there to be removed, which takes the coupon below its minimum.
+  order.parcels["unpacked"].lines["mug"].coupon = "DEAL"
+  order.coupons["DEAL"] = match deal {
+    :nearly_all_off => Coupon { rate: 0.999999, min_goods: 5 }
+    :all_off | :full_price => Coupon { rate: 1, min_goods: 5 }
+    :whole_amount => Coupon { amount: 100, min_goods: 5 }
+  }
+
+  order
+}
+
+test "a quantity is limited just when the line has a limit or was supplied as free" (
+  deal: Deal,
+  costs: (Bool, Bool),
+  quantity: Few,
+  max_quantity: Few?,
+  steps: List<Step>,
+) {
+  changes = steps.map(step => match step {
+    :count(to) => recount("shirt", to)
+    :medium => resize("M")
+    :large => resize("L")
+    :give_up_coupon => recount("mug", 0, drop_coupon: true)
+  })
+
+  is_free = deal == :all_off or costs != (true, true)
+  most = max(quantity, max_quantity else if is_free { 1 } else { 4 })
+  made = drafted(changes, order_of_shirts(deal, costs, quantity, max_quantity))
+  for at, step in steps {
+    is_too_many = step is :count(to) and to > most
+    expect made.refusals()[at] == if is_too_many { :over_max_quantity } else { none }
+  }
+
+  expect made.order.parcels["unpacked"].lines["shirt"].max_quantity == max_quantity
+}
+
+test "a line's own size costs its unit price, whatever its other sizes say" {
+  var order = order_of_shirts(:full_price, (true, true), 1, none)
+  order.parcels["unpacked"].lines["shirt"].other_sizes["M"] = Offer { unit_price: 0, unit_grams: 1 }
+  expect drafted([recount("shirt", 2)], order).refusals() == [none]
 }

@@ -81,6 +81,12 @@ pub spec fn Line.is_same_product(self, other: Line) -> Bool {
     and every size: Text { @offer(size) == other.offer(size) }
 }
 
+// Its coupon takes off all of its price, or one of its sizes costs nothing.
+pub spec fn Line.is_free(self, coupons: Map<Text, Coupon>) -> Bool {
+  (@coupon is some(code) and coupons.get(code) is some(coupon) and coupon.rate == 1)
+    or any size: Text { @offer(size) is some(offer) and offer.unit_price == 0 }
+}
+
 pub spec fn Line.undiscounted(self) -> Line { Line { ..self, coupon: none, discount: 0 } }
 
 pub spec fn Order.line(self, at: LineId) -> Line? {

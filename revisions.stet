@@ -5,7 +5,8 @@ pub module
 import json { Json }
 import ./coupons { BadCoupons, has_sound_coupons }
 import ./drafts {
-  are_fair, is_edited, last_date, only_accepted_edits, only_postpones, respects_packing,
+  are_fair, is_edited, last_date, limits_free_items, only_accepted_edits, only_postpones,
+  respects_packing,
 }
 import ./edits { Edit }
 import ./funding { Funding, on_gift_cards }
@@ -130,6 +131,9 @@ pub fn revise(order: Order, request: EditRequest, tables: Rates) -> Revision
       }
     }
   }
+
+  // Nobody multiplies a free item unless the retailer allows it.
+  claim if succeeds { limits_free_items(order, result.revised.order) }
 
   claim if succeeds {
     result.revised.order.id == order.id

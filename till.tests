@@ -18,12 +18,20 @@ type Position = Int where 0 <= it < 6  // Each of three parcels has two items.
 type Worth = rate(Percent) | spare(Cents)
 
 data Deal { worth: Worth, min_dimes: Cents }
-data Pick { price: Cents, quantity: Few, code: Code?, discount: Cents }
+data Pick { price: Cents, quantity: Few, code: Code?, discount: Cents, allows_three: Bool }
 data Wish { at: Position, price: Cents?, quantity: Few, drop_coupon: Bool }
 data Visit { wishes: List<Wish>, then_advance: Position }
 
 // All in cents.
-data Item { price: Int, quantity: u32, code: Code?, discount: Int, tax: Int = 1 }
+data Item {
+  price: Int,
+  quantity: u32,
+  code: Code?,
+  discount: Int,
+  allows_three: Bool,
+  tax: Int = 1,
+}
+
 data Voucher { percent: Int?, amount: Int, minimum: Int }
 
 data Till {
@@ -44,9 +52,9 @@ fn Till.new(picks: [Pick], deals: [Deal]) -> Till {
     shipping: [7, 7, 7],
   }
 
-  for Pick { price, quantity, code, discount } in picks {
+  for Pick { price, quantity, code, discount, allows_three } in picks {
     most = if code is none { 0 } else { price * quantity }
-    till.items.push(Item { price, quantity, code, discount: min(discount, most) })
+    till.items.push(Item { price, quantity, code, discount: min(discount, most), allows_three })
   }
 
   for at, deal in deals {
@@ -71,6 +79,9 @@ fn Till.make(edit self, wish: Wish, supplied: Till) -> Refusal? {
   if wish.price is some(price) {
     next.items[wish.at].price = price
   } else {
+    // Every item has a size that costs nothing, so they're all free.
+    was = supplied.items[wish.at]
+    if not was.allows_three and wish.quantity > max(was.quantity, 1) { return :over_max_quantity }
     next.items[wish.at].quantity = wish.quantity
   }
 
@@ -158,6 +169,7 @@ fn Item.line(self) -> Line {
     unit_price: Amount.units(@price),
     unit_grams: 0,
     tax: Amount.units(@tax),
+    max_quantity: if @allows_three { 3 } else { none },
     other_sizes,
     coupon: @code?.name,
     discount: Amount.units(@discount),
@@ -235,7 +247,8 @@ test "so do the shares, when all six items have one amount" (
   wishes: [Wish; 8],
 ) {
   deal = Deal { worth: :spare(spare), min_dimes: 0 }
-  run_visits(Till(picks.map(pick => Pick { ..pick, code: :red }), [deal, deal]), [
-    Visit { wishes, then_advance: 0 },
-  ])
+  run_visits(
+    Till(picks.map(pick => Pick { ..pick, code: :red, allows_three: true }), [deal, deal]),
+    [Visit { wishes, then_advance: 0 }],
+  )
 }
