@@ -21,6 +21,7 @@
 14. Postponing never changes what my order costs.
 15. My order's date only moves when I ask, and never to an earlier one.
 16. I never pay a rate that's only for another district.
+17. I can't multiply a free item unless the retailer allows it.
 
 ## Other rules
 - Edits are decided in the order given, each against the order as the earlier accepted ones left it.
@@ -29,6 +30,7 @@
 - With no card, a postponement is `needs_card` unless the order as edited so far can be paid for on the new date. The edits after an accepted one have to be payable on that date too.
 - Each line carries the other sizes on offer, with their prices. More units cost the line's confirmed price, and the retailer can protect stock or a sale price with `max_quantity`.
 - A quantity of 0 removes an item, which stays listed and can be put back. `max_quantity` only limits going above the quantity in the order that's supplied.
+- A free line's limit goes by the supplied order, so it stays for the rest of a request that gives up its coupon. The revised line gains no `max_quantity`. An entry in `other_sizes` for the line's own size doesn't make it free, since that price is never used.
 - Shipping is repriced only if a parcel's destination, weight or value of goods before discounts differs from what was confirmed. So removing an item can lose free shipping.
 - A parcel whose weight and value of goods are as confirmed keeps its confirmed shipping charge, even if the tables' price is lower, whenever one and the same row applies to both destinations. Its taxes still follow the new one.
 - No shipping row applies to an empty parcel. So one that was confirmed empty with a shipping charge loses that when it's moved, and one that was confirmed empty and free is repriced once even a free, weightless item is put back.

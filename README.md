@@ -55,6 +55,10 @@ A line keeps its discount until its unit price times its quantity changes. Then 
 
 An order is turned away if a coupon has both a rate and an amount or neither, a line names a coupon that isn't listed or has a discount without one, a discount exceeds its line's goods, a coupon's discounts exceed its amount, or the goods together exceed the limit on totals.
 
+## Free items
+
+A line is free if, in the supplied order, its coupon's rate is 1 or any of its sizes costs 0.00. If it has no `max_quantity`, it's treated as having one of 1, so going above both 1 and its supplied quantity is `over_max_quantity`. A line that's only nearly free, or is paid for by an amount coupon, needs its own `max_quantity`.
+
 ## Use the library
 
 Add it to your project with `stet add DIR shop/revisions`. Then import `shop/revisions`, and the modules beside it, such as `shop/revisions/settling`.
@@ -100,6 +104,7 @@ Any other order gets a revision, so long as it has a card or enough funding alre
 - A shipped parcel is unchanged. A packed parcel's items can only change in their tax, or by losing a coupon that's given up.
 - A parcel isn't moved to an address that leaves out a region or a postal code that its country's rates go by.
 - Nobody is told that the quantity that they were confirmed is too many.
+- A free item never goes above both its supplied quantity and its `max_quantity`, which is 1 if it has none.
 - A parcel that no accepted edit names is unchanged, unless the shopper agreed to give up one of its coupons. An item that none names keeps its size, quantity and unit price, and keeps its tax unless it goes to another destination or loses its discount.
 
 **Postponing**

@@ -94,7 +94,9 @@ test "an order is turned away if its goods exceed the limit, however little it c
 }
 
 test "an edit that takes the goods over the limit is refused, though it costs nothing" {
-  revision = at_the_limit().after([socks(3), shirts(1), socks(6), socks(7)])
+  var input = at_the_limit()
+  input.order.parcels["B"].lines["socks"].max_quantity = 7
+  revision = input.after([socks(3), shirts(1), socks(6), socks(7)])
   expect refusals_of(revision) == [:too_large, none, none, :too_large]
 }
 

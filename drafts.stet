@@ -261,7 +261,9 @@ spec fn is_fair(
   id = change.parcel_id() else return false
   parcel = order.parcels.get(id) else return refusal == :no_such_parcel
   was = confirmed.parcels.get(id) else return false
-  if objection(parcel, change, was, tables) is some(reason) { return refusal == reason }
+  if objection(parcel, change, was, confirmed.coupons, tables) is some(reason) {
+    return refusal == reason
+  }
 
   any edited: Order {
     is_applied(change, order, edited)
@@ -476,7 +478,7 @@ fn with_edit(order: Order, id: Str, change: Edit, confirmed: Order, tables: Rate
 
   parcel = order.parcels.get(id) else fail :no_such_parcel
   was = confirmed.parcels.get(id) else panic("no edit adds a parcel")
-  edited = edits.applied(parcel, change, was, tables)
+  edited = edits.applied(parcel, change, was, confirmed.coupons, tables)
   var candidate = copy order
   candidate.parcels[id] = edited
   candidate

@@ -3,7 +3,7 @@
 pub module
 
 import json { Json }
-import ./orders { Address, Line, LineId, Offer, Order, Parcel, Status }
+import ./orders { Address, Coupon, Line, LineId, Offer, Order, Parcel, Status }
 import ./rates { Place, Rates, destination_of }
 
 // With `drop_coupon`, the shopper would rather give up the line's coupon than be `below_minimum`.
@@ -116,7 +116,13 @@ pub spec fn Edit.names_line(self, line_id: Text) -> Bool {
 }
 
 // Why the parcel doesn't allow the edit, or none if it does.
-pub spec fn objection(parcel: Parcel, change: Edit, confirmed: Parcel, tables: Rates) -> Refusal? {
+pub spec fn objection(
+  parcel: Parcel,
+  change: Edit,
+  confirmed: Parcel,
+  coupons: Map<Text, Coupon>,
+  tables: Rates,
+) -> Refusal? {
   if parcel.status == :shipped { return :shipped }
   if parcel.status == :packed and change is :size(_) | :quantity(_) { return :packed }
 
@@ -126,9 +132,10 @@ pub spec fn objection(parcel: Parcel, change: Edit, confirmed: Parcel, tables: R
       if line.offer(new.to) is none { :size_not_offered } else { none }
     }
     :quantity(new) => {
-      line = parcel.lines.get(new.line) else return :no_such_line
+      if not parcel.lines.has(new.line) { return :no_such_line }
       was = confirmed.lines.get(new.line) else return :no_such_line
-      most = line.max_quantity else return none
+      if was.max_quantity is none and not was.is_free(coupons) { return none }
+      most = was.max_quantity else 1
       if new.to > max(most, was.quantity) { :over_max_quantity } else { none }
     }
     :address(NewAddress { to, .. }) => {
@@ -187,10 +194,15 @@ spec fn is_resized(was: Line, line: Line, size: Text) -> Bool {
 
 // Returns the parcel with the edit made. Its shipping and taxes are still the old ones, and a line
 // that the edit names has no discount yet, since the old one could exceed its goods.
-internal fn applied(take parcel: Parcel, change: Edit, confirmed: Parcel, tables: Rates) -> Parcel
-    fails Refusal {
+internal fn applied(
+  take parcel: Parcel,
+  change: Edit,
+  confirmed: Parcel,
+  coupons: Map<Text, Coupon>,
+  tables: Rates,
+) -> Parcel fails Refusal {
   proved require every id, _ in parcel.lines { confirmed.lines.has(id) }
-  claim if objection(old parcel, change, confirmed, tables) is some(reason) {
+  claim if objection(old parcel, change, confirmed, coupons, tables) is some(reason) {
     fails reason
   } else {
     succeeds
@@ -217,8 +229,12 @@ internal fn applied(take parcel: Parcel, change: Edit, confirmed: Parcel, tables
     :quantity(new) => {
       edit line = parcel.lines.get(new.line) else fail :no_such_line
       was = confirmed.lines.get(new.line) else panic("no edit adds a line")
+      if new.to > was.quantity and was.quantity_limit(coupons) is some(most) and new.to > most {
+        fail :over_max_quantity
+      }
+
       line.discount = 0
-      set_quantity(edit line, new.to, was.quantity)
+      line.quantity = new.to
     }
     :address(new) => {
       if not is_complete(new.to, confirmed.address, tables) { fail :incomplete_address }
@@ -239,14 +255,6 @@ fn set_size(edit line: Line, size: Str) fails Refusal {
   line.size = size
   line.unit_price = offer.unit_price
   line.unit_grams = offer.unit_grams
-}
-
-fn set_quantity(edit line: Line, quantity: u32, confirmed_quantity: u32) fails Refusal {
-  if quantity > confirmed_quantity and line.max_quantity is some(most) and quantity > most {
-    fail :over_max_quantity
-  }
-
-  line.quantity = quantity
 }
 
 // Some countries have no regions or postal codes, so the tables say which are needed. The confirmed

@@ -3,7 +3,7 @@ import ./samples { address_in, recount, redirect, resize, sample_parcel, sample_
 fn unpacked() -> Parcel { sample_parcel(:unpacked) }
 
 fn edited(parcel: Parcel, change: Edit) -> Parcel {
-  applied(parcel, change, parcel, sample_rates())
+  applied(parcel, change, parcel, Map(), sample_rates())
 }
 
 test "the packing status says which edits are still possible" {

@@ -84,7 +84,11 @@ pub spec fn Line.is_same_product(self, other: Line) -> Bool {
 // Its coupon takes off all of its price, or one of its sizes costs nothing.
 pub spec fn Line.is_free(self, coupons: Map<Text, Coupon>) -> Bool {
   (@coupon is some(code) and coupons.get(code) is some(coupon) and coupon.rate == 1)
-    or any size: Text { @offer(size) is some(offer) and offer.unit_price == 0 }
+    or any size: Text { @is_free_in(size) }
+}
+
+spec fn Line.is_free_in(self, size: Text) -> Bool {
+  @offer(size) is some(offer) and offer.unit_price == 0
 }
 
 pub spec fn Line.undiscounted(self) -> Line { Line { ..self, coupon: none, discount: 0 } }
@@ -156,6 +160,24 @@ internal fn Order.cover_until(self, now: Moment) -> Moment {
 
 internal fn Order.has_parcel_to_ship(self) -> Bool {
   @parcels.any((_, parcel) => parcel.status != :shipped)
+}
+
+// How far its quantity can be raised, or none if there's no limit.
+internal fn Line.quantity_limit(self, coupons: Map<Text, Coupon>) -> u32? {
+  claim result == (@max_quantity else if @is_free(coupons) { 1 } else { none })
+
+  if @max_quantity is some(most) { return most }
+  is_all_off = @coupon is some(code) and coupons.get(code) is some(coupon) and coupon.rate == 1
+  has_free_size =
+    @unit_price == 0 or @other_sizes.any((size, offer) => size != @size and offer.unit_price == 0)
+  prove has_free_size == any size: Text { @is_free_in(size) } by {
+    prove @is_free_in(@size) == (@unit_price == 0)
+    prove every size, offer in @other_sizes {
+      size == @size or @is_free_in(size) == (offer.unit_price == 0)
+    }
+  }
+
+  if is_all_off or has_free_size { 1 } else { none }
 }
 
 // The price of the line's goods, before its discount and tax.

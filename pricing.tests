@@ -11,7 +11,7 @@ fn after(changes: [Edit], tables: Rates = sample_rates()) -> Parcel {
   confirmed = sample_parcel(:unpacked)
   var parcel = sample_parcel(:unpacked)
   for change in changes {
-    parcel = priced(edits.applied(parcel, change, confirmed, tables), confirmed, tables)
+    parcel = priced(edits.applied(parcel, change, confirmed, Map(), tables), confirmed, tables)
   }
 
   parcel
@@ -66,8 +66,8 @@ test "the tax on something free is only dropped once it's removed" {
   confirmed.lines["mug"].unit_price = 0
   confirmed.shipping = 0
 
-  no_mug = edits.applied(confirmed, recount("mug", 0), confirmed, sample_rates())
-  emptied = edits.applied(no_mug, recount("shirt", 0), confirmed, sample_rates())
+  no_mug = edits.applied(confirmed, recount("mug", 0), confirmed, Map(), sample_rates())
+  emptied = edits.applied(no_mug, recount("shirt", 0), confirmed, Map(), sample_rates())
   expect charges(priced(confirmed, confirmed, sample_rates())) == [4, 1, 0, 0.50]
   expect charges(priced(no_mug, confirmed, sample_rates())) == [4, 0, 5, 0.50]
   expect priced(emptied, confirmed, sample_rates()).total() == 0
@@ -76,7 +76,8 @@ test "the tax on something free is only dropped once it's removed" {
 test "another postal code in the same region is a move" {
   var confirmed = sample_parcel(:unpacked)
   confirmed.address = address_in("NY", "12207")
-  moved = edits.applied(confirmed, redirect(address_in("NY", "10001")), confirmed, sample_rates())
+  moved =
+    edits.applied(confirmed, redirect(address_in("NY", "10001")), confirmed, Map(), sample_rates())
   expect charges(priced(moved, confirmed, sample_rates())) == [3.55, 0.89, 5, 0.44]
 }
 
@@ -88,7 +89,7 @@ test "a dearer size of the same weight can reach free shipping" {
   var confirmed = sample_parcel(:unpacked)
   confirmed.lines["mug"].unit_grams = 2000
   confirmed.lines["shirt"].other_sizes["L"].unit_price = 45
-  dearer = edits.applied(confirmed, resize("L"), confirmed, sample_rates())
+  dearer = edits.applied(confirmed, resize("L"), confirmed, Map(), sample_rates())
   expect charges(priced(dearer, confirmed, sample_rates())) == [9, 1, 0, 0]
 }
 

@@ -18,7 +18,7 @@ spec fn is_allowed(change: Edit, order: Order, confirmed: Order, tables: Rates) 
   change.parcel_id() is some(id)
     and order.parcels.get(id) is some(parcel)
     and confirmed.parcels.get(id) is some(was)
-    and objection(parcel, change, was, tables) is none
+    and objection(parcel, change, was, confirmed.coupons, tables) is none
 }
 
 spec fn can_be_priced(order: Order, id: Text, confirmed: Order) -> Bool {
