@@ -473,3 +473,18 @@ test "a free line can go up to one, or back to the quantity that was supplied" {
   expect input.refusals() == [none, none, :over_max_quantity]
   expect input.revised().revised.order == input.order
 }
+
+// Three shirts, with that category on California's row, and no tax in the rest of the US.
+fn taxed_as(category: Str) -> Revision {
+  var input = with_edits([recount("shirt", 3, "B")])
+  input.rates.tax[0].category = category
+  input.rates.tax.push(TaxRow { zone: Zone { country: "US" }, rate: 0 })
+  input.revised()
+}
+
+test "a tax row isn't passed over for a blank category, or for a capital letter" {
+  revision = taxed_as(each("", " ", "Clothing"))
+  expect revision.revised.order.parcels["B"].lines["shirt"].tax == 4.95
+  expect revision.revised.total == 85.78 and revision.requests == [hold("edit-1", 21.65)]
+  expect taxed_as("food").revised.total == 80.83
+}
