@@ -95,7 +95,12 @@ test "a dearer size of the same weight can reach free shipping" {
 
 test "shipping is taxed under its own category" {
   var tables = sample_rates()
-  tables.tax.push(rates.TaxRow { ..tables.tax[0], category: "shipping", rate: 0.02 })
+  tables.tax.push(rates.TaxRow {
+    ..tables.tax[0],
+    category: each("shipping", "SHIPPING"),
+    rate: 0.02,
+  })
+
   expect charges(after([resize("XL")], tables)) == [4.80, 1, 9, 0.18]
 }
 

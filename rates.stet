@@ -339,7 +339,10 @@ spec fn TaxRow.is_closest(self, rivals: [TaxRow], to: Destination, category: Str
 }
 
 spec fn TaxRow.applies(self, to: Destination, category: Str) -> Bool {
-  to.is_in(@zone) and (@category is none or @category == category)
+  to.is_in(@zone)
+    and (@is_for_all() or unicode.folded(@category else "") == unicode.folded(category))
 }
 
-spec fn TaxRow.rank(self) -> ((Int, Bool), Bool) { (@zone.rank(), @category is not none) }
+spec fn TaxRow.is_for_all(self) -> Bool { (@category else "").is_blank() }
+
+spec fn TaxRow.rank(self) -> ((Int, Bool), Bool) { (@zone.rank(), not @is_for_all()) }

@@ -160,3 +160,31 @@ test "only Britain has districts" {
   expect not is_charged("PO35", "PO3 5AB", each("gb", " G-B"))
   expect is_charged(each("PO35", "P O35"), "PO3 5AB", each("US", "IE", "UK"))
 }
+
+// How a category may be written, and what it comes to.
+table Spelling | typed: Str?  | meant: Str {
+  left_out     | none         | ""
+  empty        | ""           | ""
+  spaces       | " \t\u{a0}"  | ""
+  lower        | "caf\u{e9}"  | "cafe"
+  upper        | "CAF\u{c9}"  | "cafe"
+  padded       | "caf\u{e9} " | "another"
+  shipping     | "shipping"   | "shipping"
+  capitalized  | "Shipping"   | "shipping"
+}
+
+// Each row's rate is its position, so the tax shows which row applies.
+test "the first row that names the category wins, and else the first that names none" (
+  rows: [Spelling; 4],
+  asked: Spelling,
+) {
+  var tables = Rates { shipping: [], tax: [] }
+  for at, row in rows {
+    rate = TaxRate.units(at * 10_000)
+    tables.tax.push(TaxRow { zone: Zone { country: "US" }, category: row.typed, rate })
+  }
+
+  winner =
+    rows.find_where(row => row.meant == asked.meant) else rows.find_where(row => row.meant == "")
+  expect tables.tax_on(1, Place(address_in("CA", "94110")), asked.typed else "")?.units == winner
+}
