@@ -42,6 +42,7 @@
 - A prefix has to begin the postal code. In `GB`, what comes before its first inner space also has to be the whole district. With no such space and at most four characters, it has to begin the district.
 - A dash or an invisible character in a British prefix is neither a space nor counted, so `PO3-5` is the district PO35. Only `GB` has districts, and not `UK`.
 - The narrowest zone in a table wins: the longest postal prefix, then a named region, then the country. Within it, shipping takes the lightest bracket that fits, and tax prefers a row that names the category. The first row wins a tie.
+- A tax row with a blank category names none, also in ties. Only case is ignored in any other, letter by letter, so `"clothing "` isn't `clothing`, and `ß` isn't `SS`.
 - An edit is refused if the tables have no row for it. A place with no tax needs a row with a rate of 0. An amount of 0 needs no tax row, and an empty parcel needs no shipping row.
 - A line is changed if its goods, which are its unit price times its quantity, differ from the supplied order's. So another size at the same price keeps its discount, and so does a line that's edited and put back.
 - A changed line gets its coupon's rate of its goods, with half a cent going up. A rate has up to six decimal places, as a tax rate does.

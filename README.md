@@ -35,6 +35,8 @@ A British postcode's district is all but its last three characters, however it's
 
 Spaces around a prefix don't count. So for PO3 alone, list its sectors, `PO3 0` to `PO3 9`.
 
+A tax row whose `category` is left out, empty or only spaces is for every category. Categories match without regard to case, including `shipping`.
+
 ## Postponing
 
 The edit `{"change": "postpone", "to": "2027-01-11T17:00:00Z"}` names no parcel, and sets the order's `ships_by`. It's refused as `shipped` if no parcel is still to ship, and else as `too_early` unless it's later than both `now` and the supplied `ships_by`.
@@ -142,7 +144,7 @@ Any other order gets a revision, so long as it has a card or enough funding alre
 - They take the input as true: the packing statuses, the time, the old holds' expiries, `hold_hours` and the tables. They don't cover the retailer's duties above, or what a bank does.
 - They're about one revision, as `revise` made it. At the next, the order that's supplied counts as the confirmed one.
 - `next` isn't proved never to panic, so its rules hold whenever it returns. A kept revision that's been altered can make it panic.
-- They trust Stet's libraries to split an amount, and to handle case, width, spaces, dashes, invisible characters and blanks in an address. They also assume enough memory.
+- They trust Stet's libraries to split an amount, and to handle case, width, spaces, dashes, invisible characters and blanks in an address or a table. They also assume enough memory.
 
 ## What's only tested
 

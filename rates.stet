@@ -23,7 +23,7 @@ pub data ShippingRow {
 // A fraction of the price, so 8.25% is 0.0825.
 pub type TaxRate = Decimal(6) where 0 <= it <= 1
 
-// A row with no category is for all of them.
+// A row with no category, or a blank one, is for all of them. Case doesn't count.
 pub data TaxRow { zone: Zone, category: Text? = none, rate: TaxRate }
 
 pub data Rates { shipping: List<ShippingRow>, tax: List<TaxRow> }
@@ -199,6 +199,19 @@ spec fn Rates.tax_alike(self, local: Rates, place: Place) -> Bool {
   }
 }
 
+fn TaxRow.names_category(self) -> Bool {
+  claim result == not @is_for_all()
+
+  @category is some(name) and not name.is_blank()
+}
+
+fn TaxRow.covers(self, category: Str) -> Bool {
+  claim result == @is_for(category)
+
+  name = @category else return true
+  name.is_blank() or unicode.equals_no_case(name, category)
+}
+
 // Returns none if the table has no rate for that category in that place.
 pub fn Rates.tax_on(self, amount: Money, place: Place, category: Str) -> Money? {
   claim result == @listed_tax(amount, place.destination(), category)
@@ -206,10 +219,8 @@ pub fn Rates.tax_on(self, amount: Money, place: Place, category: Str) -> Money? 
 
   if amount == 0 { return 0 }
 
-  rows = @tax.filter(
-    row => (row.category is none or row.category == category) and row.zone.includes(place)
-  )
-  closest = try rows.max_by(row => (row.zone.narrowness(), row.category is not none))
+  rows = @tax.filter(row => row.covers(category) and row.zone.includes(place))
+  closest = try rows.max_by(row => (row.zone.narrowness(), row.names_category()))
   proof {
     spec to = place.destination()
     prove rows.first_where(row => row.is_closest(@tax, to, category)) == closest
@@ -339,10 +350,17 @@ spec fn TaxRow.is_closest(self, rivals: [TaxRow], to: Destination, category: Str
 }
 
 spec fn TaxRow.applies(self, to: Destination, category: Str) -> Bool {
-  to.is_in(@zone)
-    and (@is_for_all() or unicode.folded(@category else "") == unicode.folded(category))
+  to.is_in(@zone) and @is_for(category)
 }
 
-spec fn TaxRow.is_for_all(self) -> Bool { (@category else "").is_blank() }
+spec fn TaxRow.is_for(self, category: Str) -> Bool {
+  opaque
+  @is_for_all() or unicode.folded(@category else "") == unicode.folded(category)
+}
+
+spec fn TaxRow.is_for_all(self) -> Bool {
+  opaque
+  (@category else "").is_blank()
+}
 
 spec fn TaxRow.rank(self) -> ((Int, Bool), Bool) { (@zone.rank(), not @is_for_all()) }
