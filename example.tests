@@ -488,3 +488,25 @@ test "a tax row isn't passed over for a blank category, or for a capital letter"
   expect revision.revised.total == 85.78 and revision.requests == [hold("edit-1", 21.65)]
   expect taxed_as("food").revised.total == 80.83
 }
+
+fn postponed_to(times: [Str]) -> Input {
+  with_edits(times.map(to => postpone_to(time.parse(to) else panic("that's a time"))))
+}
+
+test "a mistyped year is refused, and charges nothing" {
+  var input = postponed_to([each("2072-01-11T17:00:00Z", "2027-07-08T17:00:01Z")])
+  if each(false, true) { input.order.funding.card = none }
+  revision = input.revised()
+  expect input.refusals().map(refusal => refusal?.name) == ["too_late"]
+  expect revision.revised.order == input.order
+  expect revision.requests.is_empty() and revision.reversals.is_empty()
+}
+
+test "an order can be postponed by 180 days, and no further in the same request" {
+  input = postponed_to(["2027-07-08T17:00:00Z", "2027-07-09T17:00:00Z"])
+  revision = input.revised()
+  expect input.refusals().map(refusal => refusal?.name) == [none, "too_late"]
+  expect revision.revised.order.ships_by == time.parse("2027-07-08T17:00:00Z")
+  expect revision.requests == [Request { action: :charge_card, id: "edit-1", amount: 48.30 }]
+  expect revision.reversals == [release(48.30)]
+}
