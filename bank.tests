@@ -193,7 +193,13 @@ table ShirtSize | label: Str {
   extra_large   | "XL"
 }
 
-type Wish = size(ShirtSize) | shirts(Few) | mugs(Few) | move(Destination) | postpone(Day)
+type Wish =
+  | size(ShirtSize)
+  | shirts(Few)
+  | mugs(Few)
+  | move(Destination)
+  | postpone(Day)
+  | postpone_far(Day)
 
 // The sample's parcels are named for the status that they start with.
 type Progress = advance(Status) | collect
@@ -214,6 +220,7 @@ fn edit_for(parcel: Str, wish: Wish) -> Edit {
     :mugs(count) => recount("mug", count, parcel)
     :move(to) => redirect(address_in(to.region, to.postal_code, to.country), parcel)
     :postpone(to) => postpone_to(day(to))
+    :postpone_far(to) => postpone_to(day(to + 180))
   }
 }
 
@@ -259,6 +266,8 @@ fn Bank.expect_date_as_asked(self, order: Order, request: EditRequest, revision:
       expect verdict.refusal == :shipped
     } else if new.to <= day(@today) or new.to <= order.ships_by {
       expect verdict.refusal == :too_early
+    } else if day_of(new.to) > max(@today, day_of(order.ships_by)) + 180 {
+      expect verdict.refusal == :too_late
     } else if @can_pay(bill_after(order, revision.verdicts[..at]), day_of(new.to)) {
       expect verdict.refusal is none
       date = new.to

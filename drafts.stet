@@ -94,12 +94,14 @@ pub fn draft(confirmed: Order, changes: [Edit], tables: Rates, terms: Terms) -> 
   Draft { order, verdicts }
 }
 
-// The date is the confirmed one, or else a later one that was asked for and is still to come.
+// The date is the confirmed one, or else a later one that was asked for, is still to come and is
+// within the limit.
 spec fn has_asked_date(confirmed: Order, order: Order, verdicts: [Verdict], now: Moment) -> Bool {
   order.ships_by == confirmed.ships_by
-    or (order.ships_by > max(confirmed.ships_by, now) and any verdict in verdicts {
-      verdict.change is :postpone(new) and new.to == order.ships_by
-    })
+    or (0s < order.ships_by - max(confirmed.ships_by, now) <= 180 * 24h
+      and any verdict in verdicts {
+        verdict.change is :postpone(new) and new.to == order.ships_by
+      })
 }
 
 pub spec fn only_postpones(verdicts: [Verdict]) -> Bool {

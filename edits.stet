@@ -29,6 +29,7 @@ pub table Refusal    | message: Str {
   shipped            | "the parcel has shipped"
   packed             | "the parcel is already packed"
   too_early          | "the date isn't later than both now and the order's date"
+  too_late           | "the date is more than 180 days after both now and the order's date"
   size_not_offered   | "that size isn't offered"
   over_max_quantity  | "that's more than can be ordered"
   incomplete_address | "the address lacks a name, street, city, region, postal code or country"

@@ -497,7 +497,7 @@ test "a mistyped year is refused, and charges nothing" {
   var input = postponed_to([each("2072-01-11T17:00:00Z", "2027-07-08T17:00:01Z")])
   if each(false, true) { input.order.funding.card = none }
   revision = input.revised()
-  expect input.refusals().map(refusal => refusal?.name) == ["too_late"]
+  expect input.refusals() == [:too_late]
   expect revision.revised.order == input.order
   expect revision.requests.is_empty() and revision.reversals.is_empty()
 }
@@ -505,8 +505,17 @@ test "a mistyped year is refused, and charges nothing" {
 test "an order can be postponed by 180 days, and no further in the same request" {
   input = postponed_to(["2027-07-08T17:00:00Z", "2027-07-09T17:00:00Z"])
   revision = input.revised()
-  expect input.refusals().map(refusal => refusal?.name) == [none, "too_late"]
+  expect input.refusals() == [none, :too_late]
   expect revision.revised.order.ships_by == time.parse("2027-07-08T17:00:00Z")
   expect revision.requests == [Request { action: :charge_card, id: "edit-1", amount: 48.30 }]
   expect revision.reversals == [release(48.30)]
+}
+
+test "a late order's 180 days start now, and a shipped order is refused as that first" {
+  var input = postponed_to(["2027-07-09T17:00:00.000001Z", "2027-07-09T17:00:00Z"])
+  input.request.now = evening(10)
+  expect input.refusals() == [:too_late, none]
+
+  input.order.parcels["B"].status = :shipped
+  expect input.refusals() == [:shipped, :shipped]
 }

@@ -149,6 +149,11 @@ pub fn revise(order: Order, request: EditRequest, tables: Rates) -> Revision
       }
   }
 
+  // No list of edits moves it beyond the limit.
+  claim if succeeds {
+    result.revised.order.ships_by - max(order.ships_by, request.now) <= 180 * 24h
+  }
+
   // Postponing is free.
   claim if succeeds and only_postpones(result.verdicts) {
     identical(result.revised.order.parcels, order.parcels) and result.revised.total == order.cost()
