@@ -22,11 +22,12 @@
 15. My order's date only moves when I ask, and never to an earlier one.
 16. I never pay a rate that's only for another district.
 17. I can't multiply a free item unless the retailer allows it.
+18. A postponement beyond the limit never moves my date.
 
 ## Other rules
 - Edits are decided in the order given, each against the order as the earlier accepted ones left it.
 - Each edit is judged alone. So two removals are both refused if only the pair would fit the funding of an order with no card, or would empty a parcel whose service has left the tables.
-- A postponement is `shipped` if no parcel is still to ship, and else `too_early` unless it's later than both `now` and the supplied order's `ships_by`. The last one that's accepted stands, even if another in the same request was later. There's no latest date.
+- A postponement is `shipped` if no parcel is still to ship, and else `too_early` unless it's later than both `now` and the supplied order's `ships_by`, and else `too_late` if it's more than 180 days of 24 hours after the later of those. The last one that's accepted stands, even if another in the same request was later. Each revision has its own 180 days.
 - With no card, a postponement is `needs_card` unless the order as edited so far can be paid for on the new date. The edits after an accepted one have to be payable on that date too.
 - Each line carries the other sizes on offer, with their prices. More units cost the line's confirmed price, and the retailer can protect stock or a sale price with `max_quantity`.
 - A quantity of 0 removes an item, which stays listed and can be put back. `max_quantity` only limits going above the quantity in the order that's supplied.

@@ -39,7 +39,7 @@ A tax row whose `category` is left out, empty or only spaces is for every catego
 
 ## Postponing
 
-The edit `{"change": "postpone", "to": "2027-01-11T17:00:00Z"}` names no parcel, and sets the order's `ships_by`. It's refused as `shipped` if no parcel is still to ship, and else as `too_early` unless it's later than both `now` and the supplied `ships_by`.
+The edit `{"change": "postpone", "to": "2027-01-11T17:00:00Z"}` names no parcel, and sets the order's `ships_by`. It's refused as `shipped` if no parcel is still to ship, and else as `too_early` unless it's later than both `now` and the supplied `ships_by`. It's `too_late` if it's more than 180 days, of 24 hours each, after the later of those two. A slip within that limit still stands: it may charge the card at once, and a later revision can't bring the date forward.
 
 Postponing is free, but the funding has to last until the new date. So a hold that wouldn't is replaced, by a charge if a new hold wouldn't last either. With no card, gift card balances replace it, and the edit is refused as `needs_card` if they can't. After a decline, the original date stands.
 
@@ -110,7 +110,7 @@ Any other order gets a revision, so long as it has a card or enough funding alre
 - A parcel that no accepted edit names is unchanged, unless the shopper agreed to give up one of its coupons. An item that none names keeps its size, quantity and unit price, and keeps its tax unless it goes to another destination or loses its discount.
 
 **Postponing**
-- The order's date is the last one that was accepted, or else the supplied one. It only moves to a date that was asked for, and that's later than both `now` and the supplied one.
+- The order's date is the last one that was accepted, or else the supplied one. It only moves to a date that was asked for, and that's later than both `now` and the supplied one, but no more than 180 days after the later of them.
 - If only postponements are accepted, the parcels and the total are as supplied, though the payments may change to last until the new date. With other edits, the rules below for prices and coupons hold whatever the date.
 
 **Prices**

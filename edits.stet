@@ -153,15 +153,20 @@ pub spec fn objection(
 // Why the order can't be postponed to that time, or none if it can.
 pub spec fn date_objection(confirmed: Order, to: Moment, now: Moment) -> Refusal? {
   if every _, parcel in confirmed.parcels { parcel.status == :shipped } { return :shipped }
-  if to > now and to > confirmed.ships_by { none } else { :too_early }
+  if to <= now or to <= confirmed.ships_by { return :too_early }
+  if to - now > 180 * 24h and to - confirmed.ships_by > 180 * 24h { :too_late } else { none }
 }
+
+const longest_postponement = 180 * 24h
 
 // This goes by the supplied order, so that a shopper can correct a date in the same request.
 internal fn check_date(confirmed: Order, to: Moment, now: Moment) fails Refusal {
   claim if date_objection(confirmed, to, now) is some(reason) { fails reason } else { succeeds }
 
   if not confirmed.has_parcel_to_ship() { fail :shipped }
-  if to <= max(now, confirmed.ships_by) { fail :too_early }
+  from = max(now, confirmed.ships_by)
+  if to <= from { fail :too_early }
+  if to - from > longest_postponement { fail :too_late }
 }
 
 // `after` has what the edit asks for, with no discount yet on a line that it names, and differs

@@ -348,8 +348,12 @@ test "a hold that won't last until the new date is replaced, and still covers th
 }
 
 test "the card is charged now if no hold would last until the new date" {
-  to = each(january("14T12:00:00"), Moment.from_seconds(576_460_752_303))
-  revision = with_edits([postpone_to(to)]).revised()
+  last = Moment.from_seconds(576_460_752_303)
+  (from, to) = each((evening(9), january("14T12:00:00")), (last - 1h, last))
+  var input = with_edits([postpone_to(to)])
+  input.order.ships_by = from
+  revision = input.revised()
+  expect input.refusals() == [none]
   expect revision.requests == [Request { action: :charge_card, id: "edit-1", amount: 48.30 }]
   expect revision.reversals == [release(48.30)] and revision.revised.total == 64.13
   expect json.decode_strict<Revision>(json.encode(revision)) == revision
@@ -518,4 +522,8 @@ test "a late order's 180 days start now, and a shipped order is refused as that 
 
   input.order.parcels["B"].status = :shipped
   expect input.refusals() == [:shipped, :shipped]
+}
+
+test "the last moment that there is comes too late" {
+  expect with_edits([postpone_to(Moment.from_seconds(576_460_752_303))]).refusals() == [:too_late]
 }
