@@ -1,8 +1,7 @@
 # Notes
 
 ## Open questions
-- **May an order with no card be postponed beyond what its funding covers?** Today it's refused as `needs_card`, though only `shipped` and `too_early` were asked for. Its hold would run out with nothing to replace it, against rule 3.
-- **Is a parcel whose items were all removed still to ship?** Today it is, until its status is `shipped`, since they can be put back. So its order can be postponed, and has a `Ships by` line.
+None.
 
 ## Rules that must always hold
 1. A parcel that has shipped is never altered.
@@ -28,7 +27,8 @@
 - Edits are decided in the order given, each against the order as the earlier accepted ones left it.
 - Each edit is judged alone. So two removals are both refused if only the pair would fit the funding of an order with no card, or would empty a parcel whose service has left the tables.
 - A postponement is `shipped` if no parcel is still to ship, and else `too_early` unless it's later than both `now` and the supplied order's `ships_by`, and else `too_late` if it's more than 180 days of 24 hours after the later of those. The last one that's accepted stands, even if another in the same request was later. Each revision has its own 180 days.
-- With no card, a postponement is `needs_card` unless the order as edited so far can be paid for on the new date. The edits after an accepted one have to be payable on that date too.
+- With no card, a postponement that the funding won't cover is `needs_card`. That goes by the order as edited so far, on the new date. The edits after an accepted one have to be payable on that date too.
+- An emptied parcel is still to ship until its status is `shipped`. So its order can be postponed, and has a `Ships by` line.
 - Each line carries the other sizes on offer, with their prices. More units cost the line's confirmed price, and the retailer can protect stock or a sale price with `max_quantity`.
 - A quantity of 0 removes an item, which stays listed and can be put back. `max_quantity` only limits going above the quantity in the order that's supplied.
 - A free line's limit goes by the supplied order, so it stays for the rest of a request that gives up its coupon. The revised line gains no `max_quantity`. An entry in `other_sizes` for the line's own size doesn't make it free, since that price is never used.
