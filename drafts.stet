@@ -11,7 +11,7 @@ import ./money { Amount, max_amount }
 import ./orders { Address, Line, LineId, Order, Parcel, ships_at }
 import ./payments { Terms }
 import ./pricing { charges_nothing_for_removed, differs_only_in_charges, is_priced, missing_rate }
-import ./rates { Rates, TaxCache }
+import ./rates { Rates, Cache }
 
 // The refusal is none if the edit was accepted.
 pub data Verdict { change: Edit, refusal: Refusal? }
@@ -46,7 +46,7 @@ pub fn draft(confirmed: Order, changes: [Edit], tables: Rates, terms: Terms) -> 
     ships_by: last_date(result.verdicts, confirmed.ships_by),
   })
 
-  var order = copy confirmed, verdicts = List<Verdict>(), cache: TaxCache = Map()
+  var order = copy confirmed, verdicts = List<Verdict>(), cache = Cache()
   for change in changes {
     // The order is always what the verdicts so far make of the confirmed one.
     invariant is_edited(confirmed, order, verdicts, tables)
@@ -424,7 +424,7 @@ fn make_edit(
   confirmed: Order,
   tables: Rates,
   terms: Terms,
-  edit cache: TaxCache,
+  edit cache: Cache,
 ) fails Refusal {
   spec until = ships_at(old order, terms.now)
 
@@ -449,7 +449,7 @@ fn make_edit(
   claim if limits_free_items(confirmed, old order) { limits_free_items(confirmed, order) }
 
   id = change.parcel_id() else panic("only a postponement names no parcel")
-  var candidate = with_edit(order, id, change, confirmed, tables)
+  var candidate = with_edit(order, id, change, confirmed, tables, edit cache)
   spec edited = candidate
   proof can_be_adjusted(change, order, edited, confirmed, tables)
   rediscounted = coupons.adjust(edit candidate, change, confirmed)
@@ -464,10 +464,18 @@ fn make_edit(
   order = candidate
 }
 
-fn with_edit(order: Order, id: Str, change: Edit, confirmed: Order, tables: Rates) -> Order
-    fails Refusal {
+fn with_edit(
+  order: Order,
+  id: Str,
+  change: Edit,
+  confirmed: Order,
+  tables: Rates,
+  edit cache: Cache,
+) -> Order fails Refusal {
   proved require has_nothing_new(order, confirmed), change.parcel_id() == id
+  proved require tables.agree_with(cache)
   claim never panics
+  claim tables.agree_with(cache)
   claim if succeeds {
     is_allowed(change, order, confirmed, tables) and is_applied(change, order, result)
   }
@@ -480,7 +488,7 @@ fn with_edit(order: Order, id: Str, change: Edit, confirmed: Order, tables: Rate
 
   parcel = order.parcels.get(id) else fail :no_such_parcel
   was = confirmed.parcels.get(id) else panic("no edit adds a parcel")
-  edited = edits.applied(parcel, change, was, confirmed.coupons, tables)
+  edited = edits.applied(parcel, change, was, confirmed.coupons, tables, edit cache)
   var candidate = copy order
   candidate.parcels[id] = edited
   candidate
@@ -493,7 +501,7 @@ fn reprice_all(
   others: Set<Text>,
   confirmed: Order,
   tables: Rates,
-  edit cache: TaxCache,
+  edit cache: Cache,
 ) fails Refusal {
   proved require is_priced_except(order, edited, others, confirmed, tables),
     tables.agree_with(cache)
@@ -537,7 +545,7 @@ fn reprice_all(
   }
 }
 
-fn repriced(order: Order, id: Text, confirmed: Order, tables: Rates, edit cache: TaxCache) -> Parcel
+fn repriced(order: Order, id: Text, confirmed: Order, tables: Rates, edit cache: Cache) -> Parcel
     fails Refusal {
   proved require can_be_priced(order, id, confirmed), tables.agree_with(cache)
   claim never panics

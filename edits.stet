@@ -4,7 +4,7 @@ pub module
 
 import json { Json }
 import ./orders { Address, Coupon, Line, LineId, Offer, Order, Parcel, Status }
-import ./rates { Place, Rates, destination_of }
+import ./rates { Cache, Place, Rates, destination_of }
 
 // With `drop_coupon`, the shopper would rather give up the line's coupon than be `below_minimum`.
 pub data NewSize { parcel: Text, line: Text, to: Text, drop_coupon: Bool = false }
@@ -206,8 +206,11 @@ internal fn applied(
   confirmed: Parcel,
   coupons: Map<Text, Coupon>,
   tables: Rates,
+  edit cache: Cache,
 ) -> Parcel fails Refusal {
   proved require every id, _ in parcel.lines { confirmed.lines.has(id) }
+  proved require tables.agree_with(cache)
+  claim tables.agree_with(cache)
   claim if objection(old parcel, change, confirmed, coupons, tables) is some(reason) {
     fails reason
   } else {
@@ -243,7 +246,7 @@ internal fn applied(
       line.quantity = new.to
     }
     :address(new) => {
-      if not is_complete(new.to, confirmed.address, tables) { fail :incomplete_address }
+      if not is_complete(new.to, confirmed.address, tables, edit cache) { fail :incomplete_address }
       parcel.address = new.to
     }
     :postpone(_) => fail :no_such_parcel
@@ -265,8 +268,11 @@ fn set_size(edit line: Line, size: Str) fails Refusal {
 
 // Some countries have no regions or postal codes, so the tables say which are needed. The confirmed
 // destination needs neither, so that a name can still be corrected.
-fn is_complete(address: Address, confirmed: Address, tables: Rates) -> Bool {
+fn is_complete(address: Address, confirmed: Address, tables: Rates, edit cache: Cache) -> Bool {
+  proved require tables.agree_with(cache)
+  claim tables.agree_with(cache)
+
   place = Place(address)
   [address.name, address.street, address.city, address.country].all(part => not part.is_blank())
-    and (place == Place(confirmed) or not tables.need_more_than(place))
+    and (place == Place(confirmed) or not tables.cached_need_more_than(place, edit cache))
 }

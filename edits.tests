@@ -3,7 +3,8 @@ import ./samples { address_in, recount, redirect, resize, sample_parcel, sample_
 fn unpacked() -> Parcel { sample_parcel(:unpacked) }
 
 fn edited(parcel: Parcel, change: Edit) -> Parcel {
-  applied(parcel, change, parcel, Map(), sample_rates())
+  var cache = Cache()
+  applied(parcel, change, parcel, Map(), sample_rates(), edit cache)
 }
 
 test "the packing status says which edits are still possible" {

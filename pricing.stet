@@ -2,7 +2,7 @@
 import ./edits { Refusal }
 import ./money { Amount, Money }
 import ./orders { Line, Parcel }
-import ./rates { Place, Rates, TaxCache, destination_of }
+import ./rates { Place, Rates, Cache, destination_of }
 
 // A parcel that stays put is only shipped at a new price if this changes.
 data Load { grams: i128, goods: Money }
@@ -28,7 +28,16 @@ fn load_of(parcel: Parcel) -> Load? {
 
 // The confirmed charge may be a promotion that the tables lack, so the same load keeps it for as
 // long as the same row applies. Returns none if no row does.
-fn shipping_for(edited: Parcel, load: Load?, confirmed: Parcel, tables: Rates) -> Money? {
+fn shipping_for(
+  edited: Parcel,
+  load: Load?,
+  confirmed: Parcel,
+  tables: Rates,
+  edit cache: Cache,
+) -> Money? {
+  proved require tables.agree_with(cache)
+  claim tables.agree_with(cache)
+
   from = Place(confirmed.address)
   to = Place(edited.address)
   has_same_load = load == load_of(confirmed)
@@ -36,8 +45,8 @@ fn shipping_for(edited: Parcel, load: Load?, confirmed: Parcel, tables: Rates) -
 
   carried = load else return 0
   grams = try u32.of(carried.grams)
-  row = try tables.shipping_row(to, edited.service, grams)
-  if has_same_load and tables.shipping_row(from, edited.service, grams) == row {
+  row = try tables.cached_shipping_row(to, edited.service, grams, edit cache)
+  if has_same_load and tables.cached_shipping_row(from, edited.service, grams, edit cache) == row {
     confirmed.shipping
   } else {
     row.price_for(edited.net())
@@ -52,7 +61,7 @@ pub spec fn same_item(a: Parcel, b: Parcel, line_id: Text) -> Bool {
 
 // Each charge stays as it was confirmed unless something that it depends on has changed. So a new
 // table doesn't reach what the shopper left alone, and edits that cancel out cost nothing.
-pub fn repriced(edited: Parcel, confirmed: Parcel, tables: Rates, edit cache: TaxCache) -> Parcel {
+pub fn repriced(edited: Parcel, confirmed: Parcel, tables: Rates, edit cache: Cache) -> Parcel {
   proved require tables.agree_with(cache)
   proved require every id, _ in edited.lines { confirmed.lines.has(id) }
   claim never panics
@@ -76,14 +85,14 @@ pub fn repriced(edited: Parcel, confirmed: Parcel, tables: Rates, edit cache: Ta
   has_moved = place != Place(confirmed.address)
 
   load = load_of(edited)
-  parcel.shipping = shipping_for(edited, load, confirmed, tables) else fail Refusal.no_shipping_rate
-
-  taxes = tables.cached_taxes_at(place, edit cache)
+  parcel.shipping =
+    shipping_for(edited, load, confirmed, tables, edit cache) else fail Refusal.no_shipping_rate
 
   // Something free may have been taxed, so taking it away can change its tax and not its price.
   is_emptied = load is none and load_of(confirmed) is not none
   parcel.shipping_tax = if has_moved or is_emptied or parcel.shipping != confirmed.shipping {
-    taxes.tax_on(parcel.shipping, place, rates.shipping_category) else fail Refusal.no_tax_rate
+    tables.cached_tax_on(parcel.shipping, place, rates.shipping_category, edit cache)
+      else fail Refusal.no_tax_rate
   } else {
     confirmed.shipping_tax
   }
@@ -92,6 +101,7 @@ pub fn repriced(edited: Parcel, confirmed: Parcel, tables: Rates, edit cache: Ta
   prove shipping_due(edited, confirmed, tables) == shipping
   prove shipping_tax_due(edited, shipping, confirmed, tables) == parcel.shipping_tax
   for id, line in edited.lines {
+    invariant tables.agree_with(cache)
     invariant differs_only_in_charges(edited, parcel)
     invariant parcel.goods() == edited.goods() and parcel.grams() == edited.grams()
     invariant every done, taxed in parcel.lines {
@@ -102,7 +112,7 @@ pub fn repriced(edited: Parcel, confirmed: Parcel, tables: Rates, edit cache: Ta
     net = line.net()
     is_removed = line.quantity == 0 and was.quantity > 0
     parcel.lines[id].tax = if has_moved or is_removed or net != was.net() {
-      taxes.tax_on(net, place, line.tax_category) else fail Refusal.no_tax_rate
+      tables.cached_tax_on(net, place, line.tax_category, edit cache) else fail Refusal.no_tax_rate
     } else {
       was.tax
     }

@@ -2,7 +2,7 @@
 
 pub module
 
-part proofs/rates
+part lookups, proofs/rates
 
 import json { Json }
 import unicode
@@ -104,7 +104,7 @@ fn Zone.narrowness(self) -> (Int, Bool) {
 
 // Whether the place leaves out its region or its postal code, and a row for its country goes by
 // that. It would otherwise get a wider zone's rates.
-internal fn Rates.need_more_than(self, place: Place) -> Bool {
+fn Rates.need_more_than(self, place: Place) -> Bool {
   claim result == place.destination().is_too_vague(self)
 
   if not place.region.is_empty() and not place.postal_code.is_empty() { return false }
@@ -122,7 +122,8 @@ fn Zone.needs_more_than(self, place: Place) -> Bool {
 pub fn Rates.shipping_for(self, place: Place, service: Str, grams: u32, goods: Money) -> Money? {
   claim result == @listed_shipping(place.destination(), service, grams, goods)
 
-  row = try @shipping_row(place, service, grams)
+  served = @shipping.filter(row => row.carries(place, service))
+  row = try @bracket_among(served, place, service, grams)
   row.price_for(goods)
 }
 
@@ -130,11 +131,22 @@ internal fn ShippingRow.price_for(self, goods: Money) -> Money {
   if @free_from is some(threshold) and goods >= threshold { 0 } else { @price }
 }
 
-// The one row that applies to a parcel, if any does.
-internal fn Rates.shipping_row(self, place: Place, service: Str, grams: u32) -> ShippingRow? {
-  claim result == @listed_row(place.destination(), service, grams)
+fn ShippingRow.carries(self, place: Place, service: Str) -> Bool {
+  claim result == @serves(place.destination(), service)
 
-  var rows = @shipping.filter(row => row.service == service and row.zone.includes(place))
+  @service == service and @zone.includes(place)
+}
+
+// The one row that applies to a parcel, if any does, of those for its service and place.
+fn Rates.bracket_among(
+  self,
+  take rows: List<ShippingRow>,
+  place: Place,
+  service: Str,
+  grams: u32,
+) -> ShippingRow? {
+  proved require rows == @shipping.filter(row => row.serves(place.destination(), service))
+  claim result == @listed_row(place.destination(), service, grams)
 
   // The zone is chosen before the weight, or a parcel that's too heavy for an island's rows would
   // go there at the mainland's price.
@@ -154,62 +166,17 @@ internal fn Rates.shipping_row(self, place: Place, service: Str, grams: u32) -> 
   bracket
 }
 
-// The tax rows for one place. A table can have a row for each postal code, so this saves searching
-// it all for each line of a parcel.
-fn Rates.taxes_at(self, place: Place) -> Rates {
-  claim @tax_alike(result, place)
-
-  local = Rates { shipping: [], tax: @tax.filter(row => row.zone.includes(place)) }
-  prove every amount: Amount {
-    every category: Text {
-      local.listed_tax(amount, place.destination(), category)
-        == @listed_tax(amount, place.destination(), category)
-    }
-  } by {
-    other_places_change_no_tax(self, local, amount, place.destination(), category)
-  }
-
-  local
-}
-
-// The tax rows for each place that's been looked up. One coupon can have an edit reprice every
-// parcel, so this saves searching the table again for each of them.
-internal type TaxCache = Map<Place, Rates>
-
-internal fn Rates.cached_taxes_at(self, place: Place, edit cache: TaxCache) -> Rates {
-  proved require @agree_with(cache)
-  claim @agree_with(cache) and @tax_alike(result, place)
-
-  if cache.get(place) is some(known) { return known }
-  local = @taxes_at(place)
-  cache[place] = local
-  local
-}
-
-internal spec fn Rates.agree_with(self, cache: TaxCache) -> Bool {
-  every place, local in cache { @tax_alike(local, place) }
-}
-
-spec fn Rates.tax_alike(self, local: Rates, place: Place) -> Bool {
-  every amount: Amount {
-    every category: Text {
-      local.listed_tax(amount, place.destination(), category)
-        == @listed_tax(amount, place.destination(), category)
-    }
-  }
-}
-
 fn TaxRow.names_category(self) -> Bool {
   claim result == not @is_for_all()
 
   @category is some(name) and not name.is_blank()
 }
 
-fn TaxRow.covers(self, category: Str) -> Bool {
-  claim result == @is_for(category)
+fn TaxRow.taxes(self, place: Place, category: Str) -> Bool {
+  claim result == @applies(place.destination(), category)
 
-  name = @category else return true
-  name.is_blank() or unicode.equals_no_case(name, category)
+  (not @names_category() or unicode.equals_no_case(@category else "", category))
+    and @zone.includes(place)
 }
 
 // Returns none if the table has no rate for that category in that place.
@@ -218,8 +185,19 @@ pub fn Rates.tax_on(self, amount: Money, place: Place, category: Str) -> Money? 
   claim if result is some(tax) { tax <= amount }
 
   if amount == 0 { return 0 }
+  rows = @tax.filter(row => row.taxes(place, category))
+  tax_at(amount, try @rate_among(rows, place, category))
+}
 
-  rows = @tax.filter(row => row.covers(category) and row.zone.includes(place))
+fn tax_at(amount: Money, rate: TaxRate) -> Money {
+  amount.mul(rate, :half_up) else panic("a rate is at most 1")
+}
+
+// The rate of the closest row, of those for that place and category.
+fn Rates.rate_among(self, rows: [TaxRow], place: Place, category: Str) -> TaxRate? {
+  proved require rows == @tax.filter(row => row.applies(place.destination(), category))
+  claim result == @listed_rate(place.destination(), category)
+
   closest = try rows.max_by(row => (row.zone.narrowness(), row.names_category()))
   proof {
     spec to = place.destination()
@@ -227,7 +205,7 @@ pub fn Rates.tax_on(self, amount: Money, place: Place, category: Str) -> Money? 
     prove @tax.first_where(row => row.is_closest(@tax, to, category)) == closest
   }
 
-  amount.mul(closest.rate, :half_up) else panic("a rate is at most 1")
+  closest.rate
 }
 
 // The rest of this file is for claims. It says which row is the right one, without searching for
@@ -340,8 +318,13 @@ spec fn ShippingRow.serves(self, to: Destination, service: Str) -> Bool {
 pub spec fn Rates.listed_tax(self, amount: Amount, to: Destination, category: Str) -> Amount? {
   opaque
   if amount == 0 { return 0 }
-  row = try @tax.first_where(row => row.is_closest(@tax, to, category))
-  Amount.units((amount.units * row.rate.units + 500_000) / 1_000_000)
+  rate = try @listed_rate(to, category)
+  Amount.units((amount.units * rate.units + 500_000) / 1_000_000)
+}
+
+spec fn Rates.listed_rate(self, to: Destination, category: Str) -> TaxRate? {
+  opaque
+  @tax.first_where(row => row.is_closest(@tax, to, category))?.rate
 }
 
 spec fn TaxRow.is_closest(self, rivals: [TaxRow], to: Destination, category: Str) -> Bool {

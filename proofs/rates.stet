@@ -26,28 +26,30 @@ proof fn lightest_is_first_bracket(
   )
 }
 
-proof fn other_places_change_no_tax(
-  all: Rates,
-  local: Rates,
-  amount: Amount,
-  to: Destination,
-  category: Str,
-) {
-  require local.tax == all.tax.filter(row => to.is_in(row.zone))
-  claim local.listed_tax(amount, to, category) == all.listed_tax(amount, to, category)
-
-  prove every row: TaxRow {
-    row.is_closest(local.tax, to, category) == row.is_closest(all.tax, to, category)
-  }
-
-  first_of_filtered(
-    all.tax,
-    row => to.is_in(row.zone),
-    row => row.is_closest(all.tax, to, category),
-  )
-}
-
 proof fn first_of_filtered<T: Exact>(rows: [T], keep: fn(T) -> Bool, wanted: fn(T) -> Bool) {
   require every row in rows { keep(row) or not wanted(row) }
   claim identical(rows.filter(keep).first_where(wanted), rows.first_where(wanted))
+}
+
+spec fn Rates.has_shipping_index(self, kept: Index?) -> Bool {
+  if kept is some(index) { index.is_for(@shipping.map(row => row.spelled_key())) }
+}
+
+spec fn Rates.has_tax_index(self, kept: Index?) -> Bool {
+  if kept is some(index) { index.is_for(@tax.map(row => row.spelled_key())) }
+}
+
+spec fn Zone.spelled_key(self, label: [u8]) -> List<u8> {
+  opaque
+  label + spelling(@country) + spelling(@region) + spelling(@postal_prefix)
+}
+
+spec fn ShippingRow.spelled_key(self) -> List<u8> { @zone.spelled_key(@service) }
+
+spec fn TaxRow.spelled_key(self) -> List<u8> {
+  if @is_for_all() {
+    @zone.spelled_key("")
+  } else {
+    @zone.spelled_key(unicode.folded(@category else ""))
+  }
 }
