@@ -221,6 +221,7 @@ internal fn adjust(edit order: Order, change: Edit, confirmed: Order) -> Set<Tex
     succeeds
   }
 
+  claim if fails { identical(order, old order) }
   claim if succeeds { is_adjusted(old order, order, change, confirmed) }
   claim if succeeds { touches_only(result, old order, order, change, confirmed) }
 
@@ -251,7 +252,8 @@ fn is_below_minimum(order: Order, code: Text, confirmed: Order) -> Bool {
     confirmed.goods() <= max_amount
 
   least = order.coupons[code].min_goods else return false
-  tally_of(order).under(code).goods < min(least, tally_of(confirmed).under(code).goods)
+  goods = tally_of(order).under(code).goods
+  goods < least and goods < tally_of(confirmed).under(code).goods
 }
 
 fn goods_of(line: Line) -> Money {

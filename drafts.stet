@@ -47,6 +47,7 @@ pub fn draft(confirmed: Order, changes: [Edit], tables: Rates, terms: Terms) -> 
   })
 
   var order = copy confirmed, verdicts = List<Verdict>(), cache = Cache()
+  var scratch = Scratch { order: confirmed }
   for change in changes {
     // The order is always what the verdicts so far make of the confirmed one.
     invariant is_edited(confirmed, order, verdicts, tables)
@@ -59,6 +60,7 @@ pub fn draft(confirmed: Order, changes: [Edit], tables: Rates, terms: Terms) -> 
 
     invariant has_asked_date(confirmed, order, verdicts, terms.now)
     invariant limits_free_items(confirmed, order)
+    invariant scratch.follows(order)
 
     // Each verdict so far was right when it was given.
     invariant if confirmed.cost() <= max_amount { are_fair(verdicts, confirmed, tables, terms.now) }
@@ -75,7 +77,7 @@ pub fn draft(confirmed: Order, changes: [Edit], tables: Rates, terms: Terms) -> 
       if change is :postpone(new) {
         postpone(edit order, new.to, confirmed, terms)
       } else {
-        make_edit(edit order, change, confirmed, tables, terms, edit cache)
+        make_edit(edit order, edit scratch, change, confirmed, tables, terms, edit cache)
       }
     } catch reason {
       refusal = reason
@@ -398,28 +400,43 @@ fn postpone(edit order: Order, to: Moment, confirmed: Order, terms: Terms) fails
   claim identical(order, if fails { old order } else { Order { ..old order, ships_by: to } })
 
   edits.check_date(confirmed, to, terms.now)
-  candidate = Order { ..order, ships_by: to }
-  check_payable(candidate, terms)
-  order = candidate
+  check_payable(order, to, terms)
+  order.ships_by = to
 }
 
 // The funding has to last until this order ships, which may be later than the supplied one would.
-fn check_payable(order: Order, terms: Terms) fails Refusal {
+fn check_payable(order: Order, until: Moment, terms: Terms) fails Refusal {
+  proved require terms.now <= until
   claim never panics
-  claim if why_unpayable(order.cost(), order.funding, ships_at(order, terms.now)) is some(reason) {
+  claim if why_unpayable(order.cost(), order.funding, until) is some(reason) {
     fails reason
   } else {
     succeeds
   }
 
   total = order.total() catch money.TooLarge(_) { fail :too_large }
-  own_terms = Terms { ..terms, cover_until: order.cover_until(terms.now) }
+  own_terms = Terms { ..terms, cover_until: until }
   if payments.plan(order.funding, total, own_terms) is none { fail :needs_card }
+}
+
+// A second copy of the order, on which each edit is tried. It's kept from one edit to the next, so
+// that only the parcels that an edit touches have to be copied.
+data Scratch { order: Order, stale: Set<Text> = Set() }
+
+fn Scratch.catch_up(edit self, order: Order) {
+  proved require @follows(order)
+  claim never panics
+  claim @follows(order) and @stale.is_empty() and @order.ships_by == order.ships_by
+
+  for id in @stale { @order.parcels[id] = order.parcels[id] }
+  @stale.clear()
+  @order.ships_by = order.ships_by
 }
 
 // Makes an edit that names a parcel.
 fn make_edit(
   edit order: Order,
+  edit scratch: Scratch,
   change: Edit,
   confirmed: Order,
   tables: Rates,
@@ -430,8 +447,9 @@ fn make_edit(
 
   proved require change is not :postpone(_)
   proved require is_editable(order, confirmed, tables), tables.agree_with(cache)
+  proved require scratch.follows(order)
   claim never panics
-  claim tables.agree_with(cache)
+  claim tables.agree_with(cache) and scratch.follows(order)
   claim if fails { identical(order, old order) }
   claim if succeeds {
     order.cost() <= max_amount and order.funding.can_pay(order.cost(), until)
@@ -449,35 +467,41 @@ fn make_edit(
   claim if limits_free_items(confirmed, old order) { limits_free_items(confirmed, order) }
 
   id = change.parcel_id() else panic("only a postponement names no parcel")
-  var candidate = with_edit(order, id, change, confirmed, tables, edit cache)
+  scratch.catch_up(order)
+  edit candidate = scratch.order
+  candidate.parcels[id] = edited_parcel(order, id, change, confirmed, tables, edit cache)
+  scratch.stale.add(id)
+
   spec edited = candidate
+  prove is_applied(change, order, edited)
   proof can_be_adjusted(change, order, edited, confirmed, tables)
   rediscounted = coupons.adjust(edit candidate, change, confirmed)
+  scratch.stale.add_all(rediscounted)
 
   spec adjusted = candidate
   proof can_be_repriced(change, order, edited, adjusted, rediscounted, confirmed, tables)
   reprice_all(edit candidate, id, rediscounted, confirmed, tables, edit cache)
   proof is_fair_on_total(change, order, edited, adjusted, candidate, confirmed, tables, until)
 
-  check_payable(candidate, terms)
+  check_payable(candidate, candidate.cover_until(terms.now), terms)
   proof makes_one_edit(change, order, edited, adjusted, candidate, confirmed, tables)
-  order = candidate
+  swap(edit order, edit candidate)
 }
 
-fn with_edit(
+fn edited_parcel(
   order: Order,
   id: Str,
   change: Edit,
   confirmed: Order,
   tables: Rates,
   edit cache: Cache,
-) -> Order fails Refusal {
+) -> Parcel fails Refusal {
   proved require has_nothing_new(order, confirmed), change.parcel_id() == id
   proved require tables.agree_with(cache)
   claim never panics
   claim tables.agree_with(cache)
   claim if succeeds {
-    is_allowed(change, order, confirmed, tables) and is_applied(change, order, result)
+    is_allowed(change, order, confirmed, tables) and is_made(change, order.parcels[id], result)
   }
 
   claim if fails reason {
@@ -488,10 +512,7 @@ fn with_edit(
 
   parcel = order.parcels.get(id) else fail :no_such_parcel
   was = confirmed.parcels.get(id) else panic("no edit adds a parcel")
-  edited = edits.applied(parcel, change, was, confirmed.coupons, tables, edit cache)
-  var candidate = copy order
-  candidate.parcels[id] = edited
-  candidate
+  edits.applied(parcel, change, was, confirmed.coupons, tables, edit cache)
 }
 
 // The edited parcel goes first, since a missing shipping row comes before a missing tax row.
@@ -518,12 +539,9 @@ fn reprice_all(
       and is_repriced(old order, order, confirmed, tables)
   }
 
-  claim if succeeds {
-    every id: Text {
-      id == edited
-        or others.has(id)
-        or identical(order.parcels.get(id), (old order).parcels.get(id))
-    }
+  claim has_same_frame(old order, order)
+  claim every id: Text {
+    id == edited or others.has(id) or identical(order.parcels.get(id), (old order).parcels.get(id))
   }
 
   order.parcels[edited] = repriced(order, edited, confirmed, tables, edit cache)

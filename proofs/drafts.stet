@@ -442,3 +442,21 @@ spec fn has_nothing_new(order: Order, confirmed: Order) -> Bool {
     confirmed.parcels.get(id) is some(was) and every line, _ in parcel.lines { was.lines.has(line) }
   }
 }
+
+// It's the order, apart from its date and its stale parcels.
+spec fn Scratch.follows(self, order: Order) -> Bool {
+  has_same_frame(order, @order) and every id: Text {
+    if @stale.has(id) {
+      order.parcels.has(id)
+    } else {
+      identical(@order.parcels.get(id), order.parcels.get(id))
+    }
+  }
+}
+
+// They differ at most in their dates and in what their parcels hold.
+spec fn has_same_frame(a: Order, b: Order) -> Bool {
+  identical(b, Order { ..a, parcels: b.parcels, ships_by: b.ships_by })
+    and b.parcels.size == a.parcels.size
+    and every id: Text { b.parcels.has(id) == a.parcels.has(id) }
+}

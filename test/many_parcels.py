@@ -92,7 +92,10 @@ _, in_one_parcel = timed_plan(1, "amount", "more", FEW_ROWS)
 for parcels, (coupon, kind) in itertools.product([500, LINES], CASES):
     case = f"{parcels} parcels, {coupon}, {kind}"
     plan, few_rows = timed_plan(parcels, coupon, kind, FEW_ROWS)
-    assert few_rows < 4 * in_one_parcel, f"{case}: {few_rows:.2f} s, and {in_one_parcel:.2f} s in one parcel"
+
+    # A move touches just one small parcel, and mustn't copy the rest.
+    most = in_one_parcel * (0.5 if kind.startswith("move") else 4)
+    assert few_rows < most, f"{case}: {few_rows:.2f} s, and {in_one_parcel:.2f} s in one parcel"
 
     for name, rates in MANY_ROWS.items():
         _, one_edit = timed_plan(parcels, "rate", "more", rates, edit_count=1)
