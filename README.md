@@ -115,7 +115,7 @@ Any other order gets a revision, so long as it has a card or enough funding alre
 
 **Prices**
 - Each shipping charge and tax is the confirmed one or the tables' one, by the rules in [NOTES.md](NOTES.md). That covers which row applies, ties, free shipping and rounding.
-- The tables never give a British address a row whose prefix is only for another district.
+- A row only applies to a British address if its prefix keeps to that address's district, by the rules there.
 - A parcel whose weight and value of goods are as confirmed keeps its shipping charge wherever it's moved, so long as the same row applies.
 - Nobody pays for an item whose quantity they set to 0, or to ship a parcel that they emptied.
 
@@ -150,6 +150,7 @@ Any other order gets a revision, so long as it has a card or enough funding alre
 
 - A series of revisions. Generated visits, with and without a card, are carried out at a simulated bank whose books have to match. Some postpone the order. Between them, days pass, parcels are packed and shipped, and holds are collected.
 - Each line's exact share of an amount, and just which coupons are gone after a list of edits. Generated series of revisions have to match a slow model in [till.tests](till.tests), in their verdicts, discounts, taxes and shipping.
+- That those rules give a well-formed British postcode just the rows for its own area, district, sector or code.
 - That no step, hold or card charge is for 0.00, the order of the steps, and which of several payments of one kind is used first.
 - That an outcome has only one reversal for each payment, so that no two share an idempotency key.
 - That an order with no card and too little funding can be revised by an edit that makes it cheap enough.
@@ -160,4 +161,6 @@ Any other order gets a revision, so long as it has a card or enough funding alre
 
 Amounts and totals are from 0 to 9,999,999,999,999.99, rates from 0 to 1, and quantities and grams fit in 32 bits. A coupon has a rate or an amount, and a discount needs a coupon and fits its line's goods. JSON that breaks one of those rules isn't read, and a caller's code that builds such a value panics. A revision that's read back from JSON is checked for those rules, for a new hold that has an old one's id, and for a fallback that asks more than once. The rest of it is trusted. One that has no `fallback_plan` falls back at once, to the order as it was supplied.
 
-500 edits to an order of 2,000 lines, with 40,000 tax rows, take under half a second, even with one coupon on every line.
+## Speed
+
+500 edits to an order of 2,000 lines, with 40,000 tax rows or shipping rows, take under half a second. That holds for one parcel or 2,000, each with its own postal code, even with one coupon on every line. Each edit adds up the whole order, so ten times the edits to ten times the lines take about a hundred times as long. The times were measured, and the scripts in test/ only check that they stay in proportion, and that a bulk order takes seconds at most.

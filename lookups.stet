@@ -48,12 +48,8 @@ internal fn Rates.cached_shipping_row(
   key: (Place, Text, u32) = (place, service, grams)
   if cache.shipping_rows.get(key) is some(known) { return known }
 
-  row = @bracket_among(
-    @rows_that_carry(place, service, edit cache.shipping_index),
-    place,
-    service,
-    grams,
-  )
+  rows = @rows_that_carry(place, service, edit cache.shipping_index)
+  row = @bracket_among(rows, place, service, grams)
   cache.shipping_rows[key] = row
   row
 }
@@ -150,7 +146,8 @@ fn Rates.rows_that_tax(self, place: Place, category: Str, edit kept: Index?) -> 
   rows
 }
 
-// The label is a service or a category.
+// If a zone includes the place, its key begins one of these. The label is a service or a category.
+// The parts run together, so another zone's key may begin one too.
 fn Place.keys(self, label: Str) -> List<List<u8>> {
   claim every zone: Zone {
     if @destination().is_in(zone) {
