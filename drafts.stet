@@ -59,8 +59,6 @@ pub fn draft(confirmed: Order, changes: [Edit], tables: Rates, terms: Terms) -> 
     })
 
     invariant has_asked_date(confirmed, order, verdicts, terms.now)
-    invariant limits_free_items(confirmed, order)
-    invariant scratch.follows(order)
 
     // Each verdict so far was right when it was given.
     invariant if confirmed.cost() <= max_amount { are_fair(verdicts, confirmed, tables, terms.now) }

@@ -172,9 +172,6 @@ internal fn Line.quantity_limit(self, coupons: Map<Text, Coupon>) -> u32? {
     @unit_price == 0 or @other_sizes.any((size, offer) => size != @size and offer.unit_price == 0)
   prove has_free_size == any size: Text { @is_free_in(size) } by {
     prove @is_free_in(@size) == (@unit_price == 0)
-    prove every size, offer in @other_sizes {
-      size == @size or @is_free_in(size) == (offer.unit_price == 0)
-    }
   }
 
   if is_all_off or has_free_size { 1 } else { none }

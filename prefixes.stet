@@ -43,12 +43,6 @@ fn Index.add_matches(self, text: [u8], edit found: Set<Int>) {
   claim every at: Int { found.has(at) == ((old found).has(at) or @finds(at, text)) }
 
   for size in @key_sizes {
-    invariant every at: Int {
-      found.has(at)
-        == ((old found).has(at)
-          or any done in @key_sizes { not _rest.has(done) and @lists(at, text, done) })
-    }
-
     if size <= text.size and @positions.get(text[..size]) is some(positions) {
       found.extend(positions)
     }

@@ -202,7 +202,6 @@ fn Rates.rate_among(self, rows: [TaxRow], place: Place, category: Str) -> TaxRat
   proof {
     spec to = place.destination()
     prove rows.first_where(row => row.is_closest(@tax, to, category)) == closest
-    prove @tax.first_where(row => row.is_closest(@tax, to, category)) == closest
   }
 
   closest.rate
