@@ -115,7 +115,7 @@ Any other order gets a revision, so long as it has a card or enough funding alre
 
 **Prices**
 - Each shipping charge and tax is the confirmed one or the tables' one, by the rules in [NOTES.md](NOTES.md). That covers which row applies, ties, free shipping and rounding.
-- A row only applies to a British address if its prefix keeps to that address's district, by the rules there.
+- A row only applies to a British address if its prefix keeps to that address's district, as [Writing the tables](#writing-the-tables) describes.
 - A parcel whose weight and value of goods are as confirmed keeps its shipping charge wherever it's moved, so long as the same row applies.
 - Nobody pays for an item whose quantity they set to 0, or to ship a parcel that they emptied.
 
