@@ -206,6 +206,29 @@ A zone's `postal_prefix` has to begin the postal code, and Britain needs more ca
 
 Spaces around a prefix don't count. So for PO3 alone, list its sectors, `PO3 0` to `PO3 9`.
 
+## Known limits
+
+These answers may surprise you, but each has been reviewed, and stands.
+
+**Addresses and tables**
+- A shipping row's `service` is matched with case, so a row for `Ground` doesn't apply to a `ground` parcel.
+- Completing a ZIP code, as from `95616` to `95616-1234`, works the tax out again, which ends an exemption.
+- A direction mark shows as U+FFFD in the confirmation's text. Some invisible characters, such as a soft hyphen, pass for a name, street or city.
+
+**Dates**
+- Each revision has its own 180 days, so a series of them can postpone an order further.
+- A late order needs a hold that lasts more than 24 hours from `now`, but it escapes that if it's postponed to just a second from `now`.
+- An order that has all shipped still goes by `ships_by`. A hold that won't last until then is replaced, perhaps by a charge.
+
+**Prices**
+- Undoing an edit in a later revision can lose a promotion, such as free shipping, or leave a gift card paying in place of the card.
+- When one item is swapped for another, the order of the edits can change the price, since removing first may take a coupon below its minimum.
+- A series of revisions can get round a coupon's minimum, by moving its amount to an item that then ships.
+
+**Payments**
+- A declined gift card loses the edit, even if the card could have paid.
+- A reused request id isn't caught if only a gift card paid the first time.
+
 ## What's proved
 
 `stet prove --thorough` proves what's in this section for every input. `stet test --thorough --scripts` runs the tests, which cover [the rest](#whats-only-tested).
