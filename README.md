@@ -181,7 +181,7 @@ An order that was bought with coupons has these extra fields.
 | A line | `"coupon": "SAVE", "discount": 8.00` | The discount is for the whole line, and comes off before tax. |
 | A size or quantity edit | `"drop_coupon": true` | Give up the line's coupon if the edit would otherwise be refused as `below_minimum`. |
 
-A line keeps its discount until its goods change. Then it gets the coupon's rate, or a share of what the unchanged lines leave of its amount. [NOTES.md](NOTES.md) has the exact rules. The confirmation's text shows each discount under its item.
+A line keeps its discount until its goods change. Then it gets the coupon's rate, or a share of what the unchanged lines leave of its amount. [NOTES.md](NOTES.md#coupons) has the exact rules. The confirmation's text shows each discount under its item.
 
 An order is turned away if a coupon has both a rate and an amount or neither, a line names a coupon that isn't listed or has a discount without one, a discount exceeds its line's goods, a coupon's discounts exceed its amount, or the goods together exceed the limit on totals.
 
@@ -300,7 +300,7 @@ Any other order gets a revision, so long as it has a card or enough funding alre
 
 ## What's checked at run time
 
-Amounts and totals are from 0 to 9,999,999,999,999.99, rates from 0 to 1, and quantities and grams fit in 32 bits. A coupon has a rate or an amount, and a discount needs a coupon and fits its line's goods. JSON that breaks one of those rules isn't read, and a caller's code that builds such a value panics. A revision that's read back from JSON is checked for those rules, for a new hold that has an old one's id, and for a fallback that asks more than once. The rest of it is trusted. One that has no `fallback_plan` falls back at once, to the order as it was confirmed.
+Amounts and totals are from 0 to 9,999,999,999,999.99, rates from 0 to 1, and quantities and grams fit in 32 bits. A coupon has a rate or an amount, and a discount needs a coupon and fits its line's goods. JSON that breaks one of those rules isn't read, and a caller's code that builds such a value panics. A revision that's read back from JSON is checked for those rules, for a new hold that has an old one's id, and for a fallback that asks more than once. The rest of it is trusted, so if a request in it is cut to 0.01, approving that still releases the old hold. A revision that has no `fallback_plan` falls back at once, to the order as it was confirmed.
 
 ## Speed
 
