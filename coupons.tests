@@ -1,21 +1,16 @@
 // Variations on examples/order.json, with socks added and a coupon on all three lines.
-import json { Json }
+import ./example { Input, example, hold, release, with_edits }
 import ./orders { Coupon }
-import ./payments { Request, Reversal }
-import ./rates { Rates }
-import ./revisions { EditRequest, Revision }
-import ./samples { day, recount, resize }
+import ./revisions { Revision }
+import ./samples { recount, refusals, resize }
 import ./settling
 import ./wording
 
-const example_json: [u8] = embed "examples/order.json"
 const save = Coupon { amount: 12, min_goods: 45 }
-
-data Input is Json { order: Order, rates: Rates, request: EditRequest }
 
 // The total is 61.96.
 fn with_coupon(coupon: Coupon = save) -> Input {
-  var input = json.decode_strict<Input>(example_json)
+  var input = with_edits([])
   edit order = input.order
   order.coupons["SAVE"] = coupon
   order.parcels["B"].lines["socks"] = Line {
@@ -30,16 +25,11 @@ fn with_coupon(coupon: Coupon = save) -> Input {
   take_off(edit order.parcels["B"].lines["shirt"], 8, tax: 2.64)
   take_off(edit order.parcels["B"].lines["socks"], 2, tax: 0.66)
   order.funding.charges[0].amount = 3.66
-  order.funding.holds[0].expires = day(12) - 3h
   input
 }
 
 fn take_off(edit line: Line, discount: Money, tax: Money) {
   line = Line { ..line, coupon: "SAVE", discount, tax }
-}
-
-fn Input.after(self, changes: [Edit]) -> Revision {
-  revisions.revise(@order, EditRequest { ..@request, edits: changes }, @rates)
 }
 
 fn shirts(to: u32, drop_coupon: Bool = false) -> Edit { recount("shirt", to, "B", drop_coupon) }
@@ -53,15 +43,8 @@ fn lines_of(revision: Revision) -> List<Line> {
 fn discounts_of(revision: Revision) -> List<Money> { lines_of(revision).map(line => line.discount) }
 fn taxes_of(revision: Revision) -> List<Money> { lines_of(revision).map(line => line.tax) }
 
-fn refusals_of(revision: Revision) -> List<Refusal?> {
-  revision.verdicts.map(verdict => verdict.refusal)
-}
-
-fn hold(amount: Money, id: Str = "edit-1") -> Request { Request { action: :hold_card, id, amount } }
-fn release(amount: Money) -> Reversal { Reversal { action: :release_hold, id: "hold-1", amount } }
-
 test "with no edits there are no steps, and the text shows each discount" {
-  revision = with_coupon().after([])
+  revision = with_coupon().revised()
   expect revision.revised.total == 61.96 and revision.revised.order == with_coupon().order
   expect revision.requests.is_empty() and revision.reversals.is_empty()
   expect wording.confirmation(revision.revised)
@@ -69,13 +52,12 @@ test "with no edits there are no steps, and the text shows each discount" {
 }
 
 test "an order is turned away if it lacks a coupon, or its parcels together overspend one" {
-  expect with_coupon(Coupon { ..save, amount: 11.99 }).after([]) fails BadCoupons.over_amount(
-    "SAVE"
-  )
+  overspent = with_coupon(Coupon { ..save, amount: 11.99 })
+  expect overspent.revised() fails BadCoupons.over_amount("SAVE")
 
   var input = with_coupon()
   input.order.parcels["B"].lines["socks"].coupon = "OTHER"
-  expect input.after([]) fails BadCoupons.not_listed("OTHER")
+  expect input.revised() fails BadCoupons.not_listed("OTHER")
 }
 
 // The order's goods are at the limit, and the mug is free.
@@ -88,72 +70,72 @@ fn at_the_limit() -> Input {
 
 test "an order is turned away if its goods exceed the limit, however little it costs" {
   var input = at_the_limit()
-  expect input.after([]).revised.total == 53.96
+  expect input.revised().revised.total == 53.96
   input.order.parcels["A"].lines["mug"].unit_price += 0.01
-  expect input.after([]) fails BadCoupons.goods_too_large
+  expect input.revised() fails BadCoupons.goods_too_large
 }
 
 test "an edit that takes the goods over the limit is refused, though it costs nothing" {
   var input = at_the_limit()
   input.order.parcels["B"].lines["socks"].max_quantity = 7
-  revision = input.after([socks(3), shirts(1), socks(6), socks(7)])
-  expect refusals_of(revision) == [:too_large, none, none, :too_large]
+  revision = input.revised_by([socks(3), shirts(1), socks(6), socks(7)])
+  expect refusals(revision.verdicts) == [:too_large, none, none, :too_large]
 }
 
 test "a move keeps every discount, and taxes what's left" {
-  input = with_coupon()
-  moved = input.after([input.request.edits[2]])
+  to_new_york = example().request.edits[2]
+  moved = with_coupon().revised_by([to_new_york])
   expect discounts_of(moved) == [2, 8, 2] and taxes_of(moved) == [0.66, 2.84, 0.71]
   expect moved.revised.order.parcels["B"].shipping_tax == 0.44
-  expect moved.revised.total == 62.65 and moved.requests == [hold(0.69)]
+  expect moved.revised.total == 62.65 and moved.requests == [hold("edit-1", 0.69)]
 }
 
 test "an amount doesn't grow with the quantity, and free shipping goes by what's left" {
-  five = with_coupon().after([shirts(5)])
+  five = with_coupon().revised_by([shirts(5)])
   expect discounts_of(five) == [2, 8, 2] and taxes_of(five) == [0.66, 7.59, 0.66]
   expect five.revised.order.parcels["B"].shipping == 0 and five.revised.total == 121.91
 
-  larger = with_coupon().after([resize("XL", "B"), shirts(4)])
+  larger = with_coupon().revised_by([resize("XL", "B"), shirts(4)])
   expect larger.revised.order.parcels["B"].shipping == 9 and larger.revised.total == 126.58
 }
 
 test "changed lines share what the others leave, in proportion to their goods" {
-  revision = with_coupon().after([shirts(3), socks(1)])
+  revision = with_coupon().revised_by([shirts(3), socks(1)])
   expect discounts_of(revision) == [2, 9.23, 0.77] and taxes_of(revision) == [0.66, 4.19, 0.35]
   expect revision.revised.total == 78.20
 }
 
 test "a spare cent goes to the earlier line, and not to the earlier edit" {
-  revision = with_coupon(Coupon { ..save, amount: 12.01 }).after([socks(4), shirts(1)])
+  revision = with_coupon(Coupon { ..save, amount: 12.01 }).revised_by([socks(4), shirts(1)])
   expect discounts_of(revision) == [2, 5.01, 5] and revision.revised.total == 51.13
 }
 
 test "a share stops at the line's goods" {
-  revision = with_coupon(Coupon { amount: 50 }).after([shirts(1)])
+  revision = with_coupon(Coupon { amount: 50 }).revised_by([shirts(1)])
   expect discounts_of(revision) == [2, 20, 2] and taxes_of(revision) == [0.66, 0, 0.66]
   expect revision.revised.total == 27.32
 }
 
 test "a removed item's share stays unused until a later revision can use it" {
   var input = with_coupon()
-  removed = input.after([socks(0)])
+  removed = input.revised_by([socks(0)])
   expect discounts_of(removed) == [2, 8, 0]
   expect removed.revised.total == 53.30 and removed.reversals == [release(8.66)]
 
   input.order = removed.revised.order
   input.request.id = "edit-2"
-  put_back = input.after([socks(2)])
+  put_back = input.revised_by([socks(2)])
   expect discounts_of(put_back) == [2, 8, 2]
-  expect put_back.revised.total == 61.96 and put_back.requests == [hold(8.66, "edit-2")]
+  expect put_back.revised.total == 61.96 and put_back.requests == [hold("edit-2", 8.66)]
 }
 
 test "a rate only reaches a line for as long as it's changed" {
   input = with_coupon(Coupon { rate: 0.125, min_goods: 45 })
-  more = input.after([socks(3)])
+  more = input.revised_by([socks(3)])
   expect discounts_of(more) == [2, 8, 1.88] and taxes_of(more) == [0.66, 2.64, 1.08]
   expect more.revised.total == 67.50
 
-  undone = input.after([socks(3), socks(2)])
+  undone = input.revised_by([socks(3), socks(2)])
   expect undone.revised.order == input.order
   expect undone.requests.is_empty() and undone.reversals.is_empty()
 }
@@ -161,9 +143,9 @@ test "a rate only reaches a line for as long as it's changed" {
 test "a share that moves to another parcel changes the first one's tax and shipping" {
   var input = with_coupon(Coupon { amount: 13 })
   input.order.parcels["A"].status = :unpacked
-  expect input.after([shirts(5)]).revised.order.parcels["B"].shipping == 9
+  expect input.revised_by([shirts(5)]).revised.order.parcels["B"].shipping == 9
 
-  both = input.after([shirts(5), recount("mug", 5, "A")])
+  both = input.revised_by([shirts(5), recount("mug", 5, "A")])
   expect discounts_of(both) == [3.67, 7.33, 2] and taxes_of(both) == [3.82, 7.65, 0.66]
   expect both.revised.order.parcels["B"].shipping == 0
 }
@@ -171,7 +153,7 @@ test "a share that moves to another parcel changes the first one's tax and shipp
 test "a line keeps its confirmed tax if its discount grows by as much as its goods" {
   var input = with_coupon(Coupon { amount: 17 })
   input.rates.tax[0].rate = 0.5
-  revision = input.after([socks(3)])
+  revision = input.revised_by([socks(3)])
   expect discounts_of(revision) == [2, 8, 7] and revision.revised.total == 61.96
 }
 
@@ -181,13 +163,14 @@ test "the largest amounts are shared to the cent" {
 }
 
 test "an edit that leaves a coupon below its minimum is refused" {
-  revision = with_coupon().after([shirts(1)])
-  expect refusals_of(revision) == [:below_minimum] and revision.revised.order == with_coupon().order
+  revision = with_coupon().revised_by([shirts(1)])
+  expect refusals(revision.verdicts) == [:below_minimum]
+    and revision.revised.order == with_coupon().order
   expect revision.requests.is_empty() and revision.reversals.is_empty()
 }
 
 test "the shopper can give the coupon up instead, except on what has shipped" {
-  revision = with_coupon().after([shirts(1, drop_coupon: true)])
+  revision = with_coupon().revised_by([shirts(1, drop_coupon: true)])
   expect lines_of(revision).map(line => line.coupon) == ["SAVE", none, none]
   expect discounts_of(revision) == [2, 0, 0] and taxes_of(revision) == [0.66, 1.65, 0.83]
   expect revision.revised.order.parcels["A"] == with_coupon().order.parcels["A"]
@@ -196,7 +179,8 @@ test "the shopper can give the coupon up instead, except on what has shipped" {
 }
 
 test "at the minimum itself the coupon stays, with or without the flag" {
-  revision = with_coupon(Coupon { ..save, min_goods: 40 }).after([shirts(1, each(false, true))])
+  revision =
+    with_coupon(Coupon { ..save, min_goods: 40 }).revised_by([shirts(1, each(false, true))])
   expect discounts_of(revision) == [2, 8, 2] and revision.revised.total == 40.31
 }
 
@@ -205,8 +189,8 @@ fn with_nothing_to_spare() -> Input { with_coupon(Coupon { ..save, min_goods: 60
 
 test "giving a coupon up can cost more, and a decline brings it back" {
   input = with_nothing_to_spare()
-  revision = input.after([socks(1, drop_coupon: true)])
-  expect revision.revised.total == 67.37 and revision.requests == [hold(5.41)]
+  revision = input.revised_by([socks(1, drop_coupon: true)])
+  expect revision.revised.total == 67.37 and revision.requests == [hold("edit-1", 5.41)]
 
   :fall_back(outcome) = settling.next(revision, [:declined]) else panic("it was declined")
   expect outcome.confirmation.order == input.order
@@ -215,19 +199,19 @@ test "giving a coupon up can cost more, and a decline brings it back" {
 test "a packed parcel that no edit names loses the coupon too, and keeps its shipping" {
   var input = with_nothing_to_spare()
   input.order.parcels["A"].status = :packed
-  revision = input.after([socks(1, drop_coupon: true)])
+  revision = input.revised_by([socks(1, drop_coupon: true)])
   expect discounts_of(revision) == [0, 0, 0] and taxes_of(revision)[0] == 0.83
   expect revision.revised.total == 69.54
 
   input.rates.shipping[0].price = 7
-  expect input.after([socks(1, drop_coupon: true)]).revised.order.parcels["A"].shipping == 5
+  expect input.revised_by([socks(1, drop_coupon: true)]).revised.order.parcels["A"].shipping == 5
 }
 
 test "the coupon stays if its loss can't be paid for" {
   var input = with_nothing_to_spare()
   input.order.funding.card = none
-  revision = input.after([socks(1, drop_coupon: true)])
-  expect refusals_of(revision) == [:needs_card] and revision.revised.order == input.order
+  revision = input.revised_by([socks(1, drop_coupon: true)])
+  expect refusals(revision.verdicts) == [:needs_card] and revision.revised.order == input.order
 }
 
 test "the minimum comes after the line's reasons and before the tables', which keep their order" {
@@ -235,26 +219,28 @@ test "the minimum comes after the line's reasons and before the tables', which k
   input.order.parcels["A"].status = :packed
   input.order.parcels["A"].address.region = "TX"
   changes = [recount("mug", 0, "A"), socks(1), socks(1, drop_coupon: true)]
-  expect refusals_of(input.after(changes)) == [:packed, :below_minimum, :no_tax_rate]
-  expect input.after(changes).revised.order == input.order
+  expect refusals(input.revised_by(changes).verdicts) == [:packed, :below_minimum, :no_tax_rate]
+  expect input.revised_by(changes).revised.order == input.order
 
   input.rates.shipping = []
-  expect refusals_of(input.after(changes)) == [:packed, :below_minimum, :no_shipping_rate]
+  expect refusals(input.revised_by(changes).verdicts)
+    == [:packed, :below_minimum, :no_shipping_rate]
 }
 
 test "an order that was confirmed below the minimum can be edited, so long as it gets no lower" {
-  revision = with_coupon(Coupon { ..save, min_goods: 100 }).after([socks(4), socks(2), socks(1)])
-  expect refusals_of(revision) == [none, none, :below_minimum]
+  revision =
+    with_coupon(Coupon { ..save, min_goods: 100 }).revised_by([socks(4), socks(2), socks(1)])
+  expect refusals(revision.verdicts) == [none, none, :below_minimum]
 }
 
 test "undoing the edit doesn't bring back a coupon that was given up" {
-  revision = with_coupon().after([shirts(1, drop_coupon: true), shirts(2)])
+  revision = with_coupon().revised_by([shirts(1, drop_coupon: true), shirts(2)])
   expect discounts_of(revision) == [2, 0, 0] and taxes_of(revision) == [0.66, 3.30, 0.83]
 }
 
 test "a removed item's share can go to another for good" {
   var input = with_coupon()
-  input.order = input.after([socks(0), shirts(3)]).revised.order
+  input.order = input.revised_by([socks(0), shirts(3)]).revised.order
   input.request.id = "edit-2"
-  expect discounts_of(input.after([socks(2)])) == [2, 10, 0]
+  expect discounts_of(input.revised_by([socks(2)])) == [2, 10, 0]
 }

@@ -1,6 +1,8 @@
 import ./orders { Coupon, Offer }
 import ./rates { ShippingRow, TaxRow, Zone }
-import ./samples { address_in, day, recount, redirect, resize, sample_order, sample_rates }
+import ./samples {
+  address_in, day, recount, redirect, refusals, resize, sample_order, sample_rates,
+}
 
 fn drafted(
   changes: [Edit],
@@ -18,8 +20,6 @@ fn drafted(
   draft(order, changes, tables, terms)
 }
 
-fn Draft.refusals(self) -> List<Refusal?> { @verdicts.map(verdict => verdict.refusal) }
-
 test "each edit is accepted or refused by itself" {
   mixed = drafted([
     resize("XL", "shipped"),
@@ -28,7 +28,8 @@ test "each edit is accepted or refused by itself" {
     redirect(address_in("", "01000", "MX")),
     resize("L", "lost"),
   ])
-  expect mixed.refusals() == [:shipped, none, :no_shipping_rate, :no_tax_rate, :no_such_parcel]
+  expect refusals(mixed.verdicts)
+    == [:shipped, none, :no_shipping_rate, :no_tax_rate, :no_such_parcel]
   expect mixed.order == drafted([resize("XL")]).order
   expect mixed.order.total() == 194.70
 }
@@ -47,7 +48,7 @@ test "a sold-out item can be put back, up to the quantity that was confirmed" {
   var order = sample_order()
   order.parcels["unpacked"].lines["shirt"].max_quantity = 0
   undone = drafted([recount("shirt", 0), recount("shirt", 3), recount("shirt", 2)], order)
-  expect undone.refusals() == [none, :over_max_quantity, none]
+  expect refusals(undone.verdicts) == [none, :over_max_quantity, none]
   expect undone.order == order
 }
 
@@ -55,13 +56,14 @@ test "with no card, an edit can only spend what earlier edits saved" {
   var order = sample_order()
   order.funding.card = none
   changes = [recount("mug", 2), recount("shirt", 1), recount("mug", 2)]
-  expect drafted(changes, order).refusals() == [:needs_card, none, none]
+  expect refusals(drafted(changes, order).verdicts) == [:needs_card, none, none]
 }
 
 test "an edit that would overflow the total is refused" {
   var order = sample_order()
   order.parcels["unpacked"].lines["mug"].unit_price = 5_000_000_000_000
-  expect drafted([recount("mug", each(2, u32.max_value()))], order).refusals() == [:too_large]
+  expect refusals(drafted([recount("mug", each(2, u32.max_value()))], order).verdicts)
+    == [:too_large]
 }
 
 // How a code may be written in an address or a table, and what it comes to.
@@ -108,7 +110,7 @@ test "a new address is incomplete just when it hides a code that a rate could de
 
   var order = sample_order()
   order.parcels["unpacked"].address = from.address()
-  refusal = drafted([redirect(to.address())], order, tables).refusals()[0]
+  refusal = drafted([redirect(to.address())], order, tables).verdicts[0].refusal
   expect (refusal == :incomplete_address)
     == (to.meant() != from.meant() and (hides_region or hides_code))
 }
@@ -163,7 +165,7 @@ test "a quantity is limited just when the line has a limit or was supplied as fr
   made = drafted(changes, order_of_shirts(deal, costs, quantity, max_quantity))
   for at, step in steps {
     is_too_many = step is :count(to) and to > most
-    expect made.refusals()[at] == if is_too_many { :over_max_quantity } else { none }
+    expect made.verdicts[at].refusal == if is_too_many { :over_max_quantity } else { none }
   }
 
   expect made.order.parcels["unpacked"].lines["shirt"].max_quantity == max_quantity
@@ -172,5 +174,5 @@ test "a quantity is limited just when the line has a limit or was supplied as fr
 test "a line's own size costs its unit price, whatever its other sizes say" {
   var order = order_of_shirts(:full_price, (true, true), 1, none)
   order.parcels["unpacked"].lines["shirt"].other_sizes["M"] = Offer { unit_price: 0, unit_grams: 1 }
-  expect drafted([recount("shirt", 2)], order).refusals() == [none]
+  expect refusals(drafted([recount("shirt", 2)], order).verdicts) == [none]
 }

@@ -1,15 +1,15 @@
 // The order and the tables that most tests start from.
 import time
-import ./edits { Edit, NewAddress, NewDate, NewQuantity, NewSize }
+import ./edits { Edit, NewAddress, NewDate, NewQuantity, NewSize, Refusal }
 import ./funding { Charge, Funding, GiftCard, Hold }
 import ./orders { Address, Coupon, Line, Offer, Order, Parcel, Status }
 import ./rates { Rates, ShippingRow, TaxRow, Zone }
-import ./revisions { EditRequest }
+import ./revisions { EditRequest, Verdict }
+
+pub fn moment(text: Str) -> Moment { time.parse(text) else panic("that's a time") }
 
 // Noon on that day of January 2027.
-pub fn day(number: Int) -> Moment {
-  (time.parse("2027-01-01T12:00:00Z") else panic("that's a time")) + 24h * (number - 1)
-}
+pub fn day(number: Int) -> Moment { moment("2027-01-01T12:00:00Z") + 24h * (number - 1) }
 
 pub fn address_in(region: Str, postal_code: Str, country: Str = "US") -> Address {
   Address { name: "Ann Lee", street: "1 Elm St", city: "Salem", region, postal_code, country }
@@ -117,3 +117,5 @@ pub fn postpone_to(to: Moment) -> Edit { :postpone(NewDate { to }) }
 pub fn request_for(changes: [Edit], today: Int = 7) -> EditRequest {
   EditRequest { id: "new", now: day(today), hold_hours: 7 * 24, edits: changes }
 }
+
+pub fn refusals(verdicts: [Verdict]) -> List<Refusal?> { verdicts.map(verdict => verdict.refusal) }
