@@ -1,5 +1,5 @@
 // New addresses for the example's parcel B.
-import ./example { Input, hold, with_edits }
+import ./example { Input, example, hold, release, with_edits }
 import ./orders { Address }
 import ./rates { TaxRow, Zone }
 import ./samples { recount, redirect, refusals }
@@ -48,4 +48,23 @@ test "completing a ZIP code keeps free shipping, unless the contents change too"
   larger = input.revised()
   expect larger.revised.order.parcels["B"].shipping == 5 and larger.revised.total == 85.78
   expect larger.requests == [hold("edit-1", 26.65)]
+}
+
+test "completing a ZIP code ends a tax exemption" {
+  var input = readdressed("CA", "95616-1234")
+  input.order.parcels["B"].lines["shirt"].tax = 0
+  input.order.funding.holds[0].amount = 45
+  revision = input.revised()
+  expect refusals(revision.verdicts) == [none]
+  expect revision.revised.total == 64.13 and revision.requests == [hold("edit-1", 3.30)]
+}
+
+test "an unknown region gets the whole country's tax rate, if there is one" {
+  var input = readdressed("XX", "95616")
+  revision = input.revised()
+  expect refusals(revision.verdicts) == [none]
+  expect revision.revised.total == 60.83 and revision.reversals == [release(3.30)]
+
+  input.rates = example().rates
+  expect refusals(input.verdicts()) == [:no_tax_rate]
 }

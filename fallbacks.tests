@@ -1,5 +1,7 @@
 // What becomes of the example after a payment is declined.
-import ./example { Input, charge, example, hold, january, release, to_gift_card, with_edits }
+import ./example {
+  Input, charge, example, from_gift_card, hold, january, release, to_gift_card, with_edits,
+}
 import ./funding { Funding, GiftCard, Hold }
 import ./payments { Reversal }
 import ./revisions { BadFunding, Confirmation }
@@ -58,6 +60,13 @@ test "a fallback that's approved still gives back what the edits took" {
   expect input.next([:approved, :declined, :approved])
     == input.covered_by(renewed, [to_gift_card(9.39), release(48.30)])
   expect input.next([:approved, :declined, :declined]) == input.left_unpaid([to_gift_card(9.39)])
+}
+
+test "a declined gift card loses the edit, though the card could pay" {
+  var input = with_edits([recount("shirt", 3, "B")])
+  input.order.funding.gift_cards[0].balance = 0.01
+  expect input.revised().requests == [from_gift_card(0.01), hold("edit-1", 21.64)]
+  expect input.next([:declined]) == input.covered_by(input.order.funding.holds[0], [])
 }
 
 test "with no card, a fallback asks for nothing" {

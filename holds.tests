@@ -1,5 +1,6 @@
 // When the example's hold is replaced, and what pays for that.
 import ./example { charge, example, from_gift_card, hold, january, release, with_edits }
+import ./samples { moment, recount, refusals }
 
 test "a late order's hold is replaced unless it lasts more than 24 hours" {
   ships_by = each("06T17:00:00", "07T12:00:00")
@@ -24,6 +25,15 @@ test "a late order is charged if a new hold would last only 24 hours" {
 test "an order that's due in a second isn't late" {
   revision = with_edits([], ships_by: "07T12:00:01", hold_expires: "07T12:00:02").revised()
   expect revision.requests.is_empty() and revision.revised.cover_until == january("07T12:00:01")
+}
+
+test "an order that has all shipped still needs its hold to last until its date" {
+  var input = with_edits([recount("shirt", 3, "B")])
+  input.order.parcels["B"].status = :shipped
+  input.order.ships_by = moment("2027-02-09T17:00:00Z")
+  revision = input.revised()
+  expect refusals(revision.verdicts) == [:shipped]
+  expect revision.requests == [charge("edit-1", 48.30)] and revision.reversals == [release(48.30)]
 }
 
 test "a hold is renewed on the card, and only from a gift card if there's no card" {

@@ -155,6 +155,15 @@ test "an order can be postponed by 180 days, and no further in the same request"
   expect revision.reversals == [release(48.30)]
 }
 
+test "each revision has its own 180 days" {
+  var input = postponed_to([moment("2028-01-04T17:00:01Z"), moment("2028-01-04T17:00:00Z")])
+  input.order = postponed_to([moment("2027-07-08T17:00:00Z")]).revised().revised.order
+  input.request.id = "edit-2"
+  revision = input.revised()
+  expect refusals(revision.verdicts) == [:too_late, none]
+  expect revision.requests.is_empty() and revision.reversals.is_empty()
+}
+
 test "a late order's 180 days start now, and a shipped order is refused as that first" {
   var input = postponed_to([moment("2027-07-09T17:00:00.000001Z"), moment("2027-07-09T17:00:00Z")])
   input.request.now = evening(10)

@@ -1,10 +1,10 @@
 // Which shipping row or tax row prices an edit to the example.
 import ./example { hold, release, with_edits }
 import ./money { Money }
-import ./orders { Address }
+import ./orders { Address, Line }
 import ./rates { ShippingRow, TaxRow, Zone }
 import ./revisions { Revision }
-import ./samples { recount, redirect }
+import ./samples { recount, redirect, refusals }
 
 // Parcel B moves to Britain, where shipping is 25.00 for that prefix and 5.00 elsewhere.
 fn moved_to_britain(postal_code: Str, dear_prefix: Str) -> Revision {
@@ -40,6 +40,14 @@ fn taxed_as(category: Str) -> Revision {
   input.revised()
 }
 
+// Three shirts, with a row for that service to California at 12.00.
+fn with_row_for(service: Str) -> Revision {
+  var input = with_edits([recount("shirt", 3, "B")])
+  zone = Zone { country: "US", region: "CA" }
+  input.rates.shipping.push(ShippingRow { zone, service, max_grams: 1000, price: 12 })
+  input.revised()
+}
+
 test "Portsmouth doesn't pay the Isle of Wight's shipping" {
   mainland = moved_to_britain(each("PO3 5AB", "po35ab"), "PO35")
   expect mainland.revised.order.parcels["B"].shipping == 5 and mainland.revised.total == 60.83
@@ -61,4 +69,37 @@ test "a tax row isn't passed over for a blank category, or for a capital letter"
   expect revision.revised.order.parcels["B"].lines["shirt"].tax == 4.95
   expect revision.revised.total == 85.78 and revision.requests == [hold("edit-1", 21.65)]
   expect taxed_as("food").revised.total == 80.83
+}
+
+test "case doesn't count in a line's category either" {
+  var input = with_edits([recount("shirt", 3, "B")])
+  input.rates.tax[0].category = "clothing"
+  input.order.parcels["B"].lines["shirt"].tax_category = "CLOTHING"
+  expect input.revised().revised.total == 85.78
+}
+
+test "case counts in a service" {
+  passed_over = with_row_for("Ground")
+  expect passed_over.revised.total == 85.78 and passed_over.requests == [hold("edit-1", 21.65)]
+
+  matched = with_row_for("ground")
+  expect matched.revised.total == 92.78 and matched.requests == [hold("edit-1", 28.65)]
+}
+
+test "with no shipping row, two removals are both refused, though an empty parcel needs none" {
+  var input = with_edits([recount("shirt", 0, "B"), recount("socks", 0, "B")])
+  input.order.parcels["B"].lines["socks"] = Line {
+    name: "Socks",
+    quantity: 2,
+    unit_price: 10,
+    unit_grams: 50,
+    tax: 1.65,
+  }
+
+  input.order.funding.holds[0].amount = 69.95
+  input.rates.shipping = []
+  revision = input.revised()
+  expect refusals(revision.verdicts) == [:no_shipping_rate, :no_shipping_rate]
+  expect revision.revised.total == 85.78
+  expect revision.requests.is_empty() and revision.reversals.is_empty()
 }

@@ -97,6 +97,28 @@ test "an order whose coupons make no sense is turned away, and told why" with sc
   })
 }
 
+test "an address edit can't have drop_coupon" with scenarios {
+  input =
+    example.utf8_lossy().replace(`"change": "address"`, `"change": "address", "drop_coupon": true`)
+  with_tool(() => {
+    turned_away = run_command("plan -", input: input)
+    expect turned_away.exit_code == 1 and turned_away.stderr.contains("isn't allowed here")
+  })
+}
+
+test "options doesn't check a line against the order's coupons" with scenarios {
+  input = (example.utf8_lossy().cut_text(`"edits"`).0 + `"edits": [] } }`).replace(
+    `"tax": 3.30`,
+    `"tax": 3.30, "coupon": "LOST"`,
+  )
+  with_tool(() => {
+    expect run_command("plan -", input: input).exit_code == 1
+
+    options = run_command("options -", input: input)
+    expect options.exit_code == 0 and options == run_command("options order.json")
+  })
+}
+
 test "extra digits in the input never cause a panic" (position: u16, digits: u64) {
   var text = example.utf8_lossy()
   places = List.filled_by(text.size, at => at).filter(at => text[at].is_digit())
