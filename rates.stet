@@ -1,4 +1,9 @@
 // The retailer's shipping and tax tables, and which row applies to an address.
+//
+// They're searched in two ways. `shipping_for` and `tax_on` answer a caller's one question, so they
+// read the whole table, which costs less than indexing it. A revision asks many, so it uses the
+// index and cache in lookups.stet. Both ways choose among the rows that they find by the same code,
+// and are proved against the same spec functions.
 
 pub module
 

@@ -1,11 +1,28 @@
+// Each search is made both by the public method and by the indexed one that `revise` uses, and the
+// two have to agree.
 import ./samples { address_in, sample_rates }
 
+fn Rates.shipping_both_ways(self, place: Place, grams: u32, goods: Money) -> Money? {
+  var cache = Cache()
+  price = @shipping_for(place, "ground", grams, goods)
+  indexed = @cached_shipping_row(place, "ground", grams, edit cache)
+  expect indexed.map(row => row.price_for(goods)) == price
+  price
+}
+
+fn Rates.tax_both_ways(self, amount: Money, place: Place, category: Str) -> Money? {
+  var cache = Cache()
+  due = @tax_on(amount, place, category)
+  expect @cached_tax_on(amount, place, category, edit cache) == due
+  due
+}
+
 fn ground(region: Str, grams: u32, goods: Money = 50) -> Money? {
-  sample_rates().shipping_for(Place(address_in(region, "99999")), "ground", grams, goods)
+  sample_rates().shipping_both_ways(Place(address_in(region, "99999")), grams, goods)
 }
 
 fn tax(amount: Money, address: Address, category: Str = "general") -> Money? {
-  sample_rates().tax_on(amount, Place(address), category)
+  sample_rates().tax_both_ways(amount, Place(address), category)
 }
 
 test "shipping is priced by the lightest bracket that fits" {
@@ -89,8 +106,8 @@ test "the first of two rows that tie is used" {
   }
 
   place = Place(address_in("CA", "94110"))
-  expect rates.shipping_for(place, "ground", 10, 50) == 2
-  expect rates.tax_on(money.max_amount, place, "general") == money.max_amount
+  expect rates.shipping_both_ways(place, 10, 50) == 2
+  expect rates.tax_both_ways(money.max_amount, place, "general") == money.max_amount
 }
 
 // A British postcode, in its parts. With so few of each, one code often starts like another.
@@ -120,8 +137,8 @@ fn is_charged(prefix: Str, postal_code: Str, country: Str = "GB") -> Bool {
   }
 
   place = Place(address_in("", postal_code, country))
-  is_shipped = tables.shipping_for(place, "ground", 10, 50) is not none
-  expect is_shipped == (tables.tax_on(1, place, "general") is not none)
+  is_shipped = tables.shipping_both_ways(place, 10, 50) is not none
+  expect is_shipped == (tables.tax_both_ways(1, place, "general") is not none)
   is_shipped
 }
 
@@ -186,5 +203,6 @@ test "the first row that names the category wins, and else the first that names 
 
   winner =
     rows.find_where(row => row.meant == asked.meant) else rows.find_where(row => row.meant == "")
-  expect tables.tax_on(1, Place(address_in("CA", "94110")), asked.typed else "")?.units == winner
+  expect tables.tax_both_ways(1, Place(address_in("CA", "94110")), asked.typed else "")?.units
+    == winner
 }
