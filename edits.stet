@@ -274,5 +274,5 @@ fn is_complete(address: Address, confirmed: Address, tables: Rates, edit cache: 
 
   place = Place(address)
   [address.name, address.street, address.city, address.country].all(part => not part.is_blank())
-    and (place == Place(confirmed) or not tables.cached_need_more_than(place, edit cache))
+    and (place == Place(confirmed) or not tables.cached_is_too_vague(place, edit cache))
 }

@@ -10,7 +10,7 @@ internal type Cache {
   tax_index: Index? = none,
   shipping_rows: Map<(Place, Text, u32), ShippingRow?> = Map(),  // By service and weight too.
   tax_rates: Map<(Place, Text), TaxRate?> = Map(),               // By category too.
-  too_vague: Map<(Text, Bool, Bool), Bool> = Map(),              // By `Place.gaps`.
+  too_vague: Map<(Text, Bool, Bool), Bool> = Map(),              // By `vagueness_key`.
 }
 
 internal fn Cache.new() -> Cache {
@@ -28,7 +28,7 @@ internal spec fn Rates.agree_with(self, cache: Cache) -> Bool {
     }
     and every key, rate in cache.tax_rates { rate == @listed_rate(key.0.destination(), key.1) }
     and every place: Place {
-      if cache.too_vague.get(place.gaps()) is some(known) {
+      if cache.too_vague.get(place.vagueness_key()) is some(known) {
         known == place.destination().is_too_vague(self)
       }
     }
@@ -82,19 +82,19 @@ fn Rates.cached_tax_rate(self, place: Place, category: Str, edit cache: Cache) -
   rate
 }
 
-internal fn Rates.cached_need_more_than(self, place: Place, edit cache: Cache) -> Bool {
+internal fn Rates.cached_is_too_vague(self, place: Place, edit cache: Cache) -> Bool {
   proved require @agree_with(cache)
   claim never panics
   claim @agree_with(cache) and result == place.destination().is_too_vague(self)
 
-  if cache.too_vague.get(place.gaps()) is some(known) { return known }
-  is_vague = @need_more_than(place)
-  cache.too_vague[place.gaps()] = is_vague
+  if cache.too_vague.get(place.vagueness_key()) is some(known) { return known }
+  is_vague = place.is_too_vague(self)
+  cache.too_vague[place.vagueness_key()] = is_vague
   is_vague
 }
 
-// Its country, and whether it leaves out its region and its postal code.
-fn Place.gaps(self) -> (Text, Bool, Bool) {
+// All that `is_too_vague` depends on: the country, and which of the two codes are left out.
+fn Place.vagueness_key(self) -> (Text, Bool, Bool) {
   (@country, @region.is_empty(), @postal_code.is_empty())
 }
 
@@ -102,7 +102,7 @@ fn Rates.rows_that_carry(self, place: Place, service: Str, edit kept: Index?) ->
   proved require @has_shipping_index(kept)
   claim never panics
   claim @has_shipping_index(kept)
-  claim result == @shipping.filter(row => row.serves(place.destination(), service))
+  claim result == @shipping.filter(row => row.spec_applies(place.destination(), service))
 
   if kept is none { kept = Index(@shipping.map(row => row.key())) }
   index = kept else panic("it's been built")
@@ -111,14 +111,14 @@ fn Rates.rows_that_carry(self, place: Place, service: Str, edit kept: Index?) ->
   proof prefixes.misses_no_row(
     index,
     @shipping,
-    row => row.spelled_key(),
+    row => row.spec_key(),
     keys,
     positions,
-    row => row.serves(place.destination(), service),
+    row => row.spec_applies(place.destination(), service),
   )
   near = positions.map(at => @shipping[at])
-  rows = near.filter(row => row.carries(place, service))
-  prove rows == near.filter(row => row.serves(place.destination(), service))
+  rows = near.filter(row => row.applies(place, service))
+  prove rows == near.filter(row => row.spec_applies(place.destination(), service))
   rows
 }
 
@@ -126,7 +126,7 @@ fn Rates.rows_that_tax(self, place: Place, category: Str, edit kept: Index?) -> 
   proved require @has_tax_index(kept)
   claim never panics
   claim @has_tax_index(kept)
-  claim result == @tax.filter(row => row.applies(place.destination(), category))
+  claim result == @tax.filter(row => row.spec_applies(place.destination(), category))
 
   if kept is none { kept = Index(@tax.map(row => row.key())) }
   index = kept else panic("it's been built")
@@ -135,14 +135,14 @@ fn Rates.rows_that_tax(self, place: Place, category: Str, edit kept: Index?) -> 
   proof prefixes.misses_no_row(
     index,
     @tax,
-    row => row.spelled_key(),
+    row => row.spec_key(),
     keys,
     positions,
-    row => row.applies(place.destination(), category),
+    row => row.spec_applies(place.destination(), category),
   )
   near = positions.map(at => @tax[at])
-  rows = near.filter(row => row.taxes(place, category))
-  prove rows == near.filter(row => row.applies(place.destination(), category))
+  rows = near.filter(row => row.applies(place, category))
+  prove rows == near.filter(row => row.spec_applies(place.destination(), category))
   rows
 }
 
@@ -151,7 +151,7 @@ fn Rates.rows_that_tax(self, place: Place, category: Str, edit kept: Index?) -> 
 fn Place.keys(self, label: Str) -> List<List<u8>> {
   claim every zone: Zone {
     if @destination().is_in(zone) {
-      any key in result { zone.spelled_key(label).is_prefix_of(key) }
+      any key in result { zone.spec_key(label).is_prefix_of(key) }
     }
   }
 
@@ -159,19 +159,19 @@ fn Place.keys(self, label: Str) -> List<List<u8>> {
 }
 
 fn Zone.key(self, label: Str) -> List<u8> {
-  claim result == @spelled_key(label)
+  claim result == @spec_key(label)
 
   concat([label, normalized(@country), normalized(@region), normalized(@postal_prefix)])
 }
 
 fn ShippingRow.key(self) -> List<u8> {
-  claim result == @spelled_key()
+  claim result == @spec_key()
 
   @zone.key(@service)
 }
 
 fn TaxRow.key(self) -> List<u8> {
-  claim result == @spelled_key()
+  claim result == @spec_key()
 
   @zone.key(if @names_category() { unicode.fold_simple(@category else "") } else { "" })
 }

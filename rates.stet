@@ -7,7 +7,7 @@
 
 pub module
 
-part lookups, proofs/rates
+part lookups, specs/rates, proofs/rates
 
 import json { Json }
 import unicode
@@ -102,32 +102,32 @@ fn code_points(text: Str) -> List<Int> {
 
 // Of two zones that include the same place, the narrower has the greater value.
 fn Zone.narrowness(self) -> (Int, Bool) {
-  claim result == @rank()
+  claim result == @spec_narrowness()
 
   (normalized(@postal_prefix).size, not normalized(@region).is_empty())
 }
 
 // Whether the place leaves out its region or its postal code, and a row for its country goes by
 // that. It would otherwise get a wider zone's rates.
-fn Rates.need_more_than(self, place: Place) -> Bool {
-  claim result == place.destination().is_too_vague(self)
+fn Place.is_too_vague(self, tables: Rates) -> Bool {
+  claim result == @destination().is_too_vague(tables)
 
-  if not place.region.is_empty() and not place.postal_code.is_empty() { return false }
-  @shipping.any(row => row.zone.needs_more_than(place))
-    or @tax.any(row => row.zone.needs_more_than(place))
+  if not @region.is_empty() and not @postal_code.is_empty() { return false }
+  tables.shipping.any(row => @is_too_vague_for(row.zone))
+    or tables.tax.any(row => @is_too_vague_for(row.zone))
 }
 
-fn Zone.needs_more_than(self, place: Place) -> Bool {
-  lacks_region = place.region.is_empty() and not normalized(@region).is_empty()
-  lacks_code = place.postal_code.is_empty() and not normalized(@postal_prefix).is_empty()
-  (lacks_region or lacks_code) and normalized(@country) == place.country
+fn Place.is_too_vague_for(self, zone: Zone) -> Bool {
+  lacks_region = @region.is_empty() and not normalized(zone.region).is_empty()
+  lacks_code = @postal_code.is_empty() and not normalized(zone.postal_prefix).is_empty()
+  (lacks_region or lacks_code) and normalized(zone.country) == @country
 }
 
 // Returns none if the service doesn't carry that weight to that place.
 pub fn Rates.shipping_for(self, place: Place, service: Str, grams: u32, goods: Money) -> Money? {
   claim result == @listed_shipping(place.destination(), service, grams, goods)
 
-  served = @shipping.filter(row => row.carries(place, service))
+  served = @shipping.filter(row => row.applies(place, service))
   row = try @bracket_among(served, place, service, grams)
   row.price_for(goods)
 }
@@ -136,8 +136,8 @@ internal fn ShippingRow.price_for(self, goods: Money) -> Money {
   if @free_from is some(threshold) and goods >= threshold { 0 } else { @price }
 }
 
-fn ShippingRow.carries(self, place: Place, service: Str) -> Bool {
-  claim result == @serves(place.destination(), service)
+fn ShippingRow.applies(self, place: Place, service: Str) -> Bool {
+  claim result == @spec_applies(place.destination(), service)
 
   @service == service and @zone.includes(place)
 }
@@ -150,7 +150,7 @@ fn Rates.bracket_among(
   service: Str,
   grams: u32,
 ) -> ShippingRow? {
-  proved require rows == @shipping.filter(row => row.serves(place.destination(), service))
+  proved require rows == @shipping.filter(row => row.spec_applies(place.destination(), service))
   claim result == @listed_row(place.destination(), service, grams)
 
   // The zone is chosen before the weight, or a parcel that's too heavy for an island's rows would
@@ -177,8 +177,8 @@ fn TaxRow.names_category(self) -> Bool {
   @category is some(name) and not name.is_blank()
 }
 
-fn TaxRow.taxes(self, place: Place, category: Str) -> Bool {
-  claim result == @applies(place.destination(), category)
+fn TaxRow.applies(self, place: Place, category: Str) -> Bool {
+  claim result == @spec_applies(place.destination(), category)
 
   (not @names_category() or unicode.equals_no_case(@category else "", category))
     and @zone.includes(place)
@@ -190,7 +190,7 @@ pub fn Rates.tax_on(self, amount: Money, place: Place, category: Str) -> Money? 
   claim if result is some(tax) { tax <= amount }
 
   if amount == 0 { return 0 }
-  rows = @tax.filter(row => row.taxes(place, category))
+  rows = @tax.filter(row => row.applies(place, category))
   tax_at(amount, try @rate_among(rows, place, category))
 }
 
@@ -200,7 +200,7 @@ fn tax_at(amount: Money, rate: TaxRate) -> Money {
 
 // The rate of the closest row, of those for that place and category.
 fn Rates.rate_among(self, rows: [TaxRow], place: Place, category: Str) -> TaxRate? {
-  proved require rows == @tax.filter(row => row.applies(place.destination(), category))
+  proved require rows == @tax.filter(row => row.spec_applies(place.destination(), category))
   claim result == @listed_rate(place.destination(), category)
 
   closest = try rows.max_by(row => (row.zone.narrowness(), row.names_category()))
@@ -211,143 +211,3 @@ fn Rates.rate_among(self, rows: [TaxRow], place: Place, category: Str) -> TaxRat
 
   closest.rate
 }
-
-// The rest of this file is for claims. It says which row is the right one, without searching for
-// it.
-
-// What a Place is to a proof, whose texts have no size limit.
-pub spec data Destination { country: List<u8>, region: List<u8>, postal_code: List<u8> }
-
-pub spec fn destination_of(address: Address) -> Destination {
-  Destination {
-    country: spelling(address.country),
-    region: spelling(address.region),
-    postal_code: spelling(address.postal_code),
-  }
-}
-
-pub spec fn Place.destination(self) -> Destination {
-  Destination { country: @country, region: @region, postal_code: @postal_code }
-}
-
-// The code in plain lower case, without its spaces, dashes and invisible characters.
-spec fn spelling(code: Str) -> List<u8> {
-  opaque
-  utf8_chars(unicode.lowered(unicode.nfkc(code))).flat_map(point => unless_filler(point))
-}
-
-spec fn unless_filler(point: Int) -> [u8] {
-  char = Char.of(u32.wrap(point)) else return []
-  is_dash = unicode.category(char) == :dash_punctuation or char is '\u{2053}' | '\u{2212}'
-  is_invisible = unicode.category(char) == :control or unicode.is_default_ignorable(char)
-  if char.is_space() or is_dash or is_invisible { [] } else { "{char}".bytes }
-}
-
-spec fn Destination.is_in(self, zone: Zone) -> Bool {
-  spelling(zone.country) == @country
-    and (spelling(zone.region).size == 0 or spelling(zone.region) == @region)
-    and spelling(zone.postal_prefix).is_prefix_of(@postal_code)
-    and (@country != "gb" or is_for_district(zone.postal_prefix, district_of(@postal_code)))
-}
-
-// The characters of a British postcode's district.
-spec fn district_of(postal_code: [u8]) -> List<Int> {
-  chars = utf8_chars(postal_code)
-  if chars.size < 5 { chars } else { chars[..chars.size - 3] }
-}
-
-// What comes before a space inside the prefix is the whole district. A prefix with no such space
-// begins the district, unless it's longer than any district.
-spec fn is_for_district(prefix: Str, district: [Int]) -> Bool {
-  opaque
-  words = unicode.words(prefix).filter(word => spelling(word).size > 0)
-  if words.size > 1 { return utf8_chars(spelling(words[0])) == district }
-  chars = utf8_chars(spelling(prefix))
-  chars.size > 4 or chars.is_prefix_of(district)
-}
-
-pub spec fn Destination.is_too_vague(self, tables: Rates) -> Bool {
-  opaque
-  any row in tables.shipping { @lacks_part_of(row.zone) }
-    or any row in tables.tax { @lacks_part_of(row.zone) }
-}
-
-spec fn Destination.lacks_part_of(self, zone: Zone) -> Bool {
-  spelling(zone.country) == @country
-    and ((@region.size == 0 and spelling(zone.region).size > 0)
-      or (@postal_code.size == 0 and spelling(zone.postal_prefix).size > 0))
-}
-
-// A longer postal prefix ranks higher, and then a zone that names its region.
-spec fn Zone.rank(self) -> (Int, Bool) {
-  (spelling(@postal_prefix).size, spelling(@region).size > 0)
-}
-
-pub spec fn Rates.listed_shipping(
-  self,
-  to: Destination,
-  service: Str,
-  grams: Int,
-  goods: Amount,
-) -> Money? {
-  row = try @listed_row(to, service, grams)
-  if row.free_from is some(least) and least <= goods { 0 } else { row.price }
-}
-
-pub spec fn Rates.listed_row(self, to: Destination, service: Str, grams: Int) -> ShippingRow? {
-  opaque
-  @shipping.first_where(row => row.is_bracket(@shipping, to, service, grams))
-}
-
-// The row can carry the parcel. No rival has a narrower zone, or as narrow a one and a closer fit.
-spec fn ShippingRow.is_bracket(
-  self,
-  rivals: [ShippingRow],
-  to: Destination,
-  service: Str,
-  grams: Int,
-) -> Bool {
-  @serves(to, service) and grams <= @max_grams and every rival in rivals {
-    not rival.serves(to, service)
-      or rival.zone.rank() < @zone.rank()
-      or (rival.zone.rank() == @zone.rank() and not (grams <= rival.max_grams < @max_grams))
-  }
-}
-
-spec fn ShippingRow.serves(self, to: Destination, service: Str) -> Bool {
-  @service == service and to.is_in(@zone)
-}
-
-// To the nearest cent, with half a cent going up.
-pub spec fn Rates.listed_tax(self, amount: Amount, to: Destination, category: Str) -> Amount? {
-  opaque
-  if amount == 0 { return 0 }
-  rate = try @listed_rate(to, category)
-  Amount.units((amount.units * rate.units + 500_000) / 1_000_000)
-}
-
-spec fn Rates.listed_rate(self, to: Destination, category: Str) -> TaxRate? {
-  opaque
-  @tax.first_where(row => row.is_closest(@tax, to, category))?.rate
-}
-
-spec fn TaxRow.is_closest(self, rivals: [TaxRow], to: Destination, category: Str) -> Bool {
-  @applies(to, category)
-    and every rival in rivals { not rival.applies(to, category) or rival.rank() <= @rank() }
-}
-
-spec fn TaxRow.applies(self, to: Destination, category: Str) -> Bool {
-  to.is_in(@zone) and @is_for(category)
-}
-
-spec fn TaxRow.is_for(self, category: Str) -> Bool {
-  opaque
-  @is_for_all() or unicode.folded(@category else "") == unicode.folded(category)
-}
-
-spec fn TaxRow.is_for_all(self) -> Bool {
-  opaque
-  (@category else "").is_blank()
-}
-
-spec fn TaxRow.rank(self) -> ((Int, Bool), Bool) { (@zone.rank(), not @is_for_all()) }

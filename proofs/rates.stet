@@ -1,6 +1,6 @@
 part of rates
 
-// What `shipping_row` finds by narrowing the rows down is the table's first bracket.
+// What `bracket_among` finds by narrowing the rows down is the table's first bracket.
 proof fn lightest_is_first_bracket(
   all: [ShippingRow],
   to: Destination,
@@ -10,10 +10,11 @@ proof fn lightest_is_first_bracket(
   fitting: [ShippingRow],
   lightest: ShippingRow,
 ) {
-  spec served = all.filter(row => row.serves(to, service))
+  spec served = all.filter(row => row.spec_applies(to, service))
 
-  require every row in served { row.zone.rank() <= narrowest }
-  require fitting == served.filter(row => row.zone.rank() == narrowest and grams <= row.max_grams)
+  require every row in served { row.zone.spec_narrowness() <= narrowest }
+  require fitting
+    == served.filter(row => row.zone.spec_narrowness() == narrowest and grams <= row.max_grams)
   require fitting.min_by(row => row.max_grams) == lightest
 
   claim all.first_where(row => row.is_bracket(all, to, service, grams)) == lightest
@@ -21,7 +22,7 @@ proof fn lightest_is_first_bracket(
   prove fitting.first_where(row => row.is_bracket(all, to, service, grams)) == lightest
   first_of_filtered(
     served,
-    row => row.zone.rank() == narrowest and grams <= row.max_grams,
+    row => row.zone.spec_narrowness() == narrowest and grams <= row.max_grams,
     row => row.is_bracket(all, to, service, grams),
   )
 }
@@ -32,24 +33,20 @@ proof fn first_of_filtered<T: Exact>(rows: [T], keep: fn(T) -> Bool, wanted: fn(
 }
 
 spec fn Rates.has_shipping_index(self, kept: Index?) -> Bool {
-  if kept is some(index) { index.is_for(@shipping.map(row => row.spelled_key())) }
+  if kept is some(index) { index.is_for(@shipping.map(row => row.spec_key())) }
 }
 
 spec fn Rates.has_tax_index(self, kept: Index?) -> Bool {
-  if kept is some(index) { index.is_for(@tax.map(row => row.spelled_key())) }
+  if kept is some(index) { index.is_for(@tax.map(row => row.spec_key())) }
 }
 
-spec fn Zone.spelled_key(self, label: [u8]) -> List<u8> {
+spec fn Zone.spec_key(self, label: [u8]) -> List<u8> {
   opaque
   label + spelling(@country) + spelling(@region) + spelling(@postal_prefix)
 }
 
-spec fn ShippingRow.spelled_key(self) -> List<u8> { @zone.spelled_key(@service) }
+spec fn ShippingRow.spec_key(self) -> List<u8> { @zone.spec_key(@service) }
 
-spec fn TaxRow.spelled_key(self) -> List<u8> {
-  if @is_for_all() {
-    @zone.spelled_key("")
-  } else {
-    @zone.spelled_key(unicode.folded(@category else ""))
-  }
+spec fn TaxRow.spec_key(self) -> List<u8> {
+  if @is_for_all() { @zone.spec_key("") } else { @zone.spec_key(unicode.folded(@category else "")) }
 }
