@@ -21,8 +21,8 @@ internal fn Cache.new() -> Cache {
 
 internal spec fn Rates.agree_with(self, cache: Cache) -> Bool {
   opaque
-  @has_shipping_index(cache.shipping_index)
-    and @has_tax_index(cache.tax_index)
+  is_index_of(cache.shipping_index, @shipping)
+    and is_index_of(cache.tax_index, @tax)
     and every key, row in cache.shipping_rows {
       row == @listed_row(key.0.destination(), key.1, key.2)
     }
@@ -48,7 +48,7 @@ internal fn Rates.cached_shipping_row(
   key: (Place, Text, u32) = (place, service, grams)
   if cache.shipping_rows.get(key) is some(known) { return known }
 
-  rows = @rows_that_carry(place, service, edit cache.shipping_index)
+  rows = rows_that_apply(@shipping, place, service, place.keys(service), edit cache.shipping_index)
   row = @bracket_among(rows, place, service, grams)
   cache.shipping_rows[key] = row
   row
@@ -77,7 +77,10 @@ fn Rates.cached_tax_rate(self, place: Place, category: Str, edit cache: Cache) -
   key: (Place, Text) = (place, category)
   if cache.tax_rates.get(key) is some(known) { return known }
 
-  rate = @rate_among(@rows_that_tax(place, category, edit cache.tax_index), place, category)
+  // A row that's for every category is indexed with no label.
+  keys = place.keys("") + place.keys(unicode.fold_simple(category))
+  rows = rows_that_apply(@tax, place, category, keys, edit cache.tax_index)
+  rate = @rate_among(rows, place, category)
   cache.tax_rates[key] = rate
   rate
 }
@@ -98,51 +101,38 @@ fn Place.vagueness_key(self) -> (Text, Bool, Bool) {
   (@country, @region.is_empty(), @postal_code.is_empty())
 }
 
-fn Rates.rows_that_carry(self, place: Place, service: Str, edit kept: Index?) -> List<ShippingRow> {
-  proved require @has_shipping_index(kept)
-  claim never panics
-  claim @has_shipping_index(kept)
-  claim result == @shipping.filter(row => row.spec_applies(place.destination(), service))
+// Reads only the rows whose keys begin one of `keys`. The first call builds the table's index.
+fn rows_that_apply<T: Row + Copy>(
+  all: [T],
+  place: Place,
+  label: Str,
+  keys: [List<u8>],
+  edit kept: Index?,
+) -> List<T> {
+  proved require is_index_of(kept, all)
+  proved require every row in all {
+    not row.spec_applies(place.destination(), label)
+      or any key in keys { row.spec_key().is_prefix_of(key) }
+  }
 
-  if kept is none { kept = Index(@shipping.map(row => row.key())) }
+  claim never panics
+  claim is_index_of(kept, all)
+  claim identical(result, all.filter(row => row.spec_applies(place.destination(), label)))
+
+  if kept is none { kept = Index(all.map(row => row.key())) }
   index = kept else panic("it's been built")
-  keys = place.keys(service)
   positions = index.find(keys)
   proof prefixes.misses_no_row(
     index,
-    @shipping,
+    all,
     row => row.spec_key(),
     keys,
     positions,
-    row => row.spec_applies(place.destination(), service),
+    row => row.spec_applies(place.destination(), label),
   )
-  near = positions.map(at => @shipping[at])
-  rows = near.filter(row => row.applies(place, service))
-  prove rows == near.filter(row => row.spec_applies(place.destination(), service))
-  rows
-}
-
-fn Rates.rows_that_tax(self, place: Place, category: Str, edit kept: Index?) -> List<TaxRow> {
-  proved require @has_tax_index(kept)
-  claim never panics
-  claim @has_tax_index(kept)
-  claim result == @tax.filter(row => row.spec_applies(place.destination(), category))
-
-  if kept is none { kept = Index(@tax.map(row => row.key())) }
-  index = kept else panic("it's been built")
-  keys = place.keys("") + place.keys(unicode.fold_simple(category))
-  positions = index.find(keys)
-  proof prefixes.misses_no_row(
-    index,
-    @tax,
-    row => row.spec_key(),
-    keys,
-    positions,
-    row => row.spec_applies(place.destination(), category),
-  )
-  near = positions.map(at => @tax[at])
-  rows = near.filter(row => row.applies(place, category))
-  prove rows == near.filter(row => row.spec_applies(place.destination(), category))
+  near = positions.map(at => all[at])
+  rows = near.filter(row => row.applies(place, label))
+  prove identical(rows, near.filter(row => row.spec_applies(place.destination(), label)))
   rows
 }
 
@@ -162,16 +152,4 @@ fn Zone.key(self, label: Str) -> List<u8> {
   claim result == @spec_key(label)
 
   concat([label, normalized(@country), normalized(@region), normalized(@postal_prefix)])
-}
-
-fn ShippingRow.key(self) -> List<u8> {
-  claim result == @spec_key()
-
-  @zone.key(@service)
-}
-
-fn TaxRow.key(self) -> List<u8> {
-  claim result == @spec_key()
-
-  @zone.key(if @names_category() { unicode.fold_simple(@category else "") } else { "" })
 }

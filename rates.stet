@@ -7,7 +7,7 @@
 
 pub module
 
-part lookups, specs/rates, proofs/rates
+part lookups, rows, specs/rates, proofs/rates
 
 import json { Json }
 import unicode
@@ -136,12 +136,6 @@ internal fn ShippingRow.price_for(self, goods: Money) -> Money {
   if @free_from is some(threshold) and goods >= threshold { 0 } else { @price }
 }
 
-fn ShippingRow.applies(self, place: Place, service: Str) -> Bool {
-  claim result == @spec_applies(place.destination(), service)
-
-  @service == service and @zone.includes(place)
-}
-
 // The one row that applies to a parcel, if any does, of those for its service and place.
 fn Rates.bracket_among(
   self,
@@ -175,13 +169,6 @@ fn TaxRow.names_category(self) -> Bool {
   claim result == not @is_for_all()
 
   @category is some(name) and not name.is_blank()
-}
-
-fn TaxRow.applies(self, place: Place, category: Str) -> Bool {
-  claim result == @spec_applies(place.destination(), category)
-
-  (not @names_category() or unicode.equals_no_case(@category else "", category))
-    and @zone.includes(place)
 }
 
 // Returns none if the table has no rate for that category in that place.

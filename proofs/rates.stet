@@ -32,21 +32,11 @@ proof fn first_of_filtered<T: Exact>(rows: [T], keep: fn(T) -> Bool, wanted: fn(
   claim identical(rows.filter(keep).first_where(wanted), rows.first_where(wanted))
 }
 
-spec fn Rates.has_shipping_index(self, kept: Index?) -> Bool {
-  if kept is some(index) { index.is_for(@shipping.map(row => row.spec_key())) }
-}
-
-spec fn Rates.has_tax_index(self, kept: Index?) -> Bool {
-  if kept is some(index) { index.is_for(@tax.map(row => row.spec_key())) }
+spec fn is_index_of<T: Row>(kept: Index?, rows: [T]) -> Bool {
+  if kept is some(index) { index.is_for(rows.map(row => row.spec_key())) }
 }
 
 spec fn Zone.spec_key(self, label: [u8]) -> List<u8> {
   opaque
   label + spelling(@country) + spelling(@region) + spelling(@postal_prefix)
-}
-
-spec fn ShippingRow.spec_key(self) -> List<u8> { @zone.spec_key(@service) }
-
-spec fn TaxRow.spec_key(self) -> List<u8> {
-  if @is_for_all() { @zone.spec_key("") } else { @zone.spec_key(unicode.folded(@category else "")) }
 }

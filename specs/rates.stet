@@ -102,10 +102,6 @@ spec fn ShippingRow.is_bracket(
   }
 }
 
-spec fn ShippingRow.spec_applies(self, to: Destination, service: Str) -> Bool {
-  @service == service and to.is_in(@zone)
-}
-
 // To the nearest cent, with half a cent going up.
 pub spec fn Rates.listed_tax(self, amount: Amount, to: Destination, category: Str) -> Amount? {
   opaque
@@ -123,10 +119,6 @@ spec fn TaxRow.is_closest(self, rivals: [TaxRow], to: Destination, category: Str
   @spec_applies(to, category) and every rival in rivals {
     not rival.spec_applies(to, category) or rival.closeness() <= @closeness()
   }
-}
-
-spec fn TaxRow.spec_applies(self, to: Destination, category: Str) -> Bool {
-  to.is_in(@zone) and @is_for(category)
 }
 
 spec fn TaxRow.is_for(self, category: Str) -> Bool {
