@@ -8,7 +8,10 @@ import ./coupons {
 import ./edits { Edit, Refusal, date_objection, is_made, objection }
 import ./funding { Funding }
 import ./money { Amount, max_amount }
-import ./orders { Address, Line, LineId, Order, Parcel, ships_at }
+import ./orders {
+  Address, Line, LineId, Order, Parcel, differs_only_in_tax, differs_only_in_tax_and_coupon,
+  ships_at,
+}
 import ./payments { Terms }
 import ./pricing { charges_nothing_for_removed, differs_only_in_charges, is_priced, missing_rate }
 import ./rates { Rates, Cache }

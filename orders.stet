@@ -73,7 +73,22 @@ pub spec fn Line.offer(self, size: Text) -> Offer? {
   Offer { unit_price: @unit_price, unit_grams: @unit_grams }
 }
 
-// They differ at most in size, quantity and tax. Each size costs and weighs the same in both.
+// Two lines can be alike in three ways, of which this is the strictest. Here and in the next, a
+// missing line only matches another that's missing.
+internal spec fn differs_only_in_tax(a: Line?, b: Line?) -> Bool {
+  first = a else return b is none
+  b is some(second) and identical(second, Line { ..first, tax: second.tax })
+}
+
+// The discount may differ along with the coupon. The size, quantity and unit price are the same.
+internal spec fn differs_only_in_tax_and_coupon(a: Line?, b: Line?) -> Bool {
+  first = a else return b is none
+  b is some(second)
+    and identical(second.undiscounted(), Line { ..first.undiscounted(), tax: second.tax })
+}
+
+// They differ at most in tax, coupon, discount, quantity and the choice of size. Each size costs
+// and weighs the same in both.
 pub spec fn Line.is_same_product(self, other: Line) -> Bool {
   @name == other.name
     and @tax_category == other.tax_category

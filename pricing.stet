@@ -1,7 +1,7 @@
 // Works out an edited parcel's shipping and taxes.
 import ./edits { Refusal }
 import ./money { Amount, Money }
-import ./orders { Line, Parcel }
+import ./orders { Parcel, differs_only_in_tax }
 import ./rates { Place, Rates, Cache, destination_of }
 
 // A parcel that stays put is only shipped at a new price if this changes.
@@ -51,12 +51,6 @@ fn shipping_for(
   } else {
     row.price_for(edited.net())
   }
-}
-
-// Both parcels have that line, and it differs in nothing but its tax, or else neither has it.
-pub spec fn same_item(a: Parcel, b: Parcel, line_id: Text) -> Bool {
-  first = a.lines.get(line_id) else return not b.lines.has(line_id)
-  b.lines.get(line_id) is some(second) and identical(second, Line { ..first, tax: second.tax })
 }
 
 // Each charge stays as it was confirmed unless something that it depends on has changed. So a new
@@ -124,7 +118,7 @@ pub fn repriced(edited: Parcel, confirmed: Parcel, tables: Rates, edit cache: Ca
 
 pub spec fn differs_only_in_charges(a: Parcel, b: Parcel) -> Bool {
   identical(b, Parcel { ..a, lines: b.lines, shipping: b.shipping, shipping_tax: b.shipping_tax })
-    and every id: Text { same_item(a, b, id) }
+    and every id: Text { differs_only_in_tax(a.lines.get(id), b.lines.get(id)) }
 }
 
 // Nobody pays for an item that they removed, or to ship a parcel that they emptied.

@@ -118,7 +118,7 @@ spec fn has_next_items(change: Edit, before: Order, after: Order) -> Bool {
           next.size == (if change is :size(new) { new.to } else { line.size })
             and next.quantity == (if change is :quantity(new) { new.to } else { line.quantity })
         } else {
-          is_same_choice(line, next)
+          differs_only_in_tax_and_coupon(line, next)
         }
     } else {
       after.line(at) is none
@@ -166,14 +166,8 @@ spec fn clears_one_discount(change: Edit, before: Order, edited: Order) -> Bool 
   }
 }
 
-spec fn differs_only_in_taxes(before: Order, after: Order) -> Bool {
-  every at: LineId {
-    if before.line(at) is some(line) {
-      after.line(at) is some(next) and identical(next, Line { ..line, tax: next.tax })
-    } else {
-      after.line(at) is none
-    }
-  }
+spec fn each_line_differs_only_in_tax(before: Order, after: Order) -> Bool {
+  every at: LineId { differs_only_in_tax(before.line(at), after.line(at)) }
 }
 
 proof fn edited_is_editable(confirmed: Order, order: Order, verdicts: [Verdict], tables: Rates) {
@@ -266,7 +260,7 @@ proof fn makes_one_edit(
   claim is_one_edit(change, before, after, confirmed, tables)
 
   can_be_adjusted(change, before, edited, confirmed, tables)
-  prove differs_only_in_taxes(adjusted, after)
+  prove each_line_differs_only_in_tax(adjusted, after)
   items_follow(change, before, edited, adjusted, after)
   discounts_follow(change, before, edited, adjusted, after, confirmed, tables)
   stays_sound(change, edited, adjusted, after, confirmed)
@@ -276,7 +270,7 @@ proof fn makes_one_edit(
 proof fn items_follow(change: Edit, before: Order, edited: Order, adjusted: Order, after: Order) {
   require has_next_items(change, before, edited),
     coupons.differs_only_in_discounts(edited, adjusted),
-    differs_only_in_taxes(adjusted, after)
+    each_line_differs_only_in_tax(adjusted, after)
   claim has_next_items(change, before, after)
 }
 
@@ -295,7 +289,7 @@ proof fn discounts_follow(
     comes_from(edited, confirmed)
   require coupon_objection(edited, change, confirmed) is none,
     is_adjusted(edited, adjusted, change, confirmed),
-    differs_only_in_taxes(adjusted, after)
+    each_line_differs_only_in_tax(adjusted, after)
   claim has_next_discounts(change, before, after, confirmed)
 
   prove coupon_of(change, edited) is none
@@ -305,7 +299,8 @@ proof fn discounts_follow(
 proof fn stays_sound(change: Edit, edited: Order, adjusted: Order, after: Order, confirmed: Order) {
   require has_sound_coupons(confirmed), comes_from(edited, confirmed)
   require is_adjusted(edited, adjusted, change, confirmed)
-  require differs_only_in_taxes(adjusted, after), identical(after.coupons, confirmed.coupons)
+  require each_line_differs_only_in_tax(adjusted, after),
+    identical(after.coupons, confirmed.coupons)
   require every id: Text { after.parcels.has(id) == adjusted.parcels.has(id) }
   require edited.coupons.size == 0 or edited.goods() <= max_amount, after.cost() <= max_amount
   claim has_sound_coupons(after)
@@ -355,8 +350,8 @@ proof fn one_more_left_alone(
 
   prove every id, was in confirmed.parcels {
     every line: Text {
-      if same_goods(was, before.parcels[id], line) {
-        same_goods(was, after.parcels[id], line)
+      if differs_only_in_tax_and_coupon(was.lines.get(line), before.parcels[id].lines.get(line)) {
+        differs_only_in_tax_and_coupon(was.lines.get(line), after.parcels[id].lines.get(line))
           or (verdict.edited(id) and verdict.change.names_line(line))
       }
     }

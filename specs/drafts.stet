@@ -95,21 +95,10 @@ pub spec fn only_accepted_edits(before: Order, after: Order, verdicts: [Verdict]
         verdict.edited(id) or any _, line in was.lines { verdict.may_give_up(line, before) }
       })
       and every line: Text {
-        same_goods(was, parcel, line)
+        differs_only_in_tax_and_coupon(was.lines.get(line), parcel.lines.get(line))
           or any verdict in verdicts { verdict.edited(id) and verdict.change.names_line(line) }
       }
   }
-}
-
-// Both parcels have that line, and it differs at most in its tax, coupon and discount, or else
-// neither has it.
-spec fn same_goods(a: Parcel, b: Parcel, line_id: Text) -> Bool {
-  first = a.lines.get(line_id) else return not b.lines.has(line_id)
-  b.lines.get(line_id) is some(second) and is_same_choice(first, second)
-}
-
-spec fn is_same_choice(a: Line, b: Line) -> Bool {
-  identical(b.undiscounted(), Line { ..a.undiscounted(), tax: b.tax })
 }
 
 // Whatever was asked, a shipped parcel is as it was, and so are a packed parcel's items.
@@ -117,7 +106,9 @@ pub spec fn respects_packing(before: Order, after: Order) -> Bool {
   every id, was in before.parcels {
     after.parcels.get(id) is some(parcel) and parcel.status == was.status and match was.status {
       :shipped => identical(parcel, was)
-      :packed => every line: Text { same_goods(was, parcel, line) }
+      :packed => every line: Text {
+        differs_only_in_tax_and_coupon(was.lines.get(line), parcel.lines.get(line))
+      }
       :unpacked => true
     }
   }
