@@ -12,7 +12,6 @@ import ./orders {
   Address, Line, LineId, Order, Parcel, differs_only_in_tax, differs_only_in_tax_and_coupon,
   ships_at,
 }
-import ./payments { Terms }
 import ./pricing { charges_nothing_for_removed, differs_only_in_charges, is_priced, missing_rate }
 import ./rates { Rates, Cache }
 
@@ -27,22 +26,20 @@ pub Verdict is Json {
 // The order has the accepted edits, and still has its old funding.
 pub data Draft { order: Order, verdicts: List<Verdict> }
 
-pub fn draft(confirmed: Order, changes: [Edit], tables: Rates, terms: Terms) -> Draft {
+pub fn draft(confirmed: Order, changes: [Edit], tables: Rates, now: Moment) -> Draft {
   proved require has_sound_coupons(confirmed)
   claim result.verdicts.map(verdict => verdict.change) == changes
   claim only_accepted_edits(confirmed, result.order, result.verdicts)
   claim respects_packing(confirmed, result.order)
   claim limits_free_items(confirmed, result.order)
   claim is_edited(confirmed, result.order, result.verdicts, tables)
-  claim has_asked_date(confirmed, result.order, result.verdicts, terms.now)
+  claim has_asked_date(confirmed, result.order, result.verdicts, now)
   claim if only_postpones(result.verdicts) { identical(result.order.parcels, confirmed.parcels) }
-  claim if confirmed.cost() <= max_amount {
-    are_fair(result.verdicts, confirmed, tables, terms.now)
-  }
+  claim if confirmed.cost() <= max_amount { are_fair(result.verdicts, confirmed, tables, now) }
 
   claim if confirmed.cost() <= max_amount { result.order.cost() <= max_amount }
   claim identical(result.order, confirmed)
-    or confirmed.funding.can_pay(result.order.cost(), ships_at(result.order, terms.now))
+    or confirmed.funding.can_pay(result.order.cost(), ships_at(result.order, now))
   claim identical(result.order, Order {
     ..confirmed,
     parcels: result.order.parcels,
@@ -61,24 +58,24 @@ pub fn draft(confirmed: Order, changes: [Edit], tables: Rates, terms: Terms) -> 
       ships_by: order.ships_by,
     })
 
-    invariant has_asked_date(confirmed, order, verdicts, terms.now)
+    invariant has_asked_date(confirmed, order, verdicts, now)
 
     // Each verdict so far was right when it was given.
-    invariant if confirmed.cost() <= max_amount { are_fair(verdicts, confirmed, tables, terms.now) }
+    invariant if confirmed.cost() <= max_amount { are_fair(verdicts, confirmed, tables, now) }
 
     // The prover can find these two, but they make its search much shorter.
     invariant confirmed.cost() > max_amount or order.cost() <= max_amount
     invariant identical(order, confirmed)
-      or confirmed.funding.can_pay(order.cost(), ships_at(order, terms.now))
+      or confirmed.funding.can_pay(order.cost(), ships_at(order, now))
 
     proof edited_is_editable(confirmed, order, verdicts, tables)
     spec before = order
     var refusal: Refusal? = none
     {
       if change is :postpone(new) {
-        postpone(edit order, new.to, confirmed, terms)
+        postpone(edit order, new.to, confirmed, now)
       } else {
-        make_edit(edit order, edit scratch, change, confirmed, tables, terms, edit cache)
+        make_edit(edit order, edit scratch, change, confirmed, tables, now, edit cache)
       }
     } catch reason {
       refusal = reason
@@ -88,7 +85,7 @@ pub fn draft(confirmed: Order, changes: [Edit], tables: Rates, terms: Terms) -> 
     proof one_more_verdict(confirmed, before, order, verdicts, verdict, tables)
     proof one_more_left_alone(confirmed, before, order, verdicts, verdict, tables)
     proof if confirmed.cost() <= max_amount {
-      one_more_fair(confirmed, before, verdicts, verdict, tables, terms.now)
+      one_more_fair(confirmed, before, verdicts, verdict, tables, now)
     }
 
     verdicts.push(verdict)
@@ -97,21 +94,20 @@ pub fn draft(confirmed: Order, changes: [Edit], tables: Rates, terms: Terms) -> 
   Draft { order, verdicts }
 }
 
-fn postpone(edit order: Order, to: Moment, confirmed: Order, terms: Terms) fails Refusal {
-  spec refusal = why_not_postponed(old order, to, confirmed, terms.now)
+fn postpone(edit order: Order, to: Moment, confirmed: Order, now: Moment) fails Refusal {
+  spec refusal = why_not_postponed(old order, to, confirmed, now)
 
   claim never panics
   claim if refusal is some(reason) { fails reason } else { succeeds }
   claim identical(order, if fails { old order } else { Order { ..old order, ships_by: to } })
 
-  edits.check_date(confirmed, to, terms.now)
-  check_payable(order, to, terms)
+  edits.check_date(confirmed, to, now)
+  check_payable(order, to)
   order.ships_by = to
 }
 
 // The funding has to last until this order ships, which may be later than the supplied one would.
-fn check_payable(order: Order, until: Moment, terms: Terms) fails Refusal {
-  proved require terms.now <= until
+fn check_payable(order: Order, until: Moment) fails Refusal {
   claim never panics
   claim if why_unpayable(order.cost(), order.funding, until) is some(reason) {
     fails reason
@@ -120,8 +116,7 @@ fn check_payable(order: Order, until: Moment, terms: Terms) fails Refusal {
   }
 
   total = order.total() catch money.TooLarge(_) { fail :too_large }
-  own_terms = Terms { ..terms, cover_until: until }
-  if payments.plan(order.funding, total, own_terms) is none { fail :needs_card }
+  if order.funding.needs_card(total, until) { fail :needs_card }
 }
 
 // A second copy of the order, on which each edit is tried. It's kept from one edit to the next, so
@@ -145,10 +140,10 @@ fn make_edit(
   change: Edit,
   confirmed: Order,
   tables: Rates,
-  terms: Terms,
+  now: Moment,
   edit cache: Cache,
 ) fails Refusal {
-  spec until = ships_at(old order, terms.now)
+  spec until = ships_at(old order, now)
 
   proved require change is not :postpone(_)
   proved require is_editable(order, confirmed, tables), tables.agree_with(cache)
@@ -188,7 +183,7 @@ fn make_edit(
   reprice_all(edit candidate, id, rediscounted, confirmed, tables, edit cache)
   proof is_fair_on_total(change, order, edited, adjusted, candidate, confirmed, tables, until)
 
-  check_payable(candidate, candidate.cover_until(terms.now), terms)
+  check_payable(candidate, candidate.cover_until(now))
   proof makes_one_edit(change, order, edited, adjusted, candidate, confirmed, tables)
   swap(edit order, edit candidate)
 }

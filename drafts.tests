@@ -9,15 +9,7 @@ fn drafted(
   order: Order = sample_order(),
   tables: Rates = sample_rates(),
 ) -> Draft {
-  terms = Terms {
-    now: day(7),
-    cover_until: day(9),
-    new_hold_expires: day(14),
-    new_id: "new",
-    supplied_total: order.total(),
-  }
-
-  draft(order, changes, tables, terms)
+  draft(order, changes, tables, day(7))
 }
 
 test "each edit is accepted or refused by itself" {

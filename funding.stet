@@ -41,6 +41,21 @@ pub fn Funding.shortfall(self, total: Money, at: Moment) -> Money {
   unpaid
 }
 
+// Whether it has no card, and falls short of the total at that time even with its balances spent.
+internal fn Funding.needs_card(self, total: Money, at: Moment) -> Bool {
+  claim result == not @can_pay(total, at)
+
+  if @card is not none { return false }
+  var unpaid: Money = @shortfall(total, at)
+  for done, gift_card in @gift_cards {
+    invariant unpaid == max(total - @cover(at) - balances(@gift_cards[..done]), 0)
+
+    unpaid -= min(gift_card.balance, unpaid)
+  }
+
+  unpaid > 0
+}
+
 // What's been collected, plus the holds that haven't expired by that time.
 pub spec fn Funding.cover(self, at: Moment) -> Amount {
   on_gift_cards(@gift_cards) + on_cards(@charges) + held(@holds, at)

@@ -218,9 +218,8 @@ pub fn revise(order: Order, request: EditRequest, tables: Rates) -> Revision
   if repeated_id(order.funding, request) is some(id) { fail BadFunding.repeated_id(id) }
   original_total = order.total()
   coupons.check(order)
-  terms = terms_for(order, request, original_total)
 
-  draft = drafts.draft(order, request.edits, tables, terms)
+  draft = drafts.draft(order, request.edits, tables, request.now)
   total = draft.order.total()
 
   // The revised order may be postponed, while the fallback keeps the supplied date.
@@ -228,6 +227,7 @@ pub fn revise(order: Order, request: EditRequest, tables: Rates) -> Revision
   plan = payments.plan(order.funding, total, revised_terms) else fail BadFunding.no_card
 
   // Only the card is asked to pay for a fallback.
+  terms = terms_for(order, request, original_total)
   uncovered = order.funding.shortfall(original_total, terms.cover_until)
   fallback_plan = if uncovered == 0 or order.funding.card is not none {
     payments.plan(order.funding, original_total, Terms { ..terms, new_id: request.fallback_id() })
