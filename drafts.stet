@@ -5,7 +5,7 @@ import json { Json }
 import ./coupons {
   comes_from, coupon_objection, coupon_of, has_due_discount, has_sound_coupons, is_adjusted,
 }
-import ./edits { Edit, Refusal, date_objection, is_made, objection }
+import ./edits { Edit, Refusal, date_objection, has_nothing_new, is_made, objection }
 import ./funding { Funding }
 import ./money { Amount, max_amount }
 import ./orders {
@@ -71,13 +71,7 @@ pub fn draft(confirmed: Order, changes: [Edit], tables: Rates, now: Moment) -> D
     proof edited_is_editable(confirmed, order, verdicts, tables)
     spec before = order
     var refusal: Refusal? = none
-    {
-      if change is :postpone(new) {
-        postpone(edit order, new.to, confirmed, now)
-      } else {
-        make_edit(edit order, edit scratch, change, confirmed, tables, now, edit cache)
-      }
-    } catch reason {
+    make_edit(edit order, edit scratch, change, confirmed, tables, now, edit cache) catch reason {
       refusal = reason
     }
 
@@ -94,46 +88,6 @@ pub fn draft(confirmed: Order, changes: [Edit], tables: Rates, now: Moment) -> D
   Draft { order, verdicts }
 }
 
-fn postpone(edit order: Order, to: Moment, confirmed: Order, now: Moment) fails Refusal {
-  spec refusal = why_not_postponed(old order, to, confirmed, now)
-
-  claim never panics
-  claim if refusal is some(reason) { fails reason } else { succeeds }
-  claim identical(order, if fails { old order } else { Order { ..old order, ships_by: to } })
-
-  edits.check_date(confirmed, to, now)
-  check_payable(order, to)
-  order.ships_by = to
-}
-
-// The funding has to last until this order ships, which may be later than the supplied one would.
-fn check_payable(order: Order, until: Moment) fails Refusal {
-  claim never panics
-  claim if why_unpayable(order.cost(), order.funding, until) is some(reason) {
-    fails reason
-  } else {
-    succeeds
-  }
-
-  total = order.total() catch money.TooLarge(_) { fail :too_large }
-  if order.funding.needs_card(total, until) { fail :needs_card }
-}
-
-// A second copy of the order, on which each edit is tried. It's kept from one edit to the next, so
-// that only the parcels that an edit touches have to be copied.
-data Scratch { order: Order, stale: Set<Text> = Set() }
-
-fn Scratch.catch_up(edit self, order: Order) {
-  proved require @follows(order)
-  claim never panics
-  claim @follows(order) and @stale.is_empty() and @order.ships_by == order.ships_by
-
-  for id in @stale { @order.parcels[id] = order.parcels[id] }
-  @stale.clear()
-  @order.ships_by = order.ships_by
-}
-
-// Makes an edit that names a parcel.
 fn make_edit(
   edit order: Order,
   edit scratch: Scratch,
@@ -143,33 +97,84 @@ fn make_edit(
   now: Moment,
   edit cache: Cache,
 ) fails Refusal {
-  spec until = ships_at(old order, now)
+  spec accepted = Verdict { change, refusal: none }
 
-  proved require change is not :postpone(_)
   proved require is_editable(order, confirmed, tables), tables.agree_with(cache)
   proved require scratch.follows(order)
   claim never panics
   claim tables.agree_with(cache) and scratch.follows(order)
   claim if fails { identical(order, old order) }
   claim if succeeds {
-    order.cost() <= max_amount and order.funding.can_pay(order.cost(), until)
+    order.cost() <= max_amount and order.funding.can_pay(order.cost(), ships_at(order, now))
   }
 
   claim if fails reason {
-    is_fair(change, reason, old order, confirmed, tables, until)
+    is_fair_verdict(Verdict { change, refusal: reason }, old order, confirmed, tables, now)
   } else {
-    is_fair(change, none, old order, confirmed, tables, until)
+    is_fair_verdict(accepted, old order, confirmed, tables, now)
   }
 
   // Nobody is told that what they were confirmed is too many.
   claim if fails :over_max_quantity { asks_for_more(change, confirmed) }
-  claim if succeeds { is_one_edit(change, old order, order, confirmed, tables) }
+  claim if succeeds {
+    follows_verdict(accepted, old order, order, confirmed, tables)
+  }
+
   claim if limits_free_items(confirmed, old order) { limits_free_items(confirmed, order) }
 
-  id = change.parcel_id() else panic("only a postponement names no parcel")
+  match edits.propose(order, change, confirmed, tables, now, edit cache) {
+    :parcel(id, parcel) => replace_parcel(
+      edit order,
+      edit scratch,
+      id,
+      parcel,
+      change,
+      confirmed,
+      tables,
+      now,
+      edit cache,
+    )
+    :date(to) => {
+      check_payable(order, to)
+      order.ships_by = to
+    }
+  }
+}
+
+// Puts the edited parcel in the order, and works out the discounts, shipping and taxes that follow.
+// Any of those can refuse the edit, so this is done on the scratch copy until it's accepted.
+fn replace_parcel(
+  edit order: Order,
+  edit scratch: Scratch,
+  id: Text,
+  take parcel: Parcel,
+  change: Edit,
+  confirmed: Order,
+  tables: Rates,
+  now: Moment,
+  edit cache: Cache,
+) fails Refusal {
+  spec until = ships_at(old order, now)
+
+  proved require change.parcel_id() == id, is_allowed(change, order, confirmed, tables)
+  proved require order.parcels.get(id) is some(was) and is_made(change, was, parcel)
+  proved require is_editable(order, confirmed, tables), tables.agree_with(cache)
+  proved require scratch.follows(order)
+  claim never panics
+  claim tables.agree_with(cache) and scratch.follows(order)
+  claim if fails reason {
+    identical(order, old order)
+      and reason != :over_max_quantity
+      and is_fair(change, reason, old order, confirmed, tables, until)
+  }
+
+  claim if succeeds { is_fair(change, none, old order, confirmed, tables, until) }
+  claim if succeeds { why_unpayable(order.cost(), order.funding, until) is none }
+  claim if succeeds { is_one_edit(change, old order, order, confirmed, tables) }
+
   scratch.catch_up(order)
   edit candidate = scratch.order
-  candidate.parcels[id] = edited_parcel(order, id, change, confirmed, tables, edit cache)
+  candidate.parcels[id] = parcel
   scratch.stale.add(id)
 
   spec edited = candidate
@@ -185,34 +190,23 @@ fn make_edit(
 
   check_payable(candidate, candidate.cover_until(now))
   proof makes_one_edit(change, order, edited, adjusted, candidate, confirmed, tables)
+
+  // This leaves the old order in `scratch`. It differs from the new one only in the parcels that
+  // were just marked as stale, so the next `catch_up` still makes the two equal.
   swap(edit order, edit candidate)
 }
 
-fn edited_parcel(
-  order: Order,
-  id: Str,
-  change: Edit,
-  confirmed: Order,
-  tables: Rates,
-  edit cache: Cache,
-) -> Parcel fails Refusal {
-  proved require has_nothing_new(order, confirmed), change.parcel_id() == id
-  proved require tables.agree_with(cache)
+// The funding has to last until this order ships, which may be later than the confirmed one would.
+fn check_payable(order: Order, until: Moment) fails Refusal {
   claim never panics
-  claim tables.agree_with(cache)
-  claim if succeeds {
-    is_allowed(change, order, confirmed, tables) and is_made(change, order.parcels[id], result)
+  claim if why_unpayable(order.cost(), order.funding, until) is some(reason) {
+    fails reason
+  } else {
+    succeeds
   }
 
-  claim if fails reason {
-    every until: Moment { is_fair(change, reason, order, confirmed, tables, until) }
-  }
-
-  claim if fails :over_max_quantity { asks_for_more(change, confirmed) }
-
-  parcel = order.parcels.get(id) else fail :no_such_parcel
-  was = confirmed.parcels.get(id) else panic("no edit adds a parcel")
-  edits.applied(parcel, change, was, confirmed.coupons, tables, edit cache)
+  total = order.total() catch money.TooLarge(_) { fail :too_large }
+  if order.funding.needs_card(total, until) { fail :needs_card }
 }
 
 // The edited parcel goes first, since a missing shipping row comes before a missing tax row.
@@ -284,4 +278,19 @@ fn repriced(order: Order, id: Text, confirmed: Order, tables: Rates, edit cache:
   ) catch money.TooLarge(_) {
     fail :too_large
   }
+}
+
+// A second copy of the order, on which each edit is tried. It's kept from one edit to the next, so
+// that only the parcels that an edit touches have to be copied. `stale` has the ids of those that
+// may differ from the order's, whether the last edit was accepted or refused.
+data Scratch { order: Order, stale: Set<Text> = Set() }
+
+fn Scratch.catch_up(edit self, order: Order) {
+  proved require @follows(order)
+  claim never panics
+  claim @follows(order) and @stale.is_empty() and @order.ships_by == order.ships_by
+
+  for id in @stale { @order.parcels[id] = order.parcels[id] }
+  @stale.clear()
+  @order.ships_by = order.ships_by
 }

@@ -60,15 +60,6 @@ pub fn possible(parcel: Parcel) -> List<Kind> {
   Kind.all.filter(kind => allows(parcel.status, kind))
 }
 
-fn Edit.kind(self) -> Kind? {
-  match self {
-    :size(_) => :size
-    :quantity(_) => :quantity
-    :address(_) => :address
-    :postpone(_) => none
-  }
-}
-
 pub fn Edit.parcel_id(self) -> Str? {
   // Other claims rely on this, so a slip here would change what they say.
   claim if self is :size(new) { result == new.parcel }
@@ -116,7 +107,8 @@ pub spec fn Edit.names_line(self, line_id: Text) -> Bool {
   }
 }
 
-// Why the parcel doesn't allow the edit, or none if it does.
+// Why the parcel doesn't allow the edit, or none if it does. A new date is judged for the whole
+// order, by `date_objection`.
 pub spec fn objection(
   parcel: Parcel,
   change: Edit,
@@ -146,7 +138,7 @@ pub spec fn objection(
         and destination_of(to).is_too_vague(tables)
       if has_blank or is_vague_move { :incomplete_address } else { none }
     }
-    :postpone(_) => :no_such_parcel  // It names none, and is judged by `date_objection`.
+    :postpone(_) => none
   }
 }
 
@@ -155,18 +147,6 @@ pub spec fn date_objection(confirmed: Order, to: Moment, now: Moment) -> Refusal
   if every _, parcel in confirmed.parcels { parcel.status == :shipped } { return :shipped }
   if to <= now or to <= confirmed.ships_by { return :too_early }
   if to - now > 180 * 24h and to - confirmed.ships_by > 180 * 24h { :too_late } else { none }
-}
-
-const longest_postponement = 180 * 24h
-
-// This goes by the supplied order, so that a shopper can correct a date in the same request.
-internal fn check_date(confirmed: Order, to: Moment, now: Moment) fails Refusal {
-  claim if date_objection(confirmed, to, now) is some(reason) { fails reason } else { succeeds }
-
-  if not confirmed.has_parcel_to_ship() { fail :shipped }
-  from = max(now, confirmed.ships_by)
-  if to <= from { fail :too_early }
-  if to - from > longest_postponement { fail :too_late }
 }
 
 // `after` has what the edit asks for, with no discount yet on a line that it names, and differs
@@ -198,60 +178,85 @@ spec fn is_resized(was: Line, line: Line, size: Text) -> Bool {
   })
 }
 
-// Returns the parcel with the edit made. Its shipping and taxes are still the old ones, and a line
-// that the edit names has no discount yet, since the old one could exceed its goods.
-internal fn applied(
-  take parcel: Parcel,
-  change: Edit,
-  confirmed: Parcel,
-  coupons: Map<Text, Coupon>,
-  tables: Rates,
-  edit cache: Cache,
-) -> Parcel fails Refusal {
-  proved require every id, _ in parcel.lines { confirmed.lines.has(id) }
-  proved require tables.agree_with(cache)
-  claim tables.agree_with(cache)
-  claim if objection(old parcel, change, confirmed, coupons, tables) is some(reason) {
-    fails reason
-  } else {
-    succeeds
+internal spec fn has_nothing_new(order: Order, confirmed: Order) -> Bool {
+  every id, parcel in order.parcels {
+    confirmed.parcels.get(id) is some(was) and every line, _ in parcel.lines { was.lines.has(line) }
   }
+}
 
-  claim if succeeds { is_made(change, old parcel, result) }
-  claim if old parcel.status == :shipped { fails }
-  claim if succeeds {
-    result.status == old parcel.status and every id: Text {
-      (change.names_line(id) and result.status == :unpacked)
-        or identical(result.lines.get(id), (old parcel).lines.get(id))
+// What an edit would put in the order. A parcel comes with its id. Its shipping and taxes are still
+// the old ones, and a line that the edit names has no discount yet, since the old one could exceed
+// its goods.
+internal type Proposal = parcel(Text, Parcel) | date(Moment)
+
+// Fails if the edit itself isn't allowed. Coupons, prices and payment are left to the caller.
+internal fn propose(
+  order: Order,
+  change: Edit,
+  confirmed: Order,
+  tables: Rates,
+  now: Moment,
+  edit cache: Cache,
+) -> Proposal fails Refusal {
+  proved require has_nothing_new(order, confirmed), tables.agree_with(cache)
+  claim never panics
+  claim tables.agree_with(cache)
+  claim if change is :postpone(new) {
+    if date_objection(confirmed, new.to, now) is some(reason) {
+      fails reason
+    } else {
+      succeeds and result is :date(to) and to == new.to
     }
   }
 
-  if parcel.status == :shipped { fail :shipped }
-  if change.kind() is some(kind) and not allows(parcel.status, kind) { fail :packed }
+  claim if change.parcel_id() is some(id) {
+    if order.parcels.get(id) is some(parcel) {
+      if objection(parcel, change, confirmed.parcels[id], confirmed.coupons, tables)
+          is some(reason) {
+        fails reason
+      } else {
+        succeeds and result is :parcel(at, made) and at == id and is_made(change, parcel, made)
+      }
+    } else {
+      fails :no_such_parcel
+    }
+  }
+
+  // No edit reaches a shipped parcel, a packed parcel's lines, or a line that it doesn't name.
+  claim if succeeds and result is :parcel(id, parcel) {
+    order.parcels.get(id) is some(was)
+      and was.status != :shipped
+      and parcel.status == was.status
+      and every line: Text {
+        (change.names_line(line) and parcel.status == :unpacked)
+          or identical(parcel.lines.get(line), was.lines.get(line))
+      }
+  }
 
   match change {
-    :size(new) => {
-      edit line = parcel.lines.get(new.line) else fail :no_such_line
-      line.discount = 0
-      set_size(edit line, new.to)
+    :size(new) => :parcel(new.parcel, resized(order, new))
+    :quantity(new) => :parcel(new.parcel, recounted(order, new, confirmed))
+    :address(new) => :parcel(new.parcel, readdressed(order, new, confirmed, tables, edit cache))
+    :postpone(new) => {
+      check_date(confirmed, new.to, now)
+      :date(new.to)
     }
-    :quantity(new) => {
-      edit line = parcel.lines.get(new.line) else fail :no_such_line
-      was = confirmed.lines.get(new.line) else panic("no edit adds a line")
-      if new.to > was.quantity and was.quantity_limit(coupons) is some(most) and new.to > most {
-        fail :over_max_quantity
-      }
-
-      line.discount = 0
-      line.quantity = new.to
-    }
-    :address(new) => {
-      if not is_complete(new.to, confirmed.address, tables, edit cache) { fail :incomplete_address }
-      parcel.address = new.to
-    }
-    :postpone(_) => fail :no_such_parcel
   }
+}
 
+// A copy of the parcel, unless it's too late for that kind of edit.
+fn parcel_to_edit(order: Order, id: Str, kind: Kind) -> Parcel fails Refusal {
+  parcel = order.parcels.get(id) else fail :no_such_parcel
+  if parcel.status == :shipped { fail :shipped }
+  if not allows(parcel.status, kind) { fail :packed }
+  parcel
+}
+
+fn resized(order: Order, new: NewSize) -> Parcel fails Refusal {
+  var parcel = parcel_to_edit(order, new.parcel, :size)
+  edit line = parcel.lines.get(new.line) else fail :no_such_line
+  line.discount = 0
+  set_size(edit line, new.to)
   parcel
 }
 
@@ -266,6 +271,40 @@ fn set_size(edit line: Line, size: Str) fails Refusal {
   line.unit_grams = offer.unit_grams
 }
 
+fn recounted(order: Order, new: NewQuantity, confirmed: Order) -> Parcel fails Refusal {
+  proved require has_nothing_new(order, confirmed)
+
+  var parcel = parcel_to_edit(order, new.parcel, :quantity)
+  edit line = parcel.lines.get(new.line) else fail :no_such_line
+  was = confirmed.parcels[new.parcel].lines[new.line]
+  if new.to > was.quantity
+      and was.quantity_limit(confirmed.coupons) is some(most)
+      and new.to > most {
+    fail :over_max_quantity
+  }
+
+  line.discount = 0
+  line.quantity = new.to
+  parcel
+}
+
+fn readdressed(
+  order: Order,
+  new: NewAddress,
+  confirmed: Order,
+  tables: Rates,
+  edit cache: Cache,
+) -> Parcel fails Refusal {
+  proved require has_nothing_new(order, confirmed), tables.agree_with(cache)
+  claim tables.agree_with(cache)
+
+  var parcel = parcel_to_edit(order, new.parcel, :address)
+  was = confirmed.parcels[new.parcel]
+  if not is_complete(new.to, was.address, tables, edit cache) { fail :incomplete_address }
+  parcel.address = new.to
+  parcel
+}
+
 // Some countries have no regions or postal codes, so the tables say which are needed. The confirmed
 // destination needs neither, so that a name can still be corrected.
 fn is_complete(address: Address, confirmed: Address, tables: Rates, edit cache: Cache) -> Bool {
@@ -275,4 +314,16 @@ fn is_complete(address: Address, confirmed: Address, tables: Rates, edit cache: 
   place = Place(address)
   [address.name, address.street, address.city, address.country].all(part => not part.is_blank())
     and (place == Place(confirmed) or not tables.cached_is_too_vague(place, edit cache))
+}
+
+const longest_postponement = 180 * 24h
+
+// This goes by the confirmed order, so that a shopper can correct a date in the same request.
+fn check_date(confirmed: Order, to: Moment, now: Moment) fails Refusal {
+  claim if date_objection(confirmed, to, now) is some(reason) { fails reason } else { succeeds }
+
+  if not confirmed.has_parcel_to_ship() { fail :shipped }
+  from = max(now, confirmed.ships_by)
+  if to <= from { fail :too_early }
+  if to - from > longest_postponement { fail :too_late }
 }

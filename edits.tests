@@ -1,11 +1,6 @@
-import ./samples { address_in, recount, redirect, resize, sample_parcel, sample_rates }
+import ./samples { address_in, edited, recount, redirect, resize, sample_parcel }
 
 fn unpacked() -> Parcel { sample_parcel(:unpacked) }
-
-fn edited(parcel: Parcel, change: Edit) -> Parcel {
-  var cache = Cache()
-  applied(parcel, change, parcel, Map(), sample_rates(), edit cache)
-}
 
 test "the packing status says which edits are still possible" {
   expect possible(unpacked()) == [:size, :quantity, :address]

@@ -1,22 +1,17 @@
 import ./edits { Edit }
 import ./orders { Address }
-import ./samples { address_in, recount, redirect, resize, sample_parcel, sample_rates }
+import ./samples { address_in, edited, recount, redirect, resize, sample_parcel, sample_rates }
 
-fn priced(edited: Parcel, confirmed: Parcel, tables: Rates) -> Parcel {
+fn priced(parcel: Parcel, confirmed: Parcel, tables: Rates) -> Parcel {
   var cache = Cache()
-  repriced(edited, confirmed, tables, edit cache)
-}
-
-fn made(parcel: Parcel, change: Edit, confirmed: Parcel, tables: Rates = sample_rates()) -> Parcel {
-  var cache = Cache()
-  edits.applied(parcel, change, confirmed, Map(), tables, edit cache)
+  repriced(parcel, confirmed, tables, edit cache)
 }
 
 fn after(changes: [Edit], tables: Rates = sample_rates()) -> Parcel {
   confirmed = sample_parcel(:unpacked)
   var parcel = sample_parcel(:unpacked)
   for change in changes {
-    parcel = priced(made(parcel, change, confirmed, tables), confirmed, tables)
+    parcel = priced(edited(parcel, change, confirmed, tables), confirmed, tables)
   }
 
   parcel
@@ -71,8 +66,8 @@ test "the tax on something free is only dropped once it's removed" {
   confirmed.lines["mug"].unit_price = 0
   confirmed.shipping = 0
 
-  no_mug = made(confirmed, recount("mug", 0), confirmed)
-  emptied = made(no_mug, recount("shirt", 0), confirmed)
+  no_mug = edited(confirmed, recount("mug", 0), confirmed)
+  emptied = edited(no_mug, recount("shirt", 0), confirmed)
   expect charges(priced(confirmed, confirmed, sample_rates())) == [4, 1, 0, 0.50]
   expect charges(priced(no_mug, confirmed, sample_rates())) == [4, 0, 5, 0.50]
   expect priced(emptied, confirmed, sample_rates()).total() == 0
@@ -81,7 +76,7 @@ test "the tax on something free is only dropped once it's removed" {
 test "another postal code in the same region is a move" {
   var confirmed = sample_parcel(:unpacked)
   confirmed.address = address_in("NY", "12207")
-  moved = made(confirmed, redirect(address_in("NY", "10001")), confirmed)
+  moved = edited(confirmed, redirect(address_in("NY", "10001")), confirmed)
   expect charges(priced(moved, confirmed, sample_rates())) == [3.55, 0.89, 5, 0.44]
 }
 
@@ -93,7 +88,7 @@ test "a dearer size of the same weight can reach free shipping" {
   var confirmed = sample_parcel(:unpacked)
   confirmed.lines["mug"].unit_grams = 2000
   confirmed.lines["shirt"].other_sizes["L"].unit_price = 45
-  dearer = made(confirmed, resize("L"), confirmed)
+  dearer = edited(confirmed, resize("L"), confirmed)
   expect charges(priced(dearer, confirmed, sample_rates())) == [9, 1, 0, 0]
 }
 

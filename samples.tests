@@ -3,7 +3,7 @@ import time
 import ./edits { Edit, NewAddress, NewDate, NewQuantity, NewSize, Refusal }
 import ./funding { Charge, Funding, GiftCard, Hold }
 import ./orders { Address, Coupon, Line, Offer, Order, Parcel, Status }
-import ./rates { Rates, ShippingRow, TaxRow, Zone }
+import ./rates { Cache, Rates, ShippingRow, TaxRow, Zone }
 import ./revisions { EditRequest, Verdict }
 
 pub fn moment(text: Str) -> Moment { time.parse(text) else panic("that's a time") }
@@ -119,3 +119,23 @@ pub fn request_for(changes: [Edit], today: Int = 7) -> EditRequest {
 }
 
 pub fn refusals(verdicts: [Verdict]) -> List<Refusal?> { verdicts.map(verdict => verdict.refusal) }
+
+// The parcel with the edit made but not yet priced, as if it were the only one in its order.
+pub fn edited(
+  parcel: Parcel,
+  change: Edit,
+  confirmed: Parcel? = none,
+  tables: Rates = sample_rates(),
+) -> Parcel {
+  id = change.parcel_id() else "only"
+  (order, was) = (order_of(id, parcel), order_of(id, confirmed else parcel))
+  var cache = Cache()
+  match edits.propose(order, change, was, tables, day(7), edit cache) {
+    :parcel(_, proposed) => proposed
+    :date(_) => parcel
+  }
+}
+
+fn order_of(id: Text, parcel: Parcel) -> Order {
+  Order { ..sample_order(), parcels: Map.of_pairs([(id, parcel)]) }
+}

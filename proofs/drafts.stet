@@ -432,12 +432,6 @@ proof fn goods_are_part_of_cost(order: Order) {
   claim order.goods() <= order.cost()
 }
 
-spec fn has_nothing_new(order: Order, confirmed: Order) -> Bool {
-  every id, parcel in order.parcels {
-    confirmed.parcels.get(id) is some(was) and every line, _ in parcel.lines { was.lines.has(line) }
-  }
-}
-
 // It's the order, apart from its date and its stale parcels.
 spec fn Scratch.follows(self, order: Order) -> Bool {
   has_same_frame(order, @order) and every id: Text {
