@@ -1,7 +1,7 @@
 # Notes
 
 ## Rules that must always hold
-These are in the shopper's words.
+These are in the shopper's words. The claims that prove them carry their numbers, in [revisions.stet](revisions.stet) and [settling.stet](settling.stet).
 
 **Edits**
 

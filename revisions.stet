@@ -2,11 +2,12 @@
 
 pub module
 
+part specs/revisions
+
 import json { Json }
 import ./coupons { BadCoupons, has_sound_coupons }
 import ./drafts {
-  are_fair, is_edited, last_date, limits_free_items, only_accepted_edits, only_postpones,
-  respects_packing,
+  are_fair, is_edited, limits_free_items, only_accepted_edits, only_postpones, respects_packing,
 }
 import ./edits { Edit }
 import ./funding { Funding, on_gift_cards }
@@ -83,6 +84,8 @@ pub fn revise(order: Order, request: EditRequest, tables: Rates) -> Revision
     fails BadFunding | BadCoupons | money.TooLarge {
   claim never panics
   claim terminates
+
+  // Which orders are turned away.
   claim if not has_distinct_ids(order.funding, request) {
     fails BadFunding.repeated_id(_)
   } else if order.cost() > money.max_amount {
@@ -95,53 +98,45 @@ pub fn revise(order: Order, request: EditRequest, tables: Rates) -> Revision
     succeeds or fails BadFunding.no_card  // The edits may make it cheap enough.
   }
 
-  claim if succeeds {
-    result.verdicts.map(verdict => verdict.change) == request.edits
-  }
+  // Edits, prices and coupons. The numbers here and below are those of the rules in NOTES.md.
 
-  claim if succeeds {
-    is_edited(order, result.revised.order, result.verdicts, tables)
-  }
-
-  claim if succeeds { are_fair(result.verdicts, order, tables, request.now) }
-
+  // Rule 1: a shipped parcel is never altered.
   claim if succeeds { respects_packing(order, result.revised.order) }
+
+  // Rules 2 and 3: what no accepted edit names is left alone.
   claim if succeeds {
     only_accepted_edits(order, result.revised.order, result.verdicts)
   }
 
-  // However often it's revised, no coupon takes off more than the amount that it first had.
+  // Rule 3: each edit has a verdict, and is only refused for a reason that's true.
   claim if succeeds {
-    identical(result.revised.order.coupons, order.coupons)
-      and has_sound_coupons(result.revised.order)
+    result.verdicts.map(verdict => verdict.change) == request.edits
   }
 
-  // Nobody loses a discount on an item that has shipped, or on one that they didn't change without
-  // agreeing to.
+  claim if succeeds { are_fair(result.verdicts, order, tables, request.now) }
+
+  // Rules 4, 6, 7 and 8: the order is as asked, with the discounts, shipping and taxes that are
+  // due. `is_edited` says which of its parts is for which rule.
   claim if succeeds {
-    every at: LineId {
-      if order.line(at) is some(was) {
-        result.revised.order.line(at) is some(line)
-          and line.discount <= line.goods()
-          and (line.discount == was.discount
-            or (not order.has_shipped(at.parcel)
-              and (line.goods() != was.goods() or any verdict in result.verdicts {
-                verdict.refusal is none and verdict.change.may_drop_coupon()
-              })))
-      }
-    }
+    is_edited(order, result.revised.order, result.verdicts, tables)
   }
 
-  // Nobody multiplies a free item unless the retailer allows it.
+  claim if succeeds {
+    result.revised.order.id == order.id and result.revised.order.funding.card == order.funding.card
+  }
+
+  // Rule 5: nobody multiplies a free item unless the retailer allows it.
   claim if succeeds { limits_free_items(order, result.revised.order) }
 
+  // Rules 8 and 9: no discount exceeds its goods. Nobody loses one on an item that has shipped, or
+  // on one that they didn't change without agreeing to.
   claim if succeeds {
-    result.revised.order.id == order.id
-      and result.revised.order.ships_by == last_date(result.verdicts, order.ships_by)
-      and result.revised.order.funding.card == order.funding.card
+    loses_no_discount(order, result.revised.order, result.verdicts)
   }
 
-  // The date only moves to one that the shopper asked for, and never to an earlier one.
+  // Dates.
+
+  // Rule 10: the date only moves to one that the shopper asked for, and never to an earlier one.
   claim if succeeds and result.revised.order.ships_by != order.ships_by {
     result.revised.order.ships_by > max(order.ships_by, request.now)
       and any change in request.edits {
@@ -149,70 +144,49 @@ pub fn revise(order: Order, request: EditRequest, tables: Rates) -> Revision
       }
   }
 
-  // No list of edits moves it beyond the limit.
+  // Rule 10: no list of edits moves it beyond the limit.
   claim if succeeds {
     result.revised.order.ships_by - max(order.ships_by, request.now) <= 180 * 24h
   }
 
-  // Postponing is free.
+  // Rule 11: postponing is free.
   claim if succeeds and only_postpones(result.verdicts) {
     identical(result.revised.order.parcels, order.parcels) and result.revised.total == order.cost()
   }
 
-  claim if succeeds {
-    order.funding.can_pay(result.revised.total, ships_at(result.revised.order, request.now))
-  }
+  // Payments. Rule 13, and the rest of rules 12 and 16, are claimed in settling.stet.
 
+  // Rule 12: the revised order is covered to the cent, by steps that lead to its funding.
   claim if succeeds { is_covered(result.revised, request.now) }
+  claim if succeeds { pays_for_revised(result, order.funding, request) }
+
+  // Rule 14: no hold is counted on for longer than the bank keeps it.
   claim if succeeds {
-    adds_up(
-      order.funding,
-      result.requests,
-      result.reversals,
-      result.revised.total,
-      terms_for(result.revised.order, request, result.fallback.total),
-    )
+    has_true_expiries(result.revised.order.funding, order.funding, request, request.id)
   }
 
-  claim if succeeds {
-    books_agree(
-      order.funding, result.requests, result.reversals, result.revised.order.funding, request.now,
-    )
-  }
-
-  claim if succeeds {
-    keeps_priorities(
-      order.funding,
-      result.revised.order.funding,
-      result.revised.total,
-      terms_for(result.revised.order, request, result.fallback.total),
-    )
-  }
-
-  // A shopper who has a card loses no more from their gift cards than their edits add.
+  // Rule 15: a shopper who has a card loses no more from their gift cards than their edits add.
   claim if succeeds and order.funding.card is not none {
     on_gift_cards(result.revised.order.funding.gift_cards) - on_gift_cards(order.funding.gift_cards)
       <= max(result.revised.order.cost() - order.cost(), 0)
   }
 
-  claim if succeeds {
-    has_true_expiries(result.revised.order.funding, order.funding, request, request.id)
-  }
+  // After a decline.
 
-  claim if succeeds {
-    every step in result.requests { step.action == :charge_gift_card or step.id == request.id }
-  }
-
+  // Rule 16: the fallback is the confirmed order.
   claim if succeeds { identical(result.fallback.order, order) }
-  claim if succeeds {
-    has_true_sums(result.revised, request.now) and has_true_sums(result.fallback, request.now)
-  }
 
+  // Rules 12 and 14 again: it has a plan that covers it, unless that would take a card.
   claim if succeeds {
     match result.fallback_plan {
       some(plan) => covers_fallback(plan, result.fallback, request)
       none => order.funding.card is none and result.fallback.uncovered > 0
     }
+  }
+
+  // Rule 17: each confirmation says how much is missing.
+  claim if succeeds {
+    has_true_sums(result.revised, request.now) and has_true_sums(result.fallback, request.now)
   }
 
   if repeated_id(order.funding, request) is some(id) { fail BadFunding.repeated_id(id) }
@@ -253,55 +227,6 @@ pub fn revise(order: Order, request: EditRequest, tables: Rates) -> Revision
     },
     fallback_plan,
   }
-}
-
-// The total is what the order costs, and what its funding is worth both now and when it ships.
-internal spec fn is_covered(confirmation: Confirmation, now: Moment) -> Bool {
-  order = confirmation.order
-  confirmation.total == order.cost()
-    and order.funding.cover(now) == order.cost()
-    and order.funding.cover(ships_at(order, now)) == order.cost()
-}
-
-// The plan covers the original order by the same rules as the revised one. It asks only the card,
-// and only for what's uncovered.
-spec fn covers_fallback(plan: Plan, fallback: Confirmation, request: EditRequest) -> Bool {
-  before = fallback.order.funding
-  terms = terms_for(fallback.order, request, fallback.total)
-  covers(plan.funding, fallback.total, terms)
-    and books_agree(before, plan.requests, plan.reversals, plan.funding, request.now)
-    and keeps_priorities(before, plan.funding, fallback.total, terms)
-    and has_true_expiries(plan.funding, before, request, request.fallback_id())
-    and plan.funding.card == before.card
-    and plan.requests.size == (if fallback.uncovered > 0 { 1 } else { 0 })
-    and every step in plan.requests {
-      before.card is not none
-        and step.action != :charge_gift_card
-        and step.id == request.fallback_id()
-        and step.amount == fallback.uncovered
-    }
-}
-
-// No hold is recorded as lasting longer than the bank keeps it, which the cover relies on.
-spec fn has_true_expiries(
-  after: Funding,
-  before: Funding,
-  request: EditRequest,
-  new_id: Text,
-) -> Bool {
-  every hold in after.holds {
-    hold.is_left_of(before.holds)
-      or (hold.id == new_id
-        and (hold.expires - request.now).micros() <= request.hold_hours * 3_600_000_000)
-  }
-}
-
-// It gives its order's whole cost, and what the funding won't pay of that when the order ships.
-spec fn has_true_sums(confirmation: Confirmation, now: Moment) -> Bool {
-  Confirmation { order, total, cover_until, uncovered } = confirmation
-  total == order.cost()
-    and cover_until == ships_at(order, now)
-    and uncovered == max(order.cost() - order.funding.cover(cover_until), 0)
 }
 
 fn terms_for(order: Order, request: EditRequest, supplied_total: Money) -> Terms {
@@ -348,18 +273,4 @@ fn first_repeat(ids: [Text]) -> Text? {
   }
 
   none
-}
-
-spec fn has_distinct_ids(paid: Funding, request: EditRequest) -> Bool {
-  every hold in paid.holds { hold.id != request.id and hold.id != request.fallback_id() }
-    and every charge in paid.charges {
-      charge.id != request.id and charge.id != request.fallback_id()
-    }
-    and are_distinct(paid.gift_cards.map(gift_card => gift_card.id))
-    and are_distinct(paid.charges.map(charge => charge.id))
-    and are_distinct(paid.holds.map(hold => hold.id))
-}
-
-spec fn are_distinct(ids: [Text]) -> Bool {
-  every at, id in ids { not ids[..at].has(id) }
 }

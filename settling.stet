@@ -25,6 +25,7 @@ pub TooManyAnswers is Shown {
 
 // Says what to do, given the answers so far, which are in the order that it asked.
 pub fn next(revision: Revision, answers: [Answer]) -> Next fails TooManyAnswers {
+  // Rule 16 in NOTES.md is `follows_decline`.
   claim if answers.find(:declined) is some(at) and at < revision.requests.size {
     later = answers[at + 1..]
     fails == (later.size > (plan_after(revision, at)?.requests.size else 0))
@@ -109,9 +110,9 @@ spec fn follows_decline(step: Next, revision: Revision, at: Size, later: [Answer
   }
 }
 
-// Whatever the order and its edits, nothing tells the retailer to release one of its holds before
-// every request for the order that stands is approved. In particular, undoing a new hold never
-// names an old one.
+// Rule 13 in NOTES.md: nothing tells the retailer to release one of the order's holds before every
+// request for the order that stands is approved. In particular, undoing a new hold never names an
+// old one.
 pub proof fn holds_outlast_requests(revision: Revision, answers: [Answer]) {
   claim if next(revision, answers) returns step {
     match step {
@@ -128,8 +129,8 @@ pub proof fn holds_outlast_requests(revision: Revision, answers: [Answer]) {
   }
 }
 
-// Whichever order stands is covered to the cent, unless it has no card, or its card has just
-// declined as little as is missing.
+// Rule 12 in NOTES.md: whichever order stands is covered to the cent, unless it has no card, or its
+// card has just declined as little as is missing.
 pub proof fn what_stands_is_covered(
   order: Order,
   request: EditRequest,

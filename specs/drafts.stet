@@ -2,7 +2,11 @@
 part of drafts
 
 // Each parcel is what the accepted edits ask for, with the discounts, shipping and taxes that are
-// due on that. So is the date.
+// due on that. So is the date. Of the rules in NOTES.md:
+// - Rule 4 is `is_as_asked`.
+// - Rule 6 is `charges_nothing_for_removed`.
+// - Rule 7 is `is_priced`, which only takes a row that `is_for_district`.
+// - Rule 8 is `has_sound_coupons`, which holds over many revisions since the coupons don't change.
 pub spec fn is_edited(confirmed: Order, order: Order, verdicts: [Verdict], tables: Rates) -> Bool {
   every id: Text { order.parcels.has(id) == confirmed.parcels.has(id) }
     and every id, was in confirmed.parcels {
