@@ -51,6 +51,8 @@ pub fn draft(confirmed: Order, changes: [Edit], tables: Rates, now: Moment) -> D
   for change in changes {
     // The order is always what the verdicts so far make of the confirmed one.
     invariant is_edited(confirmed, order, verdicts, tables)
+
+    // All else is left alone.
     invariant only_accepted_edits(confirmed, order, verdicts) and respects_packing(confirmed, order)
     invariant identical(order, Order {
       ..confirmed,

@@ -260,7 +260,6 @@ proof fn makes_one_edit(
   claim is_one_edit(change, before, after, confirmed, tables)
 
   can_be_adjusted(change, before, edited, confirmed, tables)
-  prove each_line_differs_only_in_tax(adjusted, after)
   items_follow(change, before, edited, adjusted, after)
   discounts_follow(change, before, edited, adjusted, after, confirmed, tables)
   stays_sound(change, edited, adjusted, after, confirmed)
